@@ -1,0 +1,19 @@
+# Notes
+
+## Open questions
+
+SPEC.md is a brief, so these are decisions that the owner may want to change.
+
+- **What is a canvas?** A binary PGM file (P5) with one gray channel of 8 or 16 bits. There is no color.
+- **What does a filter see at the canvas's edge?** Only the pixels that exist. A blur there averages a smaller square.
+- **What does a filter see at the selection's edge?** The whole image. Every filter of the stack runs as if there were no selection, and the selection then chooses which results are kept. So unselected pixels bleed in, and there is no feathering.
+- **What does the memory limit cover?** The job's tiles, scratch space, plan and mask. The program itself takes a few megabytes more.
+
+## Rules that must always hold
+
+1. My finished pixels are exactly those of filtering the whole image in one pass, whatever the tile size, the view, the memory limit and the number of cores.
+2. Pixels outside my selection never change.
+3. If my job is canceled or fails, my canvas is exactly as it was.
+4. A finished job is one change, and one undo gives me back the exact file that I had.
+5. My job stays within its memory limit, or is refused before it starts.
+6. The tiles that I can see are finished first, and their previews show the final pixels.
