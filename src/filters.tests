@@ -1,0 +1,53 @@
+import sim
+import ./model { AnyFilter, AnyImage }
+
+fn filter_whole(text: Str, take rows: List<List<u16>>, white: u16 = 255) -> List<List<u16>> {
+  filter = Filter.read(text) else panic("not a filter")
+  bounds = Rect.of_size(rows[0].size, rows.size)
+  filter.apply(Patch(bounds, rows), bounds, white).rows
+}
+
+test "a blur averages the pixels that exist, and rounds a half up" {
+  expect filter_whole("blur:1", [[0, 1, 90, 0]]) == [[1, 30, 30, 45]]
+  expect filter_whole("blur:1", [[0, 0, 0], [0, 36, 0], [0, 0, 0]])
+    == [[9, 6, 9], [6, 4, 6], [9, 6, 9]]
+  expect filter_whole("blur:1000000000", [[65535, 65535]], white: 65535) == [[65535, 65535]]
+}
+
+test "sharpening pushes an edge apart, as far as black and white" {
+  expect filter_whole("sharpen:1", [[100, 100, 130, 130]]) == [[100, 90, 140, 130]]
+  expect filter_whole("sharpen:1:55", [[100, 100, 130, 130]]) == [[100, 95, 135, 130]]
+  expect filter_whole("sharpen:1:1000000000", [[100, 130]], white: 200) == [[0, 200]]
+}
+
+test "threshold and invert use the canvas's own white" {
+  expect filter_whole("threshold:5", [[4, 5, 6]], white: 9) == [[0, 9, 9]]
+  expect filter_whole("invert", [[0, 2, 9]], white: 9) == [[9, 7, 0]]
+}
+
+test "a filter reads back from its text" (filter: Filter) {
+  expect Filter.read(filter.text()) == filter
+}
+
+test "a misspelled filter is refused" {
+  text = each("", "blur", "blur:-1", "blur:1:2", "blur:1000000001", "threshold:65536", "invert:1")
+  expect Filter.read(text) is none
+}
+
+test "an area and its border give the pixels that the whole image does" (
+  sample: AnyImage,
+  any_filter: AnyFilter,
+) {
+  (image, filter) = (sample.image(), any_filter.filter())
+  bounds = Rect.of_size(sample.width, sample.height)
+  (left, top) = (Sim.below(sample.width), Sim.below(sample.height))
+  right = left + 1 + Sim.below(sample.width - left)
+  area = Rect { left, top, right, bottom: top + 1 + Sim.below(sample.height - top) }
+
+  needed = area.with_border(filter.border(), bounds)
+  var window = Patch.black(needed)
+  window.paste(Patch(bounds, image.rows), needed)
+
+  expected = image.filtered([filter]).rows[area.top..area.bottom].map(row => copy row[left..right])
+  expect filter.apply(window, area, image.white).rows == expected
+}

@@ -1,0 +1,79 @@
+// A slow, plain model that filters a whole image in one pass, and generated inputs to try it on.
+// It shares no code with the program, only the Filter type.
+import random
+import ./filters { Filter }
+
+pub type Side = Int where 1 <= it <= 12
+pub type SmallRadius = Int where 0 <= it <= 5
+
+pub table Depth | white: u16 {
+  one_bit       | 1
+  eight_bits    | 255
+  ten_bits      | 1023
+  sixteen_bits  | 65535
+}
+
+pub data Image { rows: List<List<u16>>, white: u16 }
+
+// Describes an image of noise.
+pub data AnyImage { width: Side, height: Side, depth: Depth, seed: u8 }
+
+pub fn AnyImage.image(self) -> Image { noise(@width, @height, @depth.white, @seed) }
+
+pub fn noise(width: Int, height: Int, white: u16, seed: u8 = 1) -> Image {
+  var rng = random.new(seed), rows = List<List<u16>>()
+  for _ in 0..height {
+    var row = List<u16>()
+    for _ in 0..width { row.push(u16(rng.below(Int(white) + 1))) }
+    rows.push(row)
+  }
+
+  Image { rows, white }
+}
+
+// Most radii are small beside the image, so that a tile's border matters.
+pub type AnyFilter = blur(SmallRadius) | sharpen(SmallRadius, u8) | any(Filter)
+
+pub fn AnyFilter.filter(self) -> Filter {
+  match self {
+    :blur(radius) => :blur(radius)
+    :sharpen(radius, strength) => :sharpen(radius, strength)
+    :any(filter) => filter
+  }
+}
+
+// The mean of the pixels that are at most `radius` away on both axes. A half rounds up.
+fn Image.mean(self, x: Int, y: Int, radius: Int) -> Int {
+  var sum = 0, count = 0
+  for other_y, row in @rows {
+    if (other_y - y).abs() > radius { continue }
+    for other_x, pixel in row {
+      if (other_x - x).abs() <= radius { (sum, count) = (sum + pixel, count + 1) }
+    }
+  }
+
+  (2 * sum + count) / (2 * count)
+}
+
+pub fn Image.filtered(self, stack: [Filter]) -> Image {
+  var image = copy self
+  for filter in stack {
+    before = copy image
+    for y, row in before.rows {
+      for x, value in row {
+        pixel = Int(value)
+        image.rows[y][x] = match filter {
+          :blur(radius) => u16(before.mean(x, y, radius))
+          :sharpen(radius, strength) => {
+            detail = pixel - before.mean(x, y, radius)
+            u16(min(max(pixel + detail * strength / 100, 0), Int(@white)))
+          }
+          :threshold(level) => if value < level { 0 } else { @white }
+          :invert => @white - value
+        }
+      }
+    }
+  }
+
+  image
+}

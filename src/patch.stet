@@ -1,0 +1,38 @@
+// A rectangle of pixels that knows where on the canvas it belongs.
+import ./geometry { Rect }
+
+pub type Patch { pub readonly area: Rect, pub readonly rows: List<List<u16>> }
+  claim @rows.size == @area.bottom - @area.top
+  claim every row in @rows { row.size == @area.right - @area.left }
+
+pub fn Patch.new(area: Rect, take rows: List<List<u16>>) -> Patch {
+  require rows.size == area.height(), rows.all(row => row.size == area.width())
+
+  Patch { area, rows }
+}
+
+pub fn Patch.black(area: Rect) -> Patch {
+  Patch { area, rows: List.filled_by(area.height(), _ => List.filled(area.width(), u16(0))) }
+}
+
+// Returns the pixel at a position on the canvas.
+pub fn Patch.at(self, x: Int, y: Int) -> u16 { @rows[y - @area.top][x - @area.left] }
+
+// Copies one part of the canvas from another patch.
+pub fn Patch.paste(edit self, source: Patch, part: Rect) {
+  require @area.covers(part), source.area.covers(part)
+
+  (to, from) = (part.left - @area.left, part.left - source.area.left)
+  for y in part.top..part.bottom {
+    pixels = source.rows[y - source.area.top][from..from + part.width()]
+    @rows[y - @area.top][to..to + part.width()].copy_from(pixels)
+  }
+}
+
+test "pasting goes by positions on the canvas" {
+  var target = Patch.black(Rect { left: 1, top: 1, right: 4, bottom: 3 })
+  source = Patch(Rect { left: 2, top: 0, right: 5, bottom: 2 }, [[1, 2, 3], [4, 5, 6]])
+  target.paste(source, Rect { left: 3, top: 1, right: 4, bottom: 2 })
+  expect target.rows == [[0, 0, 5], [0, 0, 0]]
+  expect target.at(3, 1) == source.at(3, 1)
+}
