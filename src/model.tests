@@ -1,7 +1,8 @@
 // A slow, plain model that filters a whole image in one pass, and generated inputs to try it on.
-// It shares no code with the program, only the Filter type.
+// It shares no code with the program, only its types.
 import random
 import ./filters { Filter }
+import ./geometry { Rect }
 
 pub type Side = Int where 1 <= it <= 12
 pub type SmallRadius = Int where 0 <= it <= 5
@@ -76,4 +77,28 @@ pub fn Image.filtered(self, stack: [Filter]) -> Image {
   }
 
   image
+}
+
+// Describes a rectangle that may lie partly or wholly outside the image.
+pub data AnyRect { x: Side, y: Side, width: Side, height: Side }
+
+pub fn AnyRect.rect(self) -> Rect {
+  Rect { left: @x - 3, top: @y - 3, right: @x - 3 + @width, bottom: @y - 3 + @height }
+}
+
+pub data AnySelection { rectangles: List<AnyRect>, mask_seed: u8? }
+
+// About one in four of a mask's pixels is selected.
+pub fn AnySelection.mask(self, width: Int, height: Int) -> Image? {
+  noise(width, height, 3, try @mask_seed).filtered([:threshold(3)])
+}
+
+// Returns whether each pixel is selected, by row.
+pub fn AnySelection.chosen(self, width: Int, height: Int) -> List<List<Bool>> {
+  mask = @mask(width, height)
+  rectangles = @rectangles.map(each_one => each_one.rect())
+  List.filled_by(height, y => List.filled_by(width, x => {
+    (mask is some(image) and image.rows[y][x] > 0)
+      or rectangles.any(rect => rect.left <= x < rect.right and rect.top <= y < rect.bottom)
+  }))
 }

@@ -18,6 +18,10 @@ pub fn Patch.black(area: Rect) -> Patch {
 // Returns the pixel at a position on the canvas.
 pub fn Patch.at(self, x: Int, y: Int) -> u16 { @rows[y - @area.top][x - @area.left] }
 
+pub fn Patch.set(edit self, x: Int, y: Int, pixel: u16) {
+  @rows[y - @area.top][x - @area.left] = pixel
+}
+
 // Copies one part of the canvas from another patch.
 pub fn Patch.paste(edit self, source: Patch, part: Rect) {
   require @area.covers(part), source.area.covers(part)
