@@ -1,0 +1,80 @@
+// Works backward from some finished tiles to those that each stage needs, and puts them in order.
+//
+// Stage 0 reads the canvas, and stage k applies the stack's k-th filter to stage k - 1. A tile here
+// is just the part of a grid cell that something needs, so thin borders don't cost whole cells.
+import ./filters { Filter }
+import ./geometry { Cell, Grid, Rect }
+
+// A batch of one stage's tiles, which can all be made at once. `freed` lists the tiles of the stage
+// before that this step is the last to read.
+pub data Step { stage: Size, tiles: List<Rect>, freed: List<Rect> = [] }
+
+// `last_reader` is a position among the next stage's tiles.
+data Input { area: Rect, last_reader: Size }
+
+// Returns the pixels that a filter reads to make a tile.
+pub fn window_of(grid: Grid, filter: Filter, tile: Rect) -> Rect {
+  tile.with_border(filter.border(), grid.bounds())
+}
+
+// Returns the tiles that a filter reads to make `tiles`, in reading order.
+fn inputs_of(grid: Grid, filter: Filter, tiles: [Rect]) -> List<Input> {
+  var inputs = Map<Cell, Input>()
+  for reader, tile in tiles {
+    grid.each_piece(window_of(grid, filter, tile), (cell, piece) => {
+      edit input = inputs.get_or_insert(cell, Input { area: piece, last_reader: reader })
+      input = Input { area: piece.hull(input.area), last_reader: reader }
+    })
+  }
+
+  inputs.values().sorted_by(input => grid.cell_of(input.area))
+}
+
+fn batches(stage: Size, tiles: [Rect], batch_size: Size) -> Deque<Step> {
+  var steps = Deque<Step>()
+  for batch in tiles.chunks(batch_size) { steps.push_back(Step { stage, tiles: batch }) }
+  steps
+}
+
+// Returns true if a stage's next step reads nothing that the stage before has yet to make. Each
+// stage goes in reading order, so it's enough to look at the last cell of each window.
+fn is_ready(grid: Grid, filter: Filter, step: Step, waiting_before: Deque<Step>) -> Bool {
+  next_before = waiting_before.first() else return true
+  first_missing = grid.cell_of(next_before.tiles[0])
+  step.tiles.all(tile => {
+    cells = grid.cells_under(window_of(grid, filter, tile))
+    Cell { row: cells.bottom - 1, column: cells.right - 1 } < first_missing
+  })
+}
+
+// Returns the steps that make `outputs`, which lie in different cells and are in reading order.
+pub fn steps_for(grid: Grid, stack: [Filter], outputs: [Rect], batch_size: Size) -> List<Step> {
+  require batch_size > 0
+
+  var waiting = List.filled(stack.size + 1, Deque<Step>()), tiles = copy outputs
+  for stage in reverse 1..waiting.size {
+    waiting[stage] = batches(stage, tiles, batch_size)
+    inputs = inputs_of(grid, stack[stage - 1], tiles)
+    for input in inputs {
+      waiting[stage][input.last_reader / batch_size].freed.push(input.area)
+    }
+
+    tiles = inputs.map(input => input.area)
+  }
+
+  waiting[0] = batches(0, tiles, batch_size)
+
+  // The latest stage that can go on always does, so tiles are made late and freed early.
+  var steps = List<Step>(), stage = stack.size
+  while not waiting[stack.size].is_empty() {
+    if waiting[stage].first() is some(next)
+        and (stage == 0 or is_ready(grid, stack[stage - 1], next, waiting[stage - 1])) {
+      steps.push(waiting[stage].pop_front() else panic("the step was just seen"))
+      stage = min(stage + 1, stack.size)
+    } else {
+      stage -= 1
+    }
+  }
+
+  steps
+}
