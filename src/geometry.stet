@@ -95,6 +95,17 @@ pub fn Grid.cells_under(self, area: Rect) -> Rect {
   }
 }
 
+// Widens an area of the canvas to the edges of the tiles that it touches.
+pub fn Grid.whole_tiles(self, area: Rect) -> Rect {
+  cells = @cells_under(area)
+  Rect {
+    left: cells.left * @tile_size,
+    top: cells.top * @tile_size,
+    right: min(cells.right * @tile_size, @width),
+    bottom: min(cells.bottom * @tile_size, @height),
+  }
+}
+
 // Cuts an area of the canvas along the grid's lines, and passes on the pieces in reading order.
 pub fn Grid.each_piece(self, area: Rect, visit: fn(Cell, Rect)) {
   cells = @cells_under(area)

@@ -1,8 +1,9 @@
 // A slow, plain model that filters a whole image in one pass, and generated inputs to try it on.
-// It shares no code with the program, only its types.
+// The expected pixels come from none of the program's code.
 import random
 import ./filters { Filter }
 import ./geometry { Rect }
+import ./selection { Mask, Selection }
 
 pub type Side = Int where 1 <= it <= 12
 pub type SmallRadius = Int where 0 <= it <= 5
@@ -34,6 +35,8 @@ pub fn noise(width: Int, height: Int, white: u16, seed: u8 = 1) -> Image {
 
 // Most radii are small beside the image, so that a tile's border matters.
 pub type AnyFilter = blur(SmallRadius) | sharpen(SmallRadius, u8) | any(Filter)
+
+pub type AnyStack = List<AnyFilter> where 1 <= it.size <= 3
 
 pub fn AnyFilter.filter(self) -> Filter {
   match self {
@@ -101,4 +104,13 @@ pub fn AnySelection.chosen(self, width: Int, height: Int) -> List<List<Bool>> {
     (mask is some(image) and image.rows[y][x] > 0)
       or rectangles.any(rect => rect.left <= x < rect.right and rect.top <= y < rect.bottom)
   }))
+}
+
+pub fn AnySelection.selection(self, width: Int, height: Int) -> Selection {
+  var mask = Mask()
+  if @mask(width, height) is some(image) {
+    for row in image.rows { mask.add_row(row) }
+  }
+
+  Selection { rectangles: @rectangles.map(each_one => each_one.rect()), mask }
 }

@@ -1,8 +1,7 @@
 import sim
-import ./model { AnyFilter, Side }
+import ./model { AnyStack, Side }
 
 type BatchSize = Int where 1 <= it <= 5
-type Stack = List<AnyFilter> where 1 <= it.size <= 3
 
 fn describe(step: Step) -> Text { "{step.stage}: make {step.tiles}, free {step.freed}" }
 
@@ -42,7 +41,7 @@ test "each tile is made once, before its first use, and is freed by its last" (
   width: Side,
   height: Side,
   tile_size: Side,
-  any_stack: Stack,
+  any_stack: AnyStack,
   batch_size: BatchSize,
 ) {
   grid = Grid { width, height, tile_size }

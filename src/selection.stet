@@ -7,6 +7,8 @@ pub type Mask { rows: List<List<u64>> = [], bounds: Rect? = none }
 
 pub fn Mask.new() -> Mask { Mask {} }
 
+pub fn Mask.is_used(self) -> Bool { not @rows.is_empty() }
+
 // Adds the next row. Any pixel that isn't black is selected.
 pub fn Mask.add_row(edit self, pixels: [u16]) {
   var words = List.filled(pixels.size.ceil_div(64), u64(0))

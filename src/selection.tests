@@ -1,19 +1,10 @@
 import ./model { AnyRect, AnySelection, noise }
 
-fn build(sample: AnySelection, width: Int, height: Int) -> Selection {
-  var mask = Mask()
-  if sample.mask(width, height) is some(image) {
-    for row in image.rows { mask.add_row(row) }
-  }
-
-  Selection { rectangles: sample.rectangles.map(each_one => each_one.rect()), mask }
-}
-
 test "painting changes just the selected pixels" (sample: AnySelection, any_area: AnyRect) {
   area = any_area.rect().overlap(Rect.of_size(12, 12)) else return
   original = Patch(area, noise(area.width(), area.height(), 65535, seed: 1).rows)
   filtered = Patch(area, noise(area.width(), area.height(), 65535, seed: 2).rows)
-  selection = build(sample, 12, 12)
+  selection = sample.selection(12, 12)
   chosen = sample.chosen(12, 12)
 
   var tile = copy original

@@ -1,0 +1,17 @@
+// What the caller asked for.
+import ./filters { Filter }
+import ./geometry { Grid, Rect }
+import ./selection { Selection }
+
+pub type Stack = List<Filter> where it.size > 0, "needs at least one filter"
+pub type Workers = Int where 1 <= it <= 256
+
+// `view` is the part of the canvas that's on screen, and `memory_limit` is in bytes.
+pub data Job {
+  grid: Grid,
+  stack: Stack,
+  selection: Selection,
+  view: Rect?,
+  memory_limit: Int,
+  workers: Workers,
+}

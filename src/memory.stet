@@ -1,0 +1,58 @@
+// How much memory a job's parts take. The figures err on the high side, to allow for the allocator.
+import ./geometry { Grid, Rect }
+import ./job { Job }
+import ./schedule { Step, window_of }
+
+// What a tile costs in the schedule's lists and maps, and in the map of live tiles.
+const bytes_per_scheduled_tile = 512
+
+// A list has a header, and its items' space is rounded up.
+fn list_bytes(items: Int, item_size: Int) -> Int { 48 + items * item_size * 5 / 4 }
+
+fn patch_bytes(area: Rect) -> Int { area.height() * list_bytes(area.width(), 2) }
+
+// Includes the row of pixels that's being read.
+pub fn mask_bytes(grid: Grid) -> Int {
+  grid.height * list_bytes(grid.width.ceil_div(64), 8) + 2 * list_bytes(grid.width, 2)
+}
+
+// Returns what the job holds throughout a region: the mask and the region's schedule. It's worked
+// out from the region's size, so that a schedule that wouldn't fit is never built.
+pub fn fixed_bytes(job: Job, region: Rect) -> Int {
+  var area = region, tiles = job.grid.cells_under(region).size()
+  for filter in reverse job.stack {
+    area = window_of(job.grid, filter, area)
+    tiles += job.grid.cells_under(area).size()
+  }
+
+  tiles * bytes_per_scheduled_tile
+    + if job.selection.mask.is_used() { mask_bytes(job.grid) } else { 0 }
+}
+
+// Returns what a worker needs to make a tile, apart from the tile itself.
+fn scratch_bytes(job: Job, stage: Size, tile: Rect) -> Int {
+  file_row = list_bytes(tile.width(), 2)
+  if stage == 0 { return file_row }
+
+  window = window_of(job.grid, job.stack[stage - 1], tile)
+  filtering = patch_bytes(window) + list_bytes(window.width(), 8)
+
+  // The last stage also reads the old pixels, to keep those that aren't selected.
+  filtering + if stage == job.stack.size { patch_bytes(tile) + file_row } else { 0 }
+}
+
+// Returns the most that the steps' tiles and the workers' scratch space take at once.
+pub fn tile_bytes(job: Job, steps: [Step]) -> Int {
+  var live = 0, peak = 0
+  for step in steps {
+    made = step.tiles.sum(patch_bytes)
+    scratch = step.tiles.map(tile => scratch_bytes(job, step.stage, tile)).sorted()
+    peak = max(peak, live + made + scratch.last_items(job.workers).sum())
+
+    // Finished tiles go to the disk, so they aren't kept.
+    if step.stage < job.stack.size { live += made }
+    live -= step.freed.sum(patch_bytes)
+  }
+
+  peak
+}
