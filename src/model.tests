@@ -114,3 +114,13 @@ pub fn AnySelection.selection(self, width: Int, height: Int) -> Selection {
 
   Selection { rectangles: @rectangles.map(each_one => each_one.rect()), mask }
 }
+
+// Returns the bytes of the image's PGM file.
+pub fn Image.pgm(self) -> List<u8> {
+  var bytes = copy "P5\n{@rows[0].size} {@rows.size}\n{@white}\n".bytes
+  for pixel in @rows.flatten() {
+    if @white > 255 { bytes.put_be16(pixel) } else { bytes.push(u8(pixel)) }
+  }
+
+  bytes
+}
