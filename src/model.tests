@@ -115,6 +115,18 @@ pub fn AnySelection.selection(self, width: Int, height: Int) -> Selection {
   Selection { rectangles: @rectangles.map(each_one => each_one.rect()), mask }
 }
 
+// Filters the whole image, and keeps the results that are chosen.
+pub fn Image.filtered_inside(self, stack: [Filter], chosen: [List<Bool>]) -> Image {
+  var image = @filtered(stack)
+  for y, row in chosen {
+    for x, is_chosen in row {
+      if not is_chosen { image.rows[y][x] = @rows[y][x] }
+    }
+  }
+
+  image
+}
+
 // Returns the bytes of the image's PGM file.
 pub fn Image.pgm(self) -> List<u8> {
   var bytes = copy "P5\n{@rows[0].size} {@rows.size}\n{@white}\n".bytes

@@ -1,0 +1,63 @@
+// Runs a job's steps on all of its workers. It reads the canvas, and writes only to a draft.
+import cores
+import io
+import ./geometry { Rect }
+import ./job { Job }
+import ./patch { Patch }
+import ./pgm { Layout }
+import ./plan { Pass, TooLittleMemory }
+import ./workspace { Workspace }
+
+// `draft` starts as a copy of `canvas`, so they have the same layout.
+pub data Files { layout: Layout, canvas: read io.File, draft: read io.File }
+
+// What a job's plan adds up to.
+pub data Survey { passes: Int = 0, finished_tiles: Int = 0, peak_bytes: Int = 0 }
+
+// Plans the whole job without running it, and fails if it wouldn't fit in its memory limit.
+pub fn survey(job: Job) -> Survey {
+  var total = Survey {}
+  plan.each_pass(job, pass => {
+    total.passes += 1
+    total.finished_tiles += pass.steps.sum(step => {
+      if step.stage == job.stack.size { step.tiles.size } else { 0 }
+    })
+
+    total.peak_bytes = max(total.peak_bytes, pass.peak_bytes)
+  })
+
+  if total.peak_bytes > job.memory_limit { fail TooLittleMemory { needed_bytes: total.peak_bytes } }
+  total
+}
+
+// Makes a tile of the last stage, and writes its selected pixels to the draft.
+fn finish_tile(job: Job, files: Files, workspace: Workspace, area: Rect) -> Patch {
+  var tile = files.layout.read_area(files.canvas, area)
+  job.selection.paint(edit tile, workspace.make_tile(job.stack.size, area))
+  files.layout.write_patch(files.draft, tile)
+  tile
+}
+
+fn run_pass(job: Job, files: Files, pass: Pass) {
+  require pass.peak_bytes <= job.memory_limit
+
+  var workspace = Workspace(job.grid, job.stack, files.layout.white)
+  for step in pass.steps {
+    tiles = cores.map(step.tiles, area => {
+      if step.stage == 0 { return files.layout.read_area(files.canvas, area) }
+      if step.stage < job.stack.size { return workspace.make_tile(step.stage, area) }
+      finish_tile(job, files, workspace, area)
+    })
+
+    for area in step.freed { workspace.free(step.stage - 1, area) }
+    if step.stage < job.stack.size {
+      for tile in take tiles { workspace.keep(step.stage, tile) }
+    }
+  }
+}
+
+// Runs a job that has passed its survey.
+pub fn run(job: Job, files: Files) {
+  cores.at_most(job.workers)
+  plan.each_pass(job, pass => run_pass(job, files, pass))
+}

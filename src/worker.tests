@@ -1,0 +1,55 @@
+import system { FakeDisk }
+import ./geometry { Grid }
+import ./model { AnyImage, AnyRect, AnySelection, AnyStack, Image, Side }
+import ./pgm
+
+with Fs, Disk, FileInfo, FileControl = FakeDisk.new()
+
+type FewWorkers = Int where 1 <= it <= 3
+
+// Returns the draft that the job leaves.
+fn run_on(image: Image, job: Job) -> List<u8> {
+  io.save("canvas", image.pgm())
+  io.save("draft", image.pgm())
+  canvas = io.open("canvas")
+  draft = io.open_to_write("draft")
+  run(job, Files { layout: pgm.read_layout(canvas), canvas, draft })
+  draft.read_all()
+}
+
+// Raises the job's memory limit until it's accepted.
+fn with_enough_memory(take job: Job) -> Job {
+  loop {
+    _ = survey(job) catch e {
+      expect e.needed_bytes > job.memory_limit
+      job.memory_limit = e.needed_bytes
+      continue
+    }
+
+    return job
+  }
+}
+
+test "the draft matches the whole image, whatever the tile size, view, memory and workers" (
+  sample: AnyImage,
+  any_stack: AnyStack,
+  any_selection: AnySelection,
+  tile_size: Side,
+  view: AnyRect?,
+  memory_limit: u32,
+  workers: FewWorkers,
+) {
+  (image, stack) = (sample.image(), any_stack.map(filter => filter.filter()))
+  job = with_enough_memory(Job {
+    grid: Grid { width: sample.width, height: sample.height, tile_size },
+    stack,
+    selection: any_selection.selection(sample.width, sample.height),
+    view: view?.rect(),
+    memory_limit,
+    workers,
+  })
+
+  expect survey(job).peak_bytes <= job.memory_limit
+  chosen = any_selection.chosen(sample.width, sample.height)
+  expect run_on(image, job) == image.filtered_inside(stack, chosen).pgm()
+}
