@@ -14,6 +14,12 @@ pub data Pass { region: Rect, is_visible: Bool, steps: List<Step>, peak_bytes: I
 
 pub data TooLittleMemory { needed_bytes: Int }
 
+pub TooLittleMemory is Shown {
+  fn text(self) -> LogLine {
+    "this job needs at least --memory {@needed_bytes.ceil_div(1024)}K"
+  }
+}
+
 // A region's edges never divide a tile's selected pixels, so each tile is finished by one pass.
 data Region { area: Rect, is_visible: Bool }
 

@@ -1,0 +1,78 @@
+// The canvas on disk. It's never written in place: a change is made in a draft, and one rename puts
+// that in the canvas's place.
+import io
+import ./pgm { Layout }
+
+const chunk_size = 256 * 1024
+
+pub table Refusal | message: LogLine {
+  not_a_file      | "the canvas has to be a regular file, and not a link"
+  changed         | "another program changed the canvas while this one was running"
+}
+
+pub Refusal is Shown {
+  fn text(self) -> LogLine { @message }
+}
+
+// An open canvas, which no other run of this program changes meanwhile.
+pub type Canvas {
+  pub readonly file: io.File,
+  pub readonly layout: Layout,
+  opened_as: io.Stat,
+  lock: io.Lock,
+}
+
+// This is beside the canvas, so that a draft in it is on the same disk.
+pub fn work_folder(path: Path) -> Path { "{path}.tilejob" }
+
+fn draft_path(path: Path) -> Path { "{work_folder(path)}/draft" }
+
+// A rename would replace a link itself, or a file that this user may not write, so both are
+// refused.
+fn check_replaceable(path: Path) {
+  if io.stat_no_follow(path) is some(stat) and stat.kind is not :file { fail Refusal.not_a_file }
+  _ = pgm.read_layout(io.open_to_write(path, create: false))
+}
+
+// Waits until any other run has finished with the canvas.
+pub fn open(path: Path) -> Canvas {
+  check_replaceable(path)
+  io.make_folders(work_folder(path))
+  lock = io.lock("{work_folder(path)}/")
+
+  file = io.open(path)
+  opened_as = file.stat()
+  layout = pgm.read_layout(file)
+  Canvas { file, layout, opened_as, lock }
+}
+
+// Copies `size` bytes from one file to another.
+pub fn copy_bytes(from: io.File, from_at: Int, to: io.File, to_at: Int, size: Int) {
+  var buffer = List.filled(min(size, chunk_size), u8(0))
+  for done in 0..size by chunk_size {
+    edit chunk = buffer[..min(size - done, chunk_size)]
+    if from.read_at(from_at + done, edit chunk) < chunk.size { fail from.error(:changed) }
+    to.write_at(to_at + done, chunk)
+  }
+}
+
+// Returns a copy of the canvas, with the same permissions.
+pub fn Canvas.new_draft(self, path: Path) -> io.File {
+  discard_draft(path)  // A run that was killed may have left one.
+  draft = io.create_new(draft_path(path), replacing: path)
+  copy_bytes(@file, 0, draft, 0, @opened_as.size)
+  draft
+}
+
+pub fn discard_draft(path: Path) { io.remove(draft_path(path), durable: false) }
+
+// Puts the draft in the canvas's place. The rename comes last and doesn't sync, so that a failure
+// always means that the canvas is unchanged. Call `make_durable` next.
+pub fn Canvas.replace(self, path: Path, take draft: io.File) {
+  draft.sync()
+  draft.close()
+  if io.stat_no_follow(path) != @opened_as { fail Refusal.changed }
+  io.rename(draft_path(path), path, durable: false)
+}
+
+pub fn make_durable(path: Path) { io.sync_parent(path) }

@@ -1,0 +1,52 @@
+// The options that describe a job, and the job that they make for a given canvas.
+import cli
+import cores
+import settings
+import ./geometry { Grid, Length, Rect }
+import ./job { Job, Stack, Workers }
+import ./pgm { Layout }
+import ./selection { Selection }
+
+pub data ByteCount { bytes: Int }
+
+pub ByteCount is Shown, FromText {
+  misfit = "must be a size, such as 500K, 64M or 2G"
+
+  fn text(self) -> Text {
+    for (unit, size) in [("G", 1 << 30), ("M", 1 << 20), ("K", 1 << 10)] {
+      if @bytes % size == 0 { return "{@bytes / size}{unit}" }
+    }
+
+    "{@bytes}"
+  }
+
+  fn read(text: Str) -> ByteCount? {
+    ByteCount { bytes: try settings.SizeBase.binary.parse_size(text) }
+  }
+}
+
+pub data Options {
+  select: List<Rect>,  // select this rectangle, and repeat for more (default: the whole canvas)
+  tile: Length = 256,  // the width and height of a tile
+  memory: ByteCount = ByteCount { bytes: 256 << 20 },  // the most memory that the job may use
+  workers: Workers?,  // the most tiles to make at once (default: one for each core)
+}
+
+pub Options is cli.Cli { select as "--select X,Y,W,H", memory as "--memory SIZE" }
+
+pub table Problem  | message: LogLine {
+  nothing_selected | "no pixel of the canvas is selected"
+}
+
+pub Problem is Shown {
+  fn text(self) -> LogLine { @message }
+}
+
+pub fn Options.job(self, take stack: Stack, layout: Layout) -> Job {
+  grid = Grid { width: layout.width, height: layout.height, tile_size: @tile }
+  selection = Selection { rectangles: if @select.is_empty() { [grid.bounds()] } else { @select } }
+  if selection.bounds_in(grid.bounds()) is none { fail Problem.nothing_selected }
+
+  workers = min(@workers else cores.count(), cores.count())
+  Job { grid, stack, selection, view: none, memory_limit: @memory.bytes, workers }
+}
