@@ -15,3 +15,8 @@ pub data Job {
   memory_limit: Int,
   workers: Workers,
 }
+
+// Returns a rectangle that covers every pixel that the job may change.
+pub fn Job.selected_area(self) -> Rect {
+  @selection.bounds_in(@grid.bounds()) else panic("a request with nothing selected is refused")
+}

@@ -2,6 +2,7 @@
 import cli
 import io
 import ./canvas { Canvas }
+import ./history
 import ./job { Job, Stack }
 import ./request { Options }
 import ./worker
@@ -10,16 +11,31 @@ import ./worker
 // sharpen:RADIUS[:PERCENT], threshold:LEVEL and invert.
 type Command =
   | apply(canvas: cli.File, filters: Stack, Options)  // run the filters in order, as one change
+  | undo(canvas: cli.File)                            // take back the latest change
 
 Command is cli.Cli
 
 const exit_unchanged: u8 = 1
 const exit_changed_with_warning: u8 = 3
 
+// Files that are left behind do no harm, and the next run removes them.
+fn clean_up(remove: fn() fails io.Error) {
+  remove() catch e { Log.line("tilejob: couldn't clean up: {e}") }
+}
+
+fn discard_work(path: Path) {
+  clean_up(() => canvas.discard_draft(path))
+  clean_up(() => history.discard_unfinished(path))
+}
+
 fn filter_canvas(path: Path, opened: Canvas, job: Job) {
   draft = opened.new_draft(path)
   worker.run(job, worker.Files { layout: opened.layout, canvas: opened.file, draft })
-  opened.replace(path, draft)
+  record = history.add(path, opened, draft, job.selected_area())
+  opened.replace(path, draft) catch e {
+    clean_up(() => history.remove(path, record))
+    fail e
+  }
 }
 
 // If this fails, the canvas is unchanged.
@@ -28,19 +44,42 @@ fn apply(path: Path, take stack: Stack, options: Options) -> u8 {
   job = options.job(stack, opened.layout)
   _ = worker.survey(job)
   filter_canvas(path, opened, job) catch e {
-    canvas.discard_draft(path) catch left { Log.line("tilejob: couldn't clean up: {left}") }
+    discard_work(path)
     fail e
   }
 
-  confirm(path, "applied")
+  after_change(() => {
+    canvas.make_durable(path)
+    io.write_stdout("applied\n")
+  })
 }
 
-// Reports a change that has been made. Nothing that goes wrong now can be called a failure.
-fn confirm(path: Path, outcome: Str) -> u8 {
-  {
+// Returns the number of the record that it used.
+fn restore_canvas(path: Path, opened: Canvas) -> Int {
+  (draft, record) = history.draft_before_latest(path, opened)
+  opened.replace(path, draft)
+  record
+}
+
+// If this fails, the canvas is unchanged.
+fn undo(path: Path) -> u8 {
+  opened = canvas.open(path)
+  record = restore_canvas(path, opened) catch e {
+    discard_work(path)
+    fail e
+  }
+
+  after_change(() => {
     canvas.make_durable(path)
-    io.write_stdout("{outcome}\n")
-  } catch e {
+    history.remove(path, record)
+    io.write_stdout("undone\n")
+  })
+}
+
+// Runs what follows a change, and returns the exit code. Nothing that goes wrong now may look like
+// a failed job, since a caller would take that to mean that the canvas is unchanged.
+fn after_change(finish: fn() fails io.Error) -> u8 {
+  finish() catch e {
     return io.report(exit_changed_with_warning, "tilejob: the canvas was changed, but then: {e}")
   }
 
@@ -50,6 +89,7 @@ fn confirm(path: Path, outcome: Str) -> u8 {
 fn run(take command: Command) -> u8 {
   match take command {
     :apply(file, stack, options) => apply(file.path(), stack, options)
+    :undo(file) => undo(file.path())
   }
 }
 

@@ -2,7 +2,7 @@
 import server/scenarios {
   CommandResult, check_all_or_nothing, check_concurrent, read_file_bytes, run_command, write_file,
 }
-import ./model { AnyImage, AnyRect, AnySelection, AnyStack, Image, Side, noise }
+import ./model { AnyFilter, AnyImage, AnyRect, AnyStack, Image, Side, noise }
 
 fn with_canvas(image: Image, scene: fn()) {
   scenarios.run(main, autostart: false, () => {
@@ -91,14 +91,125 @@ test "a bad pixel in the last tile leaves the canvas as it was" with scenarios {
   })
 }
 
-test "a kill, a power cut or a failing disk leaves the old canvas or the new" with scenarios {
-  with_canvas(noise(3, 2, 255), () => {
-    check_all_or_nothing("apply c.pgm blur:1 --tile 2", ignored_files: ["c.pgm.tilejob/draft"])
+test "each undo takes back one job exactly" (sample: AnyImage, jobs: [(AnyFilter, AnyRect); 3])
+    with scenarios {
+  with_canvas(sample.image(), () => {
+    var earlier = List<List<u8>?>()
+    for (filter, area) in jobs {
+      before = read_file_bytes("c.pgm")
+      result = run_command("apply c.pgm {filter.filter()} --select={area.rect()} --tile 5")
+      if result != refused("no pixel of the canvas is selected") {
+        expect result.exit_code == 0
+        earlier.push(before)
+      }
+    }
+
+    for before in reverse earlier {
+      expect run_command("undo c.pgm") == CommandResult { stdout: "undone\n" }
+      expect read_file_bytes("c.pgm") == before
+    }
+
+    expect run_command("undo c.pgm") == refused("there's nothing to undo")
+    expect canvas_is(sample.image())
   })
 }
 
-test "two jobs on one canvas take turns" with scenarios {
-  with_canvas(noise(3, 2, 255), () => {
-    check_concurrent("apply c.pgm blur:1 --tile 2", "apply c.pgm threshold:128")
+test "jobs that cancel out or change nothing are still undone one by one" with scenarios {
+  image = noise(3, 2, 255)
+  with_canvas(image, () => {
+    for filter in ["invert", "invert", "blur:0", "invert"] {
+      expect run_command("apply c.pgm {filter}").exit_code == 0
+    }
+
+    for expected in [image, image, image.filtered([:invert]), image] {
+      expect run_command("undo c.pgm").exit_code == 0 and canvas_is(expected)
+    }
+
+    expect run_command("undo c.pgm") == refused("there's nothing to undo")
   })
+}
+
+test "undo doesn't discard another program's edit" with scenarios {
+  edited = noise(3, 2, 255, seed: 7)
+  with_canvas(noise(3, 2, 255), () => {
+    expect run_command("apply c.pgm invert").exit_code == 0
+    write_file("c.pgm", edited.pgm())
+    expect run_command("apply c.pgm blur:1").exit_code == 0
+    expect run_command("undo c.pgm").exit_code == 0
+    expect run_command("undo c.pgm")
+      == refused("another program has edited the canvas, and undoing would lose that edit")
+    expect canvas_is(edited)
+  })
+}
+
+test "a damaged record restores the exact canvas or nothing" (
+  position: u8,
+  is_in_pixels: Bool,
+  new_byte: u8?,
+) with scenarios {
+  image = noise(3, 2, 255)
+  with_canvas(image, () => {
+    expect run_command("apply c.pgm invert").exit_code == 0
+    var record = read_file_bytes("c.pgm.tilejob/undo-1") else panic("no record")
+    at = if is_in_pixels { record.size - 1 - position % 6 } else { Int(position) % 64 }
+    if new_byte is some(byte) { record[at] = byte } else { record.truncate(at) }
+    write_file("c.pgm.tilejob/undo-1", record)
+
+    exit_code = run_command("undo c.pgm").exit_code
+    expect (exit_code == 0 and canvas_is(image))
+      or (exit_code == 1 and canvas_is(image.filtered([:invert])))
+  })
+}
+
+table Change | command: Str {
+  blur       | "apply c.pgm blur:1 --tile 2"
+  threshold  | "apply c.pgm threshold:128"
+  undo       | "undo c.pgm"
+}
+
+// Starts with a canvas that has one change to undo.
+fn with_history(scene: fn()) {
+  with_canvas(noise(3, 2, 255), () => {
+    expect run_command("apply c.pgm invert").exit_code == 0
+    scene()
+  })
+}
+
+// A crash may leave these, and the next test shows that they do no harm.
+const work_files: List<Text> = ["draft", "unfinished-undo", "undo-1", "undo-2"]
+
+test "a kill, a power cut or a failing disk leaves the old canvas or the new" with scenarios {
+  command = each(Change.blur, Change.undo).command
+  with_history(() => {
+    check_all_or_nothing(command, ignored_files: work_files.map(name => "c.pgm.tilejob/{name}"))
+  })
+}
+
+test "whatever fails, the exit code tells what happened, and undo still works" with scenarios {
+  original = noise(3, 2, 255)
+  inverted = original.filtered([:invert])
+  (change, target) = each((Change.blur, inverted.filtered([:blur(1)])), (Change.undo, original))
+  with_history(() => {
+    var exit_code = 0
+    simulate(() => { exit_code = run_command(change.command).exit_code })
+    match exit_code {
+      0 => expect canvas_is(target)
+      1 => expect canvas_is(inverted)
+      3 | 137 | 143 => expect canvas_is(target) or canvas_is(inverted)
+      else => panic("exit code {exit_code}")
+    }
+
+    if change is :blur and canvas_is(target) { expect run_command("undo c.pgm").exit_code == 0 }
+    if not canvas_is(original) {
+      expect canvas_is(inverted) and run_command("undo c.pgm").exit_code == 0
+    }
+
+    expect canvas_is(original)
+    expect run_command("undo c.pgm") == refused("there's nothing to undo")
+  })
+}
+
+test "two runs on one canvas take turns" with scenarios {
+  (first, second) = (each(Change.blur, Change.undo), each(Change.threshold, Change.undo))
+  with_history(() => check_concurrent(first.command, second.command))
 }

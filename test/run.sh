@@ -31,5 +31,11 @@ expect_exit 1 apply link.pgm invert
 [ -L link.pgm ]
 cmp blurred art/c.pgm
 
+# The record of the old pixels is as private as the canvas, and brings them back.
+[ -n "$(find art/c.pgm.tilejob/undo-1 -perm 640)" ]
+expect_exit 0 undo art/c.pgm
+cmp original art/c.pgm
+[ -z "$(ls art/c.pgm.tilejob)" ]
+
 expect_exit 2 apply art/c.pgm smudge
 expect_exit 0 --help

@@ -1,0 +1,120 @@
+// The changes that can be undone, as the files undo-1, undo-2 and so on in a canvas's work folder.
+//
+// A record is saved before its change is made, and removed after it's undone. So a crash can leave
+// one too many, but never one too few, and the canvas's checksum shows which it was.
+import bytes { Bytes }
+import io
+import xxh
+import ./canvas { Canvas, copy_bytes, work_folder }
+import ./geometry { Rect }
+
+// A record's file has this in its first `head_size` bytes, and then the area's old pixels.
+// `before` and `after` are checksums of the whole canvas file.
+data Head { area: Rect, before: u64, after: u64 }
+
+Head is Bytes { is_saved = true }
+
+const head_size = 256
+
+data Record { number: Int, head: Head }
+
+pub type Problem = nothing_to_undo | edited_elsewhere | damaged(name: Text)
+
+pub Problem is Shown {
+  fn text(self) -> LogLine {
+    match self {
+      :nothing_to_undo => "there's nothing to undo"
+      :edited_elsewhere => "another program has edited the canvas, and undoing would lose that edit"
+      :damaged(name) => "{name}: this undo record is damaged"
+    }
+  }
+}
+
+fn record_path(path: Path, number: Int) -> Path { "{work_folder(path)}/undo-{number}" }
+fn unfinished_path(path: Path) -> Path { "{work_folder(path)}/unfinished-undo" }
+
+fn checksum(file: io.File) -> u64 {
+  var hash = xxh.Xxh64.new()
+  file.read_with(chunk => hash.add(chunk))
+  hash.digest()
+}
+
+// The head's first byte is the size of its encoding.
+fn Head.padded(self) -> List<u8> {
+  encoded = bytes.encode(self)
+  var head = concat([[u8(encoded.size)], encoded])
+  head.grow_to(head_size, 0)
+  head
+}
+
+fn read_head(file: io.File) -> Head? {
+  head = try file.read_exact(0, head_size)
+  bytes.try_decode<Head>(head[1..1 + Int(head[0])])
+}
+
+fn newest_record(path: Path) -> Record? {
+  names = io.list_names(work_folder(path))
+  number = try names.filter_map(name => name.strip_prefix("undo-")?.to_int()).max()
+  file = io.open(record_path(path, number))
+  Record { number, head: read_head(file) else fail Problem.damaged(file.name) }
+}
+
+// Returns the record of the canvas's latest change. It first removes one that a crash left behind,
+// whose change was never made or has been undone.
+fn latest_change(path: Path, canvas_checksum: u64) -> Record? {
+  record = try newest_record(path)
+  if canvas_checksum == record.head.after or canvas_checksum != record.head.before { return record }
+
+  // Otherwise a power cut could bring back the change without its record.
+  canvas.make_durable(path)
+  remove(path, record.number)
+  newest_record(path)
+}
+
+// Passes on the position and size in the canvas's file of each row of an area, and its position in
+// a record's.
+fn each_row<E>(opened: Canvas, area: Rect, visit: fn(Int, Int, Int) fails E) {
+  size = area.width() * opened.layout.pixel_size()
+  for y in area.top..area.bottom {
+    visit(opened.layout.offset(area.left, y), size, head_size + (y - area.top) * size)
+  }
+}
+
+// Saves what it takes to get from the draft back to the canvas, given that they differ only in
+// `area`. Returns the record's number.
+pub fn add(path: Path, opened: Canvas, draft: io.File, area: Rect) -> Int {
+  head = Head { area, before: checksum(opened.file), after: checksum(draft) }
+  number = 1 + (latest_change(path, head.before)?.number else 0)
+
+  discard_unfinished(path)
+  file = io.create_new(unfinished_path(path), replacing: path)  // It's as private as the canvas.
+  file.write_at(0, head.padded())
+  each_row(opened, area, (at, size, saved_at) => copy_bytes(opened.file, at, file, saved_at, size))
+  file.sync()
+  file.close()
+  io.rename_new(unfinished_path(path), record_path(path, number))
+  number
+}
+
+// Returns a draft of the canvas as it was before its latest change, and that record's number.
+pub fn draft_before_latest(path: Path, opened: Canvas) -> (io.File, Int) {
+  canvas_checksum = checksum(opened.file)
+  record = latest_change(path, canvas_checksum) else fail Problem.nothing_to_undo
+  if canvas_checksum != record.head.after { fail Problem.edited_elsewhere }
+
+  file = io.open(record_path(path, record.number))
+  area = record.head.area
+  if not opened.layout.bounds().covers(area)
+      or file.size() != head_size + area.size() * opened.layout.pixel_size() {
+    fail Problem.damaged(file.name)
+  }
+
+  draft = opened.new_draft(path)
+  each_row(opened, area, (at, size, saved_at) => copy_bytes(file, saved_at, draft, at, size))
+  if checksum(draft) != record.head.before { fail Problem.damaged(file.name) }
+  (draft, record.number)
+}
+
+pub fn remove(path: Path, number: Int) { io.remove(record_path(path, number)) }
+
+pub fn discard_unfinished(path: Path) { io.remove(unfinished_path(path), durable: false) }
