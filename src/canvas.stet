@@ -1,6 +1,7 @@
 // The canvas on disk. It's never written in place: a change is made in a draft, and one rename puts
 // that in the canvas's place.
 import io
+import ./cancel
 import ./pgm { Layout }
 
 const chunk_size = 256 * 1024
@@ -50,6 +51,7 @@ pub fn open(path: Path) -> Canvas {
 pub fn copy_bytes(from: io.File, from_at: Int, to: io.File, to_at: Int, size: Int) {
   var buffer = List.filled(min(size, chunk_size), u8(0))
   for done in 0..size by chunk_size {
+    cancel.check()
     edit chunk = buffer[..min(size - done, chunk_size)]
     if from.read_at(from_at + done, edit chunk) < chunk.size { fail from.error(:changed) }
     to.write_at(to_at + done, chunk)
@@ -71,6 +73,7 @@ pub fn discard_draft(path: Path) { io.remove(draft_path(path), durable: false) }
 pub fn Canvas.replace(self, path: Path, take draft: io.File) {
   draft.sync()
   draft.close()
+  cancel.check()
   if io.stat_no_follow(path) != @opened_as { fail Refusal.changed }
   io.rename(draft_path(path), path, durable: false)
 }

@@ -5,6 +5,7 @@
 import bytes { Bytes }
 import io
 import xxh
+import ./cancel
 import ./canvas { Canvas, copy_bytes, work_folder }
 import ./geometry { Rect }
 
@@ -35,7 +36,11 @@ fn unfinished_path(path: Path) -> Path { "{work_folder(path)}/unfinished-undo" }
 
 fn checksum(file: io.File) -> u64 {
   var hash = xxh.Xxh64.new()
-  file.read_with(chunk => hash.add(chunk))
+  file.read_with(chunk => {
+    cancel.check()
+    hash.add(chunk)
+  })
+
   hash.digest()
 }
 

@@ -1,6 +1,8 @@
 // tilejob: applies a stack of filters to a canvas, tile by tile, as one change.
 import cli
 import io
+import sockets
+import tasks
 import ./canvas { Canvas }
 import ./history
 import ./job { Job, Stack }
@@ -15,12 +17,15 @@ type Command =
 
 Command is cli.Cli
 
+// After a signal, the workers have this long to finish their tiles before the program is killed.
+const grace_period = 1m
+
 const exit_unchanged: u8 = 1
 const exit_changed_with_warning: u8 = 3
 
 // Files that are left behind do no harm, and the next run removes them.
 fn clean_up(remove: fn() fails io.Error) {
-  remove() catch e { Log.line("tilejob: couldn't clean up: {e}") }
+  tasks.uncanceled(forever, remove) catch e { Log.line("tilejob: couldn't clean up: {e}") }
 }
 
 fn discard_work(path: Path) {
@@ -76,10 +81,10 @@ fn undo(path: Path) -> u8 {
   })
 }
 
-// Runs what follows a change, and returns the exit code. Nothing that goes wrong now may look like
-// a failed job, since a caller would take that to mean that the canvas is unchanged.
+// Runs what follows a change, and returns the exit code. It's too late to cancel, and nothing that
+// goes wrong may look like a failed job, since that tells a caller that the canvas is unchanged.
 fn after_change(finish: fn() fails io.Error) -> u8 {
-  finish() catch e {
+  tasks.uncanceled(forever, finish) catch e {
     return io.report(exit_changed_with_warning, "tilejob: the canvas was changed, but then: {e}")
   }
 
@@ -95,5 +100,17 @@ fn run(take command: Command) -> u8 {
 
 fn main() -> u8 {
   command = cli.read<Command>("tilejob") catch e { return cli.report(e) }
-  run(command) catch e { io.report(exit_unchanged, "tilejob: {e}") }
+  (exit_code, received) = sockets.until_signal([:int, :term, :hup], grace_period, () => {
+    run(command) catch e {
+      if tasks.is_canceled() {
+        io.report(exit_unchanged, "tilejob: canceled, and the canvas is unchanged")
+      } else {
+        io.report(exit_unchanged, "tilejob: {e}")
+      }
+    }
+  })
+
+  // Shells expect a canceled program to end by its signal. One that came too late is ignored.
+  if exit_code == exit_unchanged and received is some(signal) { Signals.exit_with_signal(signal) }
+  exit_code
 }

@@ -1,6 +1,8 @@
 // These tests run the real main on a simulated machine.
+import unix
 import server/scenarios {
-  CommandResult, check_all_or_nothing, check_concurrent, read_file_bytes, run_command, write_file,
+  CommandResult, check_all_or_nothing, check_concurrent, read_file_bytes, run_command,
+  set_disk_fault, start_command, wait, write_file,
 }
 import ./model { AnyFilter, AnyImage, AnyRect, AnyStack, Image, Side, noise }
 
@@ -194,8 +196,8 @@ test "whatever fails, the exit code tells what happened, and undo still works" w
     simulate(() => { exit_code = run_command(change.command).exit_code })
     match exit_code {
       0 => expect canvas_is(target)
-      1 => expect canvas_is(inverted)
-      3 | 137 | 143 => expect canvas_is(target) or canvas_is(inverted)
+      1 | 143 => expect canvas_is(inverted)
+      3 | 137 => expect canvas_is(target) or canvas_is(inverted)
       else => panic("exit code {exit_code}")
     }
 
@@ -206,6 +208,38 @@ test "whatever fails, the exit code tells what happened, and undo still works" w
 
     expect canvas_is(original)
     expect run_command("undo c.pgm") == refused("there's nothing to undo")
+  })
+}
+
+fn work_folder_contents() -> List<List<u8>?> {
+  work_files.map(name => read_file_bytes("c.pgm.tilejob/{name}"))
+}
+
+// Every sync takes a second, so the signal comes during each of them in turn.
+test "a signal cancels a change without a trace, or comes too late to matter" with scenarios {
+  (signal, signal_code) = each((unix.SignalKind.int, 130), (unix.SignalKind.term, 143))
+  original = noise(3, 2, 255)
+  inverted = original.filtered([:invert])
+  (change, target) = each((Change.blur, inverted.filtered([:blur(1)])), (Change.undo, original))
+  with_history(() => {
+    before = work_folder_contents()
+    set_disk_fault(:slow(1s))
+    for seconds in 0..20 {
+      process = start_command(change.command)
+      wait(1s * seconds + 500ms)
+      process.signal(signal)
+      exit_code = process.wait_for_exit(1m)
+      if exit_code == 0 {
+        expect seconds >= 2 and canvas_is(target) and process.stderr() == ""
+        return
+      }
+
+      expect exit_code == signal_code
+      expect process.stderr() == "tilejob: canceled, and the canvas is unchanged\n"
+      expect canvas_is(inverted) and work_folder_contents() == before
+    }
+
+    panic("the change never finished")
   })
 }
 

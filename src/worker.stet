@@ -1,6 +1,7 @@
 // Runs a job's steps on all of its workers. It reads the canvas, and writes only to a draft.
 import cores
 import io
+import ./cancel
 import ./geometry { Rect }
 import ./job { Job }
 import ./patch { Patch }
@@ -18,6 +19,7 @@ pub data Survey { passes: Int = 0, finished_tiles: Int = 0, peak_bytes: Int = 0 
 pub fn survey(job: Job) -> Survey {
   var total = Survey {}
   plan.each_pass(job, pass => {
+    cancel.check()
     total.passes += 1
     total.finished_tiles += pass.steps.sum(step => {
       if step.stage == job.stack.size { step.tiles.size } else { 0 }
@@ -44,6 +46,7 @@ fn run_pass(job: Job, files: Files, pass: Pass) {
   var workspace = Workspace(job.grid, job.stack, files.layout.white)
   for step in pass.steps {
     tiles = cores.map(step.tiles, area => {
+      cancel.check()
       if step.stage == 0 { return files.layout.read_area(files.canvas, area) }
       if step.stage < job.stack.size { return workspace.make_tile(step.stage, area) }
       finish_tile(job, files, workspace, area)

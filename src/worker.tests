@@ -20,7 +20,7 @@ fn run_on(image: Image, job: Job) -> List<u8> {
 // Raises the job's memory limit until it's accepted.
 fn with_enough_memory(take job: Job) -> Job {
   loop {
-    _ = survey(job) catch e {
+    _ = survey(job) catch TooLittleMemory(e) {
       expect e.needed_bytes > job.memory_limit
       job.memory_limit = e.needed_bytes
       continue
