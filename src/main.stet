@@ -6,6 +6,7 @@ import tasks
 import ./canvas { Canvas }
 import ./history
 import ./job { Job, Stack }
+import ./report
 import ./request { Options }
 import ./worker
 
@@ -34,8 +35,14 @@ fn discard_work(path: Path) {
 }
 
 fn filter_canvas(path: Path, opened: Canvas, job: Job) {
+  var progress = report.Progress { total: worker.survey(job).finished_tiles }
   draft = opened.new_draft(path)
-  worker.run(job, worker.Files { layout: opened.layout, canvas: opened.file, draft })
+  files = worker.Files { layout: opened.layout, canvas: opened.file, draft }
+  worker.run(job, files, (tiles, are_visible) => {
+    if are_visible { report.previews(opened.layout, tiles) }
+    progress.add_finished(tiles.size)
+  })
+
   record = history.add(path, opened, draft, job.selected_area())
   opened.replace(path, draft) catch e {
     clean_up(() => history.remove(path, record))
@@ -47,7 +54,6 @@ fn filter_canvas(path: Path, opened: Canvas, job: Job) {
 fn apply(path: Path, take stack: Stack, options: Options) -> u8 {
   opened = canvas.open(path)
   job = options.job(stack, opened.layout)
-  _ = worker.survey(job)
   filter_canvas(path, opened, job) catch e {
     discard_work(path)
     fail e

@@ -1,10 +1,12 @@
 // These tests run the real main on a simulated machine.
+import codec
 import unix
 import server/scenarios {
   CommandResult, check_all_or_nothing, check_concurrent, read_file_bytes, run_command,
   set_disk_fault, start_command, wait, write_file,
 }
-import ./model { AnyFilter, AnyImage, AnyRect, AnyStack, Image, Side, noise }
+import ./geometry { Rect }
+import ./model { AnyFilter, AnyImage, AnyRect, AnySelection, AnyStack, Image, Side, noise }
 
 fn with_canvas(image: Image, scene: fn()) {
   scenarios.run(main, autostart: false, () => {
@@ -22,7 +24,7 @@ fn refused(message: Str) -> CommandResult {
 test "filters run in order, and only the selection changes" with scenarios {
   with_canvas(Image { rows: [[0, 0, 90, 0, 0]], white: 100 }, () => {
     expect run_command("apply c.pgm blur:1 invert --select 2,0,9,9 --tile 2")
-      == CommandResult { stdout: "applied\n" }
+      == CommandResult { stdout: "progress 100%\napplied\n" }
     expect canvas_is(Image { rows: [[0, 0, 70, 70, 100]], white: 100 })
   })
 }
@@ -37,6 +39,66 @@ test "the canvas matches the whole image filtered in one pass" (
     words = stack.map(filter => filter.text()).join(" ")
     expect run_command("apply c.pgm {words} --tile {tile_size}").exit_code == 0
     expect canvas_is(sample.image().filtered(stack))
+  })
+}
+
+// Returns the area and the PGM file of a line that's a preview.
+fn preview_in(line: Str) -> (Rect, List<u8>)? {
+  ["preview", area, encoded] = line.split(' ').list() else return none
+  (try Rect.read(area), try codec.from_base64(encoded))
+}
+
+test "visible tiles are finished and previewed before the others" with scenarios {
+  with_canvas(Image { rows: [[0, 0, 90, 0, 0, 0, 0, 9]], white: 100 }, () => {
+    expect run_command("apply c.pgm blur:1 --tile 2 --view 3,0,1,1").stdout.lines() == [
+      "preview 2,0,2,1 {codec.base64(Image { rows: [[30, 30]], white: 100 }.pgm())}",
+      "progress 25%",
+      "progress 50%",
+      "progress 100%",
+      "applied",
+    ]
+  })
+}
+
+test "previews show the final pixels of all that's selected and in view" (
+  sample: AnyImage,
+  filter: AnyFilter,
+  selected: [AnyRect; 2],
+  view: AnyRect,
+  tile_size: Side,
+) with scenarios {
+  selection = AnySelection { rectangles: [selected[0], selected[1]], mask_seed: none }
+  chosen = selection.chosen(sample.width, sample.height)
+  expected = sample.image().filtered_inside([filter.filter()], chosen)
+  with_canvas(sample.image(), () => {
+    options = "--select={selected[0].rect()} --select={selected[1].rect()} --view={view.rect()}"
+    result = run_command("apply c.pgm {filter.filter()} {options} --tile {tile_size}")
+    expect canvas_is(expected)
+
+    previews = result.stdout.lines().filter_map(preview_in)
+    for (area, file) in previews {
+      rows = expected.rows[area.top..area.bottom].map(row => copy row[area.left..area.right])
+      expect file == Image { rows, white: expected.white }.pgm()
+    }
+
+    for y, row in chosen {
+      for x, is_chosen in row {
+        if is_chosen and view.rect().has(x, y) {
+          expect previews.any(((area, _)) => area.has(x, y))
+        }
+      }
+    }
+  })
+}
+
+test "a job whose reader has gone away stops, and changes nothing" with scenarios {
+  image = noise(4, 4, 255)
+  with_canvas(image, () => {
+    set_disk_fault(:slow(1s))
+    process = start_command("apply c.pgm invert")
+    process.close_output()
+    expect process.wait_for_exit(1m) == 1
+    expect canvas_is(image) and read_file_bytes("c.pgm.tilejob/draft") is none
   })
 }
 

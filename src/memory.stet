@@ -41,6 +41,9 @@ fn scratch_bytes(job: Job, stage: Size, tile: Rect) -> Int {
   filtering + if stage == job.stack.size { patch_bytes(tile) + file_row } else { 0 }
 }
 
+// A preview is held as a PGM file, as base64 and as a line of output.
+fn preview_bytes(tile: Rect) -> Int { 4 * patch_bytes(tile) }
+
 // Returns the most that the steps' tiles and the workers' scratch space take at once.
 pub fn tile_bytes(job: Job, steps: [Step]) -> Int {
   var live = 0, peak = 0
@@ -48,6 +51,9 @@ pub fn tile_bytes(job: Job, steps: [Step]) -> Int {
     made = step.tiles.sum(patch_bytes)
     scratch = step.tiles.map(tile => scratch_bytes(job, step.stage, tile)).sorted()
     peak = max(peak, live + made + scratch.last_items(job.workers).sum())
+    if step.stage == job.stack.size and job.view is not none {
+      for tile in step.tiles { peak = max(peak, live + made + preview_bytes(tile)) }
+    }
 
     // Finished tiles go to the disk, so they aren't kept.
     if step.stage < job.stack.size { live += made }

@@ -127,3 +127,11 @@ pub fn Layout.write_patch(self, file: io.File, patch: Patch) {
     file.write_at(@offset(patch.area.left, patch.area.top + y), @encode_row(row))
   }
 }
+
+// Returns a patch as a PGM file of its own.
+pub fn Layout.encode(self, patch: Patch) -> List<u8> {
+  var bytes = copy "P5\n{patch.area.width()} {patch.area.height()}\n{@white}\n".bytes
+  bytes.reserve(patch.area.size() * @pixel_size())
+  for row in patch.rows { bytes.extend(@encode_row(row)) }
+  bytes
+}

@@ -27,12 +27,15 @@ pub ByteCount is Shown, FromText {
 
 pub data Options {
   select: List<Rect>,  // select this rectangle, and repeat for more (default: the whole canvas)
+  view: Rect?,  // do the tiles under this rectangle first, and print a preview of each
   tile: Length = 256,  // the width and height of a tile
   memory: ByteCount = ByteCount { bytes: 256 << 20 },  // the most memory that the job may use
   workers: Workers?,  // the most tiles to make at once (default: one for each core)
 }
 
-pub Options is cli.Cli { select as "--select X,Y,W,H", memory as "--memory SIZE" }
+pub Options is cli.Cli {
+  select as "--select X,Y,W,H", view as "--view X,Y,W,H", memory as "--memory SIZE"
+}
 
 pub table Problem  | message: LogLine {
   nothing_selected | "no pixel of the canvas is selected"
@@ -48,5 +51,5 @@ pub fn Options.job(self, take stack: Stack, layout: Layout) -> Job {
   if selection.bounds_in(grid.bounds()) is none { fail Problem.nothing_selected }
 
   workers = min(@workers else cores.count(), cores.count())
-  Job { grid, stack, selection, view: none, memory_limit: @memory.bytes, workers }
+  Job { grid, stack, selection, view: @view, memory_limit: @memory.bytes, workers }
 }

@@ -40,7 +40,7 @@ fn finish_tile(job: Job, files: Files, workspace: Workspace, area: Rect) -> Patc
   tile
 }
 
-fn run_pass(job: Job, files: Files, pass: Pass) {
+fn run_pass<E>(job: Job, files: Files, pass: Pass, on_finished: fn([Patch], Bool) fails E) {
   require pass.peak_bytes <= job.memory_limit
 
   var workspace = Workspace(job.grid, job.stack, files.layout.white)
@@ -55,12 +55,15 @@ fn run_pass(job: Job, files: Files, pass: Pass) {
     for area in step.freed { workspace.free(step.stage - 1, area) }
     if step.stage < job.stack.size {
       for tile in take tiles { workspace.keep(step.stage, tile) }
+    } else {
+      on_finished(tiles, pass.is_visible)
     }
   }
 }
 
-// Runs a job that has passed its survey.
-pub fn run(job: Job, files: Files) {
+// Runs a job that has passed its survey. `on_finished` gets each batch of finished tiles, and
+// whether they're visible.
+pub fn run<E>(job: Job, files: Files, on_finished: fn([Patch], Bool) fails E) {
   cores.at_most(job.workers)
-  plan.each_pass(job, pass => run_pass(job, files, pass))
+  plan.each_pass(job, pass => run_pass(job, files, pass, on_finished))
 }

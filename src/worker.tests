@@ -13,7 +13,7 @@ fn run_on(image: Image, job: Job) -> List<u8> {
   io.save("draft", image.pgm())
   canvas = io.open("canvas")
   draft = io.open_to_write("draft")
-  run(job, Files { layout: pgm.read_layout(canvas), canvas, draft })
+  run(job, Files { layout: pgm.read_layout(canvas), canvas, draft }, (_, _) => {})
   draft.read_all()
 }
 
