@@ -42,6 +42,33 @@ test "the canvas matches the whole image filtered in one pass" (
   })
 }
 
+test "a mask selects the pixels that aren't black, along with any rectangles" with scenarios {
+  with_canvas(Image { rows: [[1, 2, 3], [4, 5, 6]], white: 9 }, () => {
+    write_file("mask.pgm", Image { rows: [[0, 1, 0], [300, 0, 0]], white: 300 }.pgm())
+    expect run_command("apply c.pgm invert --mask mask.pgm --tile 2").exit_code == 0
+    expect canvas_is(Image { rows: [[1, 7, 3], [5, 5, 6]], white: 9 })
+    expect run_command("apply c.pgm threshold:1 --mask mask.pgm --select 2,1,1,1").exit_code == 0
+    expect canvas_is(Image { rows: [[1, 9, 3], [9, 5, 9]], white: 9 })
+    expect run_command("undo c.pgm").exit_code == 0
+    expect canvas_is(Image { rows: [[1, 7, 3], [5, 5, 6]], white: 9 })
+  })
+}
+
+test "a mask that's empty, the wrong size or over the memory limit is refused" with scenarios {
+  image = noise(2, 1, 255)
+  with_canvas(image, () => {
+    write_file("black.pgm", Image { rows: [[0, 0]], white: 1 }.pgm())
+    write_file("tall.pgm", Image { rows: [[1], [1]], white: 1 }.pgm())
+    expect run_command("apply c.pgm invert --mask black.pgm")
+      == refused("no pixel of the canvas is selected")
+    expect run_command("apply c.pgm invert --mask tall.pgm")
+      == refused("the mask has to be the same size as the canvas")
+    expect run_command("apply c.pgm invert --mask black.pgm --memory 10")
+      == refused("this job needs at least --memory 1K")
+    expect canvas_is(image)
+  })
+}
+
 // Returns the area and the PGM file of a line that's a preview.
 fn preview_in(line: Str) -> (Rect, List<u8>)? {
   ["preview", area, encoded] = line.split(' ').list() else return none

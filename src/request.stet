@@ -1,11 +1,15 @@
 // The options that describe a job, and the job that they make for a given canvas.
 import cli
 import cores
+import io
 import settings
+import ./cancel
 import ./geometry { Grid, Length, Rect }
 import ./job { Job, Stack, Workers }
+import ./memory
 import ./pgm { Layout }
-import ./selection { Selection }
+import ./plan { TooLittleMemory }
+import ./selection { Mask, Selection }
 
 pub data ByteCount { bytes: Int }
 
@@ -27,6 +31,7 @@ pub ByteCount is Shown, FromText {
 
 pub data Options {
   select: List<Rect>,  // select this rectangle, and repeat for more (default: the whole canvas)
+  mask: cli.File?,  // select the pixels that aren't black in this PGM file
   view: Rect?,  // do the tiles under this rectangle first, and print a preview of each
   tile: Length = 256,  // the width and height of a tile
   memory: ByteCount = ByteCount { bytes: 256 << 20 },  // the most memory that the job may use
@@ -39,15 +44,41 @@ pub Options is cli.Cli {
 
 pub table Problem  | message: LogLine {
   nothing_selected | "no pixel of the canvas is selected"
+  mask_size        | "the mask has to be the same size as the canvas"
 }
 
 pub Problem is Shown {
   fn text(self) -> LogLine { @message }
 }
 
+fn read_mask(path: Path, grid: Grid, memory_limit: Int) -> Mask {
+  file = io.open(path)
+  layout = pgm.read_layout(file)
+  if layout.bounds() != grid.bounds() { fail Problem.mask_size }
+
+  needed_bytes = memory.mask_bytes(grid)
+  if needed_bytes > memory_limit { fail TooLittleMemory { needed_bytes } }
+
+  var mask = Mask()
+  for y in 0..grid.height {
+    cancel.check()
+    mask.add_row(layout.read_area(file, Rect { ..grid.bounds(), top: y, bottom: y + 1 }).rows[0])
+  }
+
+  mask
+}
+
+fn Options.selection(self, grid: Grid) -> Selection {
+  if @mask is some(file) {
+    return Selection { rectangles: @select, mask: read_mask(file.path(), grid, @memory.bytes) }
+  }
+
+  Selection { rectangles: if @select.is_empty() { [grid.bounds()] } else { @select } }
+}
+
 pub fn Options.job(self, take stack: Stack, layout: Layout) -> Job {
   grid = Grid { width: layout.width, height: layout.height, tile_size: @tile }
-  selection = Selection { rectangles: if @select.is_empty() { [grid.bounds()] } else { @select } }
+  selection = @selection(grid)
   if selection.bounds_in(grid.bounds()) is none { fail Problem.nothing_selected }
 
   workers = min(@workers else cores.count(), cores.count())
