@@ -6,6 +6,8 @@ import tasks
 import ./canvas { Canvas }
 import ./history
 import ./job { Job, Stack }
+import ./pgm
+import ./plan
 import ./report
 import ./request { Options }
 import ./worker
@@ -14,7 +16,9 @@ import ./worker
 // sharpen:RADIUS[:PERCENT], threshold:LEVEL and invert.
 type Command =
   | apply(canvas: cli.File, filters: Stack, Options)  // run the filters in order, as one change
-  | undo(canvas: cli.File)                            // take back the latest change
+  // show the tiles and memory that apply would use
+  | plan(canvas: cli.File, filters: Stack, Options)
+  | undo(canvas: cli.File)  // take back the latest change
 
 Command is cli.Cli
 
@@ -35,7 +39,7 @@ fn discard_work(path: Path) {
 }
 
 fn filter_canvas(path: Path, opened: Canvas, job: Job) {
-  var progress = report.Progress { total: worker.survey(job).finished_tiles }
+  var progress = report.Progress { total: worker.survey(job) }
   draft = opened.new_draft(path)
   files = worker.Files { layout: opened.layout, canvas: opened.file, draft }
   worker.run(job, files, (tiles, are_visible) => {
@@ -97,9 +101,17 @@ fn after_change(finish: fn() fails io.Error) -> u8 {
   0
 }
 
+fn show_plan(path: Path, take stack: Stack, options: Options) -> u8 {
+  job = options.job(stack, pgm.read_layout(io.open(path)))
+  _ = worker.survey(job)
+  plan.each_pass(job, pass => report.planned_pass(job, pass))
+  0
+}
+
 fn run(take command: Command) -> u8 {
   match take command {
     :apply(file, stack, options) => apply(file.path(), stack, options)
+    :plan(file, stack, options) => show_plan(file.path(), stack, options)
     :undo(file) => undo(file.path())
   }
 }

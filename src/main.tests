@@ -171,6 +171,25 @@ test "a refusal names the least memory that will do" with scenarios {
   })
 }
 
+test "plan shows the neighbors that each stage needs, and changes nothing" with scenarios {
+  image = noise(40, 40, 255)
+  with_canvas(image, () => {
+    options = "--tile 10 --select 10,10,20,10 --view 0,0,20,20 --workers 1"
+    expect run_command("plan c.pgm blur:8 sharpen:3 {options}").stdout.lines() == [
+      "visible pass using 28K",
+      "  sharpen:3:100: 1 tile in 10,10,10,10",
+      "  blur:8: 9 tiles in 7,7,16,16",
+      "  read: 16 tiles in 0,0,31,31",
+      "pass using 27K",
+      "  sharpen:3:100: 1 tile in 20,10,10,10",
+      "  blur:8: 9 tiles in 17,7,16,16",
+      "  read: 16 tiles in 9,0,31,31",
+    ]
+
+    expect canvas_is(image)
+  })
+}
+
 test "a bad pixel in the last tile leaves the canvas as it was" with scenarios {
   var image = noise(9, 9, 100)
   image.rows[8][8] = 101

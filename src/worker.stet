@@ -12,24 +12,18 @@ import ./workspace { Workspace }
 // `draft` starts as a copy of `canvas`, so they have the same layout.
 pub data Files { layout: Layout, canvas: read io.File, draft: read io.File }
 
-// What a job's plan adds up to.
-pub data Survey { passes: Int = 0, finished_tiles: Int = 0, peak_bytes: Int = 0 }
-
-// Plans the whole job without running it, and fails if it wouldn't fit in its memory limit.
-pub fn survey(job: Job) -> Survey {
-  var total = Survey {}
+// Plans the whole job without running it, and returns how many tiles it will finish. Fails if it
+// wouldn't fit in its memory limit.
+pub fn survey(job: Job) -> Int {
+  var tiles = 0, needed_bytes = 0
   plan.each_pass(job, pass => {
     cancel.check()
-    total.passes += 1
-    total.finished_tiles += pass.steps.sum(step => {
-      if step.stage == job.stack.size { step.tiles.size } else { 0 }
-    })
-
-    total.peak_bytes = max(total.peak_bytes, pass.peak_bytes)
+    tiles += pass.steps.sum(step => if step.stage == job.stack.size { step.tiles.size } else { 0 })
+    needed_bytes = max(needed_bytes, pass.peak_bytes)
   })
 
-  if total.peak_bytes > job.memory_limit { fail TooLittleMemory { needed_bytes: total.peak_bytes } }
-  total
+  if needed_bytes > job.memory_limit { fail TooLittleMemory { needed_bytes } }
+  tiles
 }
 
 // Makes a tile of the last stage, and writes its selected pixels to the draft.

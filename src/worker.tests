@@ -49,7 +49,7 @@ test "the draft matches the whole image, whatever the tile size, view, memory an
     workers,
   })
 
-  expect survey(job).peak_bytes <= job.memory_limit
+  plan.each_pass(job, pass => { expect pass.peak_bytes <= job.memory_limit })
   chosen = any_selection.chosen(sample.width, sample.height)
   expect run_on(image, job) == image.filtered_inside(stack, chosen).pgm()
 }
