@@ -88,7 +88,7 @@ fn pass_for_one_tile(job: Job, region: Region) -> Pass {
 
 // Plans the passes one at a time, in order. A pass is over the limit only if it's a single tile
 // that can't be made in less, and it's for the caller to refuse that.
-pub fn each_pass<E>(job: Job, visit: fn(Pass) fails E | TooLittleMemory) {
+pub fn each_pass<E>(job: Job, visit: fn(Pass) fails E) {
   var pending = first_regions(job.grid, job.view).reversed()
   while pending.pop() is some(next) {
     region = Region { ..next, area: job.selection.bounds_in(next.area) else continue }

@@ -30,7 +30,7 @@ pub ByteCount is Shown, FromText {
 }
 
 pub data Options {
-  select: List<Rect>,  // select this rectangle, and repeat for more (default: the whole canvas)
+  select: List<Rect>,  // select this rectangle, and not the whole canvas
   mask: cli.File?,  // select the pixels that aren't black in this PGM file
   view: Rect?,  // do the tiles under this rectangle first, and print a preview of each
   tile: Length = 256,  // the width and height of a tile

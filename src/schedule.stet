@@ -2,6 +2,7 @@
 //
 // Stage 0 reads the canvas, and stage k applies the stack's k-th filter to stage k - 1. A tile here
 // is just the part of a grid cell that something needs, so thin borders don't cost whole cells.
+import ./cancel
 import ./filters { Filter }
 import ./geometry { Cell, Grid, Rect }
 
@@ -21,6 +22,7 @@ pub fn window_of(grid: Grid, filter: Filter, tile: Rect) -> Rect {
 fn inputs_of(grid: Grid, filter: Filter, tiles: [Rect]) -> List<Input> {
   var inputs = Map<Cell, Input>()
   for reader, tile in tiles {
+    cancel.check()  // With tiny tiles and a wide border, this loop can take minutes.
     grid.each_piece(window_of(grid, filter, tile), (cell, piece) => {
       edit input = inputs.get_or_insert(cell, Input { area: piece, last_reader: reader })
       input = Input { area: piece.hull(input.area), last_reader: reader }

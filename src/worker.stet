@@ -17,7 +17,6 @@ pub data Files { layout: Layout, canvas: read io.File, draft: read io.File }
 pub fn survey(job: Job) -> Int {
   var tiles = 0, needed_bytes = 0
   plan.each_pass(job, pass => {
-    cancel.check()
     tiles += pass.steps.sum(step => if step.stage == job.stack.size { step.tiles.size } else { 0 })
     needed_bytes = max(needed_bytes, pass.peak_bytes)
   })
