@@ -9,6 +9,10 @@ pub type Radius = Int where 0 <= it <= max_length
 // The points with left <= x < right and top <= y < bottom. A Rect is never empty.
 pub data Rect { left: Int, top: Int, right: Int, bottom: Int } where left < right, top < bottom
 
+pub spec fn is_in(area: Rect, x: Int, y: Int) -> Bool {
+  area.left <= x < area.right and area.top <= y < area.bottom
+}
+
 pub fn Rect.of_size(width: Length, height: Length) -> Rect {
   Rect { left: 0, top: 0, right: width, bottom: height }
 }

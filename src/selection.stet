@@ -1,5 +1,5 @@
 // Which pixels a job may change: any number of rectangles, and a mask.
-import ./geometry { Rect }
+import ./geometry { Rect, is_in }
 import ./patch { Patch }
 
 // One bit for each pixel of the canvas. `bounds` covers those that are set.
@@ -22,16 +22,37 @@ pub fn Mask.add_row(edit self, pixels: [u16]) {
   @rows.push(words)
 }
 
+pub spec fn Mask.selects(self, x: Int, y: Int) -> Bool {
+  @bounds is some(bounds)
+    and is_in(bounds, x, y)
+    and 0 <= y < @rows.size
+    and 0 <= x < 64 * @rows[y].size
+    and ((@rows[y][x / 64] >> (x % 64)) & 1) == 1
+}
+
 fn Mask.has(self, x: Int, y: Int) -> Bool {
+  claim result == @selects(x, y)
+
   @bounds is some(bounds) and bounds.has(x, y) and ((@rows[y][x / 64] >> (x % 64)) & 1) == 1
 }
 
 // Returns a part of the area that covers its selected pixels, or none if there aren't any.
 fn Mask.bounds_in(self, area: Rect) -> Rect? {
+  claim if result is some(bounds) { area.covers(bounds) }
+  claim every x: Int, y: Int {
+    if is_in(area, x, y) and @selects(x, y) { result is some(bounds) and is_in(bounds, x, y) }
+  }
+
   part = try area.overlap(try @bounds)
   for y in part.top..part.bottom {
+    invariant every i: Int, j: Int {
+      if is_in(part, i, j) and j < y { not @selects(i, j) }
+    }
+
     var x = part.left
     while x < part.right {
+      invariant x >= part.left and every i in part.left..x { not @selects(i, y) }
+
       if @has(x, y) { return part }
       x += if @rows[y][x / 64] == 0 { 64 - x % 64 } else { 1 }
     }
@@ -40,12 +61,61 @@ fn Mask.bounds_in(self, area: Rect) -> Rect? {
   none
 }
 
+// Copies the pixels of `filtered` that the mask selects to `tile`.
+fn Mask.paint(self, edit tile: Patch, filtered: Patch) {
+  require tile.area == filtered.area
+  claim tile.area == filtered.area
+  claim every x: Int, y: Int {
+    tile.pixel(x, y) == if @selects(x, y) { filtered.pixel(x, y) } else { (old tile).pixel(x, y) }
+  }
+
+  part = @bounds_in(filtered.area) else return
+  for y in part.top..part.bottom {
+    invariant tile.area == filtered.area
+    invariant every i: Int, j: Int {
+      tile.pixel(i, j)
+        == if @selects(i, j) and j < y { filtered.pixel(i, j) } else { (old tile).pixel(i, j) }
+    }
+
+    for x in part.left..part.right {
+      invariant tile.area == filtered.area
+      invariant every i: Int, j: Int {
+        tile.pixel(i, j)
+          == if @selects(i, j) and (j < y or (j == y and i < x)) {
+            filtered.pixel(i, j)
+          } else {
+            (old tile).pixel(i, j)
+          }
+      }
+
+      if @has(x, y) { tile.set(x, y, filtered.at(x, y)) }
+    }
+  }
+}
+
 pub data Selection { rectangles: List<Rect>, mask: Mask = Mask() }
+
+pub spec fn Selection.selects(self, x: Int, y: Int) -> Bool {
+  @mask.selects(x, y) or any rectangle in @rectangles { is_in(rectangle, x, y) }
+}
 
 // Returns a part of the area that covers its selected pixels, or none if there aren't any.
 pub fn Selection.bounds_in(self, area: Rect) -> Rect? {
+  claim if result is some(found) { area.covers(found) }
+  claim every x: Int, y: Int {
+    if is_in(area, x, y) and @selects(x, y) { result is some(found) and is_in(found, x, y) }
+  }
+
   var bounds = @mask.bounds_in(area)
-  for rectangle in @rectangles {
+  for done, rectangle in @rectangles {
+    invariant if bounds is some(found) { area.covers(found) }
+    invariant every x: Int, y: Int {
+      if is_in(area, x, y)
+          and (@mask.selects(x, y) or any i in 0..done { is_in(@rectangles[i], x, y) }) {
+        bounds is some(found) and is_in(found, x, y)
+      }
+    }
+
     if rectangle.overlap(area) is some(part) { bounds = part.hull(bounds) }
   }
 
@@ -55,15 +125,25 @@ pub fn Selection.bounds_in(self, area: Rect) -> Rect? {
 // Copies the selected pixels of `filtered` to `tile`.
 pub fn Selection.paint(self, edit tile: Patch, filtered: Patch) {
   require tile.area == filtered.area
+  claim tile.area == filtered.area
 
-  for rectangle in @rectangles {
-    if rectangle.overlap(filtered.area) is some(part) { tile.paste(filtered, part) }
+  // Every selected pixel is filtered, and no other changes.
+  claim every x: Int, y: Int {
+    tile.pixel(x, y) == if @selects(x, y) { filtered.pixel(x, y) } else { (old tile).pixel(x, y) }
   }
 
-  part = @mask.bounds_in(filtered.area) else return
-  for y in part.top..part.bottom {
-    for x in part.left..part.right {
-      if @mask.has(x, y) { tile.set(x, y, filtered.at(x, y)) }
+  @mask.paint(edit tile, filtered)
+  for done, rectangle in @rectangles {
+    invariant tile.area == filtered.area
+    invariant every x: Int, y: Int {
+      tile.pixel(x, y)
+        == if @mask.selects(x, y) or any i in 0..done { is_in(@rectangles[i], x, y) } {
+          filtered.pixel(x, y)
+        } else {
+          (old tile).pixel(x, y)
+        }
     }
+
+    if rectangle.overlap(filtered.area) is some(part) { tile.paste(filtered, part) }
   }
 }
