@@ -1,5 +1,6 @@
 // The filters. Each one makes a pixel from its old value and the mean of the square around it.
-import ./geometry { Radius, Rect, max_length }
+import ./geometry { Radius, Rect, is_in, max_length }
+import ./one_pass { area_sum, column_sum, filtered }
 import ./patch { Patch }
 
 pub type Percent = Int where 0 <= it <= max_length
@@ -56,72 +57,143 @@ fn Filter.shade(self, pixel: u16, mean: u16, white: u16) -> u16 {
 }
 
 // Filters an area of `window`, as if the window were the whole image. The sums slide down and
-// across, so each pixel of the window is added once and subtracted once, whatever the radius.
+// across, so the time that it takes depends on the window's size, and not on the square's.
 pub fn Filter.apply(self, window: Patch, area: Rect, white: u16) -> Patch {
   require window.area.covers(area)
+  claim result.area == area
+  claim every x: Int, y: Int {
+    if is_in(area, x, y) { result.pixel(x, y) == filtered(window, self, white, x, y) }
+  }
 
   radius = @border()
-  (first_x, end_x) = (area.left - window.area.left, area.right - window.area.left)
-  var rows = List<List<u16>>()
-
-  // This has the sum of each of the window's columns, over the rows in top..bottom.
-  var columns = List.filled(window.area.width(), 0), top = 0, bottom = 0
-  for y in area.top - window.area.top..area.bottom - window.area.top {
-    while bottom <= y + radius and bottom < window.rows.size {
-      add_row(edit columns, window.rows[bottom])
-      bottom += 1
+  var band = Band(window), rows = List<List<u16>>()
+  rows.reserve(area.height())
+  for y in area.top..area.bottom {
+    invariant band.is_of(window) and rows.size == y - area.top
+    invariant band.top <= max(y - radius, window.area.top) and band.bottom <= y + radius
+    invariant every j in 0..rows.size {
+      rows[j].size == area.right - area.left and every i in 0..rows[j].size {
+        rows[j][i] == filtered(window, self, white, area.left + i, area.top + j)
+      }
     }
 
-    while top < y - radius {
-      subtract_row(edit columns, window.rows[top])
-      top += 1
-    }
-
-    rows.push(@apply_to_row(window.rows[y], first_x, end_x, columns, bottom - top, white))
+    band.slide(window, max(y - radius, window.area.top), min(y + radius + 1, window.area.bottom))
+    rows.push(@apply_to_row(window, band, area, y, white))
   }
 
   Patch(area, rows)
 }
 
-// Filters pixels[first_x..end_x]. Each of `columns` is the sum of `height` pixels.
+// Filters row `y` of the area, given the band of the rows that its squares reach.
 fn Filter.apply_to_row(
   self,
-  pixels: [u16],
-  first_x: Int,
-  end_x: Int,
-  columns: [Int],
-  height: Int,
+  window: Patch,
+  band: Band,
+  area: Rect,
+  y: Int,
   white: u16,
 ) -> List<u16> {
-  radius = @border()
-  var row = List.filled(end_x - first_x, u16(0))
-  var sum = 0, left = 0, right = 0  // This is the sum of columns[left..right].
-  for x in first_x..end_x {
-    while right <= x + radius and right < columns.size {
-      sum += columns[right]
+  proved require window.area.covers(area) and area.top <= y < area.bottom and band.is_of(window)
+  proved require band.top == max(y - @border(), window.area.top)
+  proved require band.bottom == min(y + @border() + 1, window.area.bottom)
+  claim result.size == area.right - area.left
+  claim every i in 0..result.size { result[i] == filtered(window, self, white, area.left + i, y) }
+
+  (radius, bounds) = (@border(), window.area)
+  pixels = window.rows[y - bounds.top]
+  var row = List.filled(area.width(), u16(0)), sum = 0, left = bounds.left, right = bounds.left
+  for x in area.left..area.right {
+    invariant bounds.left <= left <= right <= bounds.right
+    invariant left <= max(x - radius, bounds.left) and right <= x + radius
+    invariant sum == area_sum(window, left, right, band.top, band.bottom)
+    invariant row.size == area.right - area.left
+    invariant every i in 0..x - area.left {
+      row[i] == filtered(window, self, white, area.left + i, y)
+    }
+
+    while right <= x + radius and right < bounds.right {
+      invariant left <= right <= min(x + radius + 1, bounds.right)
+      invariant sum == area_sum(window, left, right, band.top, band.bottom)
+
+      sum += band.columns[right - bounds.left]
       right += 1
     }
 
     while left < x - radius {
-      sum -= columns[left]
+      invariant bounds.left <= left <= max(x - radius, bounds.left)
+      invariant sum == area_sum(window, left, right, band.top, band.bottom)
+
+      proof one_pass.without_left(window, left, right, band.top, band.bottom)
+      sum -= band.columns[left - bounds.left]
       left += 1
     }
 
-    count = (right - left) * height
-    row[x - first_x] = @shade(pixels[x], u16((sum + count / 2) / count), white)
+    count = (right - left) * (band.bottom - band.top)
+    mean = u16((sum + count / 2) / count)
+    prove mean == one_pass.mean(window, radius, x, y)
+    row[x - area.left] = @shade(pixels[x - bounds.left], mean, white)
+    prove row[x - area.left] == filtered(window, self, white, x, y)
   }
 
   row
 }
 
+// The sum of each of a window's columns, over the rows in top..bottom.
+type Band { top: Int, bottom: Int, columns: List<Int> }
+
+spec fn Band.is_of(self, window: Patch) -> Bool {
+  window.area.top <= @top <= @bottom <= window.area.bottom
+    and @columns.size == window.area.right - window.area.left
+    and every i in 0..@columns.size {
+      @columns[i] == column_sum(window, window.area.left + i, @top, @bottom)
+    }
+}
+
+fn Band.new(window: Patch) -> Band {
+  Band {
+    top: window.area.top,
+    bottom: window.area.top,
+    columns: List.filled(window.area.width(), 0),
+  }
+}
+
+// Moves the band down the window.
+fn Band.slide(edit self, window: Patch, top: Int, bottom: Int) {
+  proved require @is_of(window) and @top <= top < bottom and @bottom <= bottom <= window.area.bottom
+  claim @is_of(window) and @top == top and @bottom == bottom
+
+  while @bottom < bottom {
+    invariant @is_of(window) and @top == old @top and @bottom <= bottom
+
+    add_row(edit @columns, window.rows[@bottom - window.area.top])
+    @bottom += 1
+  }
+
+  while @top < top {
+    invariant @is_of(window) and @top <= top and @bottom == bottom
+
+    prove every x in window.area.left..window.area.right {
+      column_sum(window, x, @top + 1, bottom)
+        == column_sum(window, x, @top, bottom) - window.pixel(x, @top)
+    } by {
+      one_pass.without_top(window, x, @top, bottom)
+    }
+
+    subtract_row(edit @columns, window.rows[@top - window.area.top])
+    @top += 1
+  }
+}
+
 fn add_row(edit sums: [Int], row: [u16]) {
   require sums.size == row.size
+  claim every x in 0..sums.size { sums[x] == (old sums)[x] + row[x] }
 
   for x in 0..sums.size { sums[x] += row[x] }
 }
 
 fn subtract_row(edit sums: [Int], row: [u16]) {
   require sums.size == row.size
+  claim every x in 0..sums.size { sums[x] == (old sums)[x] - row[x] }
 
   for x in 0..sums.size { sums[x] -= row[x] }
 }
