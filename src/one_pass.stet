@@ -1,5 +1,6 @@
 // What it means to filter a whole image in one pass. This is only for claims, and is never run.
 import ./filters { Filter }
+import ./geometry { Rect, is_in }
 import ./patch { Patch }
 
 pub spec fn column_sum(image: Patch, x: Int, top: Int, bottom: Int) -> Int {
@@ -59,4 +60,54 @@ pub proof fn without_left(image: Patch, left: Int, right: Int, top: Int, bottom:
     == area_sum(image, left, right, top, bottom) - column_sum(image, left, top, bottom)
 
   if left + 1 < right { without_left(image, left, right - 1, top, bottom) }
+}
+
+proof fn same_column_sum(window: Patch, image: Patch, x: Int, top: Int, bottom: Int) {
+  require window.is_part_of(image), window.area.left <= x < window.area.right
+  require window.area.top <= top, bottom <= window.area.bottom
+  decreases bottom - top
+  claim column_sum(window, x, top, bottom) == column_sum(image, x, top, bottom)
+
+  if top < bottom { same_column_sum(window, image, x, top, bottom - 1) }
+}
+
+proof fn same_area_sum(window: Patch, image: Patch, left: Int, right: Int, top: Int, bottom: Int) {
+  require window.is_part_of(image), window.area.left <= left, right <= window.area.right
+  require window.area.top <= top, bottom <= window.area.bottom
+  decreases right - left
+  claim area_sum(window, left, right, top, bottom) == area_sum(image, left, right, top, bottom)
+
+  if left < right {
+    same_area_sum(window, image, left, right - 1, top, bottom)
+    same_column_sum(window, image, right - 1, top, bottom)
+  }
+}
+
+// True if `window` is `area` with a border of this radius, as far as the image reaches.
+pub spec fn is_window(window: Rect, area: Rect, radius: Int, image: Rect) -> Bool {
+  window.left == max(area.left - radius, image.left)
+    and window.top == max(area.top - radius, image.top)
+    and window.right == min(area.right + radius, image.right)
+    and window.bottom == min(area.bottom + radius, image.bottom)
+}
+
+// An area and its filter's border are all that it takes to get the whole image's pixels.
+pub proof fn border_is_enough(
+  window: Patch,
+  image: Patch,
+  area: Rect,
+  filter: Filter,
+  white: Int,
+  x: Int,
+  y: Int,
+) {
+  require window.is_part_of(image), is_window(window.area, area, filter.border(), image.area)
+  require is_in(area, x, y), is_in(image.area, x, y)
+  claim filtered(window, filter, white, x, y) == filtered(image, filter, white, x, y)
+
+  radius = filter.border()
+  (left, right) = (max(x - radius, image.area.left), min(x + radius + 1, image.area.right))
+  (top, bottom) = (max(y - radius, image.area.top), min(y + radius + 1, image.area.bottom))
+  same_area_sum(window, image, left, right, top, bottom)
+  prove mean(window, radius, x, y) == mean(image, radius, x, y)
 }

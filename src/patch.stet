@@ -23,6 +23,12 @@ pub spec fn Patch.pixel(self, x: Int, y: Int) -> Int {
   if is_in(@area, x, y) { @rows[y - @area.top][x - @area.left] } else { 0 }
 }
 
+pub spec fn Patch.is_part_of(self, image: Patch) -> Bool {
+  every x: Int, y: Int {
+    if is_in(@area, x, y) { @pixel(x, y) == image.pixel(x, y) }
+  }
+}
+
 // Returns the pixel at a position on the canvas.
 pub fn Patch.at(self, x: Int, y: Int) -> u16 { @rows[y - @area.top][x - @area.left] }
 
