@@ -31,6 +31,8 @@ fn draft_path(path: Path) -> Path { "{work_folder(path)}/draft" }
 // A rename would replace a link itself, or a file that this user may not write, so both are
 // refused.
 fn check_replaceable(path: Path) {
+  claim never uses files except [files.read, io.open_to_write]
+
   if io.stat_no_follow(path) is some(stat) and stat.kind is not :file { fail Refusal.not_a_file }
   _ = pgm.read_layout(io.open_to_write(path, create: false))
 }

@@ -28,6 +28,23 @@ const grace_period = 1m
 const exit_unchanged: u8 = 1
 const exit_changed_with_warning: u8 = 3
 
+// No file that already exists is written in place. Writes need an open file, and the only ones that
+// can be written are those that `create_new` has just made.
+claim never uses files except [
+  files.read,
+  canvas.check_replaceable,
+  io.create_new,
+  io.File.write_at,
+  io.File.sync,
+  io.File.close,
+  io.lock,
+  io.make_folders,
+  io.remove,
+  io.rename,
+  io.rename_new,
+  io.sync_parent,
+]
+
 // Files that are left behind do no harm, and the next run removes them.
 fn clean_up(remove: fn() fails io.Error) {
   tasks.uncanceled(forever, remove) catch e { Log.line("tilejob: couldn't clean up: {e}") }
@@ -54,8 +71,15 @@ fn filter_canvas(path: Path, opened: Canvas, job: Job) {
   }
 }
 
-// If this fails, the canvas is unchanged.
 fn apply(path: Path, take stack: Stack, options: Options) -> u8 {
+  // A job that fails or is canceled hasn't replaced the canvas, and any other has, once.
+  claim if fails { io.rename never returned _ }
+  claim if succeeds { io.rename returned _ and result != exit_unchanged }
+  claim io.rename.calls.size <= 1
+
+  // The canvas is replaced only after every pass has run and the undo record is saved.
+  claim before io.rename(_, _, _) { worker.run returned _ and history.add returned _ }
+
   opened = canvas.open(path)
   job = options.job(stack, opened.layout)
   filter_canvas(path, opened, job) catch e {
@@ -76,8 +100,10 @@ fn restore_canvas(path: Path, opened: Canvas) -> Int {
   record
 }
 
-// If this fails, the canvas is unchanged.
 fn undo(path: Path) -> u8 {
+  claim if fails { io.rename never returned _ }
+  claim if succeeds { io.rename returned _ and result != exit_unchanged }
+
   opened = canvas.open(path)
   record = restore_canvas(path, opened) catch e {
     discard_work(path)
@@ -102,6 +128,8 @@ fn after_change(finish: fn() fails io.Error) -> u8 {
 }
 
 fn show_plan(path: Path, take stack: Stack, options: Options) -> u8 {
+  claim never uses files except [files.read]
+
   job = options.job(stack, pgm.read_layout(io.open(path)))
   _ = worker.survey(job)
   plan.each_pass(job, pass => report.planned_pass(job, pass))
@@ -117,6 +145,8 @@ fn run(take command: Command) -> u8 {
 }
 
 fn main() -> u8 {
+  claim if result == exit_unchanged { io.rename never returned _ }
+
   command = cli.read<Command>("tilejob") catch e { return cli.report(e) }
   (exit_code, received) = sockets.until_signal([:int, :term, :hup], grace_period, () => {
     run(command) catch e {
