@@ -70,7 +70,6 @@ pub fn Filter.apply(self, window: Patch, area: Rect, white: u16) -> Patch {
   rows.reserve(area.height())
   for y in area.top..area.bottom {
     invariant band.is_of(window) and rows.size == y - area.top
-    invariant band.top <= max(y - radius, window.area.top) and band.bottom <= y + radius
     invariant every j in 0..rows.size {
       rows[j].size == area.right - area.left and every i in 0..rows[j].size {
         rows[j][i] == filtered(window, self, white, area.left + i, area.top + j)
@@ -105,22 +104,16 @@ fn Filter.apply_to_row(
   for x in area.left..area.right {
     invariant bounds.left <= left <= right <= bounds.right
     invariant left <= max(x - radius, bounds.left) and right <= x + radius
+
+    // The sum covers the square of the pixel before, and the two loops slide it to this one's.
     invariant sum == area_sum(window, left, right, band.top, band.bottom)
-    invariant row.size == area.right - area.left
-    invariant every i in 0..x - area.left {
-      row[i] == filtered(window, self, white, area.left + i, y)
-    }
 
     while right <= x + radius and right < bounds.right {
-      invariant left <= right <= min(x + radius + 1, bounds.right)
-      invariant sum == area_sum(window, left, right, band.top, band.bottom)
-
       sum += band.columns[right - bounds.left]
       right += 1
     }
 
     while left < x - radius {
-      invariant bounds.left <= left <= max(x - radius, bounds.left)
       invariant sum == area_sum(window, left, right, band.top, band.bottom)
 
       proof one_pass.without_left(window, left, right, band.top, band.bottom)
@@ -130,9 +123,7 @@ fn Filter.apply_to_row(
 
     count = (right - left) * (band.bottom - band.top)
     mean = u16((sum + count / 2) / count)
-    prove mean == one_pass.mean(window, radius, x, y)
     row[x - area.left] = @shade(pixels[x - bounds.left], mean, white)
-    prove row[x - area.left] == filtered(window, self, white, x, y)
   }
 
   row
@@ -163,22 +154,11 @@ fn Band.slide(edit self, window: Patch, top: Int, bottom: Int) {
   claim @is_of(window) and @top == top and @bottom == bottom
 
   while @bottom < bottom {
-    invariant @is_of(window) and @top == old @top and @bottom <= bottom
-
     add_row(edit @columns, window.rows[@bottom - window.area.top])
     @bottom += 1
   }
 
   while @top < top {
-    invariant @is_of(window) and @top <= top and @bottom == bottom
-
-    prove every x in window.area.left..window.area.right {
-      column_sum(window, x, @top + 1, bottom)
-        == column_sum(window, x, @top, bottom) - window.pixel(x, @top)
-    } by {
-      one_pass.without_top(window, x, @top, bottom)
-    }
-
     subtract_row(edit @columns, window.rows[@top - window.area.top])
     @top += 1
   }

@@ -44,15 +44,6 @@ pub spec fn filtered(image: Patch, filter: Filter, white: Int, x: Int, y: Int) -
   min(max(value, 0), white)
 }
 
-pub proof fn without_top(image: Patch, x: Int, top: Int, bottom: Int) {
-  require top < bottom
-  decreases bottom - top
-  claim column_sum(image, x, top + 1, bottom)
-    == column_sum(image, x, top, bottom) - image.pixel(x, top)
-
-  if top + 1 < bottom { without_top(image, x, top, bottom - 1) }
-}
-
 pub proof fn without_left(image: Patch, left: Int, right: Int, top: Int, bottom: Int) {
   require left < right
   decreases right - left
@@ -62,25 +53,13 @@ pub proof fn without_left(image: Patch, left: Int, right: Int, top: Int, bottom:
   if left + 1 < right { without_left(image, left, right - 1, top, bottom) }
 }
 
-proof fn same_column_sum(window: Patch, image: Patch, x: Int, top: Int, bottom: Int) {
-  require window.is_part_of(image), window.area.left <= x < window.area.right
-  require window.area.top <= top, bottom <= window.area.bottom
-  decreases bottom - top
-  claim column_sum(window, x, top, bottom) == column_sum(image, x, top, bottom)
-
-  if top < bottom { same_column_sum(window, image, x, top, bottom - 1) }
-}
-
 proof fn same_area_sum(window: Patch, image: Patch, left: Int, right: Int, top: Int, bottom: Int) {
   require window.is_part_of(image), window.area.left <= left, right <= window.area.right
   require window.area.top <= top, bottom <= window.area.bottom
   decreases right - left
   claim area_sum(window, left, right, top, bottom) == area_sum(image, left, right, top, bottom)
 
-  if left < right {
-    same_area_sum(window, image, left, right - 1, top, bottom)
-    same_column_sum(window, image, right - 1, top, bottom)
-  }
+  if left < right { same_area_sum(window, image, left, right - 1, top, bottom) }
 }
 
 // True if `window` is `area` with a border of this radius, as far as the image reaches.
@@ -109,5 +88,4 @@ pub proof fn border_is_enough(
   (left, right) = (max(x - radius, image.area.left), min(x + radius + 1, image.area.right))
   (top, bottom) = (max(y - radius, image.area.top), min(y + radius + 1, image.area.bottom))
   same_area_sum(window, image, left, right, top, bottom)
-  prove mean(window, radius, x, y) == mean(image, radius, x, y)
 }

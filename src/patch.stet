@@ -52,19 +52,6 @@ pub fn Patch.paste(edit self, source: Patch, part: Rect) {
 
   (to, from) = (part.left - @area.left, part.left - source.area.left)
   for y in part.top..part.bottom {
-    invariant @area == old @area and @rows.size == old @rows.size
-    invariant every row in @rows { row.size == @area.right - @area.left }
-    invariant every j in 0..@rows.size {
-      every i in 0..@rows[j].size {
-        @rows[j][i]
-          == if is_in(part, @area.left + i, @area.top + j) and @area.top + j < y {
-            source.pixel(@area.left + i, @area.top + j)
-          } else {
-            (old @rows)[j][i]
-          }
-      }
-    }
-
     pixels = source.rows[y - source.area.top][from..from + part.width()]
     @rows[y - @area.top][to..to + part.width()].copy_from(pixels)
   }

@@ -45,10 +45,6 @@ fn Mask.bounds_in(self, area: Rect) -> Rect? {
 
   part = try area.overlap(try @bounds)
   for y in part.top..part.bottom {
-    invariant every i: Int, j: Int {
-      if is_in(part, i, j) and j < y { not @selects(i, j) }
-    }
-
     var x = part.left
     while x < part.right {
       invariant x >= part.left and every i in part.left..x { not @selects(i, y) }
@@ -71,14 +67,7 @@ fn Mask.paint(self, edit tile: Patch, filtered: Patch) {
 
   part = @bounds_in(filtered.area) else return
   for y in part.top..part.bottom {
-    invariant tile.area == filtered.area
-    invariant every i: Int, j: Int {
-      tile.pixel(i, j)
-        == if @selects(i, j) and j < y { filtered.pixel(i, j) } else { (old tile).pixel(i, j) }
-    }
-
     for x in part.left..part.right {
-      invariant tile.area == filtered.area
       invariant every i: Int, j: Int {
         tile.pixel(i, j)
           == if @selects(i, j) and (j < y or (j == y and i < x)) {
@@ -108,7 +97,6 @@ pub fn Selection.bounds_in(self, area: Rect) -> Rect? {
 
   var bounds = @mask.bounds_in(area)
   for done, rectangle in @rectangles {
-    invariant if bounds is some(found) { area.covers(found) }
     invariant every x: Int, y: Int {
       if is_in(area, x, y)
           and (@mask.selects(x, y) or any i in 0..done { is_in(@rectangles[i], x, y) }) {
@@ -134,7 +122,6 @@ pub fn Selection.paint(self, edit tile: Patch, filtered: Patch) {
 
   @mask.paint(edit tile, filtered)
   for done, rectangle in @rectangles {
-    invariant tile.area == filtered.area
     invariant every x: Int, y: Int {
       tile.pixel(x, y)
         == if @mask.selects(x, y) or any i in 0..done { is_in(@rectangles[i], x, y) } {

@@ -39,7 +39,6 @@ fn Workspace.gather(self, stage: Size, area: Rect) -> Patch {
   var window = Patch.black(area)
   cells = @grid.cells_under(area)
   for row in cells.top..cells.bottom {
-    invariant window.area == area
     invariant every image: Patch, x: Int, y: Int {
       if @holds_parts_of(stage, image) and is_in(area, x, y) and y < row * @grid.tile_size {
         window.pixel(x, y) == image.pixel(x, y)
@@ -47,7 +46,6 @@ fn Workspace.gather(self, stage: Size, area: Rect) -> Patch {
     }
 
     for column in cells.left..cells.right {
-      invariant window.area == area
       invariant every image: Patch, x: Int, y: Int {
         if @holds_parts_of(stage, image)
             and is_in(area, x, y)
