@@ -2,7 +2,7 @@
 import codec
 import unix
 import server/scenarios {
-  CommandResult, check_all_or_nothing, check_concurrent, read_file_bytes, run_command,
+  CommandResult, becomes_true, check_all_or_nothing, check_concurrent, read_file_bytes, run_command,
   set_disk_fault, start_command, wait, write_file,
 }
 import ./geometry { Rect }
@@ -348,6 +348,22 @@ test "a signal cancels a change without a trace, or comes too late to matter" wi
     }
 
     panic("the change never finished")
+  })
+}
+
+test "a job doesn't overwrite what another program saves meanwhile" with scenarios {
+  edited = noise(3, 2, 255, seed: 7)
+  with_history(() => {
+    before = work_folder_contents()
+    set_disk_fault(:slow(1s))
+    process = start_command(Change.blur.command)
+    expect becomes_true(1m, () => process.stdout().contains("progress 100%"))
+    write_file("c.pgm", edited.pgm())
+
+    expect process.wait_for_exit(1m) == 1
+    expect process.stderr()
+      == "tilejob: another program changed the canvas while this one was running\n"
+    expect canvas_is(edited) and work_folder_contents() == before
   })
 }
 
