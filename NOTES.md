@@ -17,3 +17,17 @@ SPEC.md is a brief, so these are decisions that the owner may want to change.
 4. A finished job is one change, and one undo gives me back the exact file that I had.
 5. My job stays within its memory limit, or is refused before it starts.
 6. The tiles that I can see are finished first, and their previews show the final pixels.
+
+## Other rules
+
+- A mean rounds a half up. Sharpening rounds its adjustment toward zero, and stops at black and white.
+- A rectangle may reach outside the canvas. A job with no selected pixel on the canvas is refused.
+- A side, a radius or a percentage can be at most 1,000,000,000, so that the arithmetic fits.
+- A preview covers a tile's selected part, so a visible tile with nothing selected has none.
+- A job waits for a slow reader of its output, and fails if the reader goes away before the change is made.
+- Runs on one canvas take turns. A job fails if it notices that another program changed the canvas meanwhile.
+- The canvas is replaced by a new file with the same header, trailing bytes and permissions. So a job needs disk space for a copy, a symbolic link is refused, and other hard links keep the old pixels.
+- A pixel above the file's maximum value fails the job that reads it.
+- Undo is refused if another program has edited the canvas since the change. There is no redo.
+- A job that happens to change no pixel is still one step to undo.
+- An undo record holds the old pixels of the selection's bounding rectangle, and stays until it's undone. To forget them all, delete CANVAS.tilejob while no job is running. A failed or canceled job may leave that folder behind, empty.
