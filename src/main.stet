@@ -55,8 +55,8 @@ fn discard_work(path: Path) {
   clean_up(() => history.discard_unfinished(path))
 }
 
-fn filter_canvas(path: Path, opened: Canvas, job: Job) {
-  var progress = report.Progress { total: worker.survey(job) }
+fn filter_canvas(path: Path, opened: Canvas, take job: Job) {
+  var progress = report.Progress { total: worker.survey(edit job) }
   draft = opened.new_draft(path)
   files = worker.Files { layout: opened.layout, canvas: opened.file, draft }
   worker.run(job, files, (tiles, are_visible) => {
@@ -130,8 +130,8 @@ fn after_change(finish: fn() fails io.Error) -> u8 {
 fn show_plan(path: Path, take stack: Stack, options: Options) -> u8 {
   claim never uses files except [files.read]
 
-  job = options.job(stack, pgm.read_layout(io.open(path)))
-  _ = worker.survey(job)
+  var job = options.job(stack, pgm.read_layout(io.open(path)))
+  _ = worker.survey(edit job)
   plan.each_pass(job, pass => report.planned_pass(job, pass))
   0
 }

@@ -6,6 +6,10 @@ import ./schedule { Step, window_of }
 // What a tile costs in the schedule's lists and maps, and in the map of live tiles.
 const bytes_per_scheduled_tile = 512
 
+// The allocator keeps a block for each thread and each size that it has used, even once all that
+// was in it is freed. This was measured, and also covers the buffers for copying files.
+pub const bytes_per_worker = 2560 * 1024
+
 // A list has a header, and its items' space is rounded up.
 fn list_bytes(items: Int, item_size: Int) -> Int { 48 + items * item_size * 5 / 4 }
 
@@ -14,6 +18,16 @@ fn patch_bytes(area: Rect) -> Int { area.height() * list_bytes(area.width(), 2) 
 // Includes the row of pixels that's being read.
 pub fn mask_bytes(grid: Grid) -> Int {
   grid.height * list_bytes(grid.width.ceil_div(64), 8) + 2 * list_bytes(grid.width, 2)
+}
+
+// Returns how many workers the limit has room for. They may take half of what the mask leaves,
+// since tiles that are short of memory cost more time than fewer workers do.
+pub fn most_workers(job: Job) -> Int {
+  max((job.memory_limit - selection_bytes(job)) / 2 / bytes_per_worker, 1)
+}
+
+fn selection_bytes(job: Job) -> Int {
+  if job.selection.mask.is_used() { mask_bytes(job.grid) } else { 0 }
 }
 
 // Returns what the job holds throughout a region: the mask and the region's schedule. It's worked
@@ -25,8 +39,7 @@ pub fn fixed_bytes(job: Job, region: Rect) -> Int {
     tiles += job.grid.cells_under(area).size()
   }
 
-  tiles * bytes_per_scheduled_tile
-    + if job.selection.mask.is_used() { mask_bytes(job.grid) } else { 0 }
+  tiles * bytes_per_scheduled_tile + selection_bytes(job)
 }
 
 // Returns what a worker needs to make a tile, apart from the tile itself.

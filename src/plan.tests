@@ -1,8 +1,11 @@
 import ./model { AnyRect, AnySelection, AnyStack, Side }
 import ./selection { Selection }
 
-// Blurs all of a canvas of 8 by 8 tiles.
-fn large_job(memory_limit: Int, view: Rect? = none) -> Job {
+const workers_bytes = 4 * memory.bytes_per_worker
+
+// Blurs all of a canvas of 8 by 8 tiles. `room` is the memory that its workers leave.
+fn large_job(room: Int, view: Rect? = none) -> Job {
+  memory_limit = workers_bytes + room
   grid = Grid { width: 2048, height: 2048, tile_size: 256 }
   selection = Selection { rectangles: [grid.bounds()] }
   Job { grid, stack: [:blur(100)], selection, view, memory_limit, workers: 4 }
@@ -32,8 +35,8 @@ test "the tiles under the view come first" {
 test "less memory takes more passes, and then fewer workers" {
   (roomy, tight) = (passes_of(large_job(8 << 20)), passes_of(large_job(1_700_000)))
   expect 1 < roomy.size < tight.size and tight.size == 64
-  expect roomy.all(pass => pass.peak_bytes <= 8 << 20)
-  expect tight.all(pass => pass.peak_bytes <= 1_700_000)
+  expect roomy.all(pass => pass.peak_bytes <= workers_bytes + (8 << 20))
+  expect tight.all(pass => pass.peak_bytes <= workers_bytes + 1_700_000)
 }
 
 test "a schedule that wouldn't fit is refused without being built" {
@@ -65,6 +68,8 @@ test "each selected tile is finished once, the visible ones first, within the li
   grid.each_piece(grid.bounds(), (_, piece) => {
     job.memory_limit = max(job.memory_limit, memory.fixed_bytes(job, piece) + spare_bytes)
   })
+
+  job.memory_limit += job.workers * memory.bytes_per_worker
 
   passes = passes_of(job)
   var finished = List<(Rect, Bool)>()

@@ -82,5 +82,7 @@ pub fn Options.job(self, take stack: Stack, layout: Layout) -> Job {
   if selection.bounds_in(grid.bounds()) is none { fail Problem.nothing_selected }
 
   workers = min(@workers else cores.count(), cores.count())
-  Job { grid, stack, selection, view: @view, memory_limit: @memory.bytes, workers }
+  var job = Job { grid, stack, selection, view: @view, memory_limit: @memory.bytes, workers }
+  job.workers = min(workers, memory.most_workers(job))
+  job
 }

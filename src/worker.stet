@@ -4,6 +4,7 @@ import io
 import ./cancel
 import ./geometry { Rect }
 import ./job { Job }
+import ./memory
 import ./patch { Patch }
 import ./pgm { Layout }
 import ./plan { Pass, TooLittleMemory }
@@ -12,17 +13,27 @@ import ./workspace { Workspace }
 // `draft` starts as a copy of `canvas`, so they have the same layout.
 pub data Files { layout: Layout, canvas: read io.File, draft: read io.File }
 
-// Plans the whole job without running it, and returns how many tiles it will finish. Fails if it
-// wouldn't fit in its memory limit.
-pub fn survey(job: Job) -> Int {
-  var tiles = 0, needed_bytes = 0
-  plan.each_pass(job, pass => {
-    tiles += pass.steps.sum(step => if step.stage == job.stack.size { step.tiles.size } else { 0 })
-    needed_bytes = max(needed_bytes, pass.peak_bytes)
-  })
+// Plans the whole job without running it, and returns how many tiles it will finish. It gives up
+// workers until the job fits in its memory limit, and fails if it wouldn't fit with just one.
+pub fn survey(edit job: Job) -> Int {
+  loop {
+    var tiles = 0, needed_bytes = 0
+    plan.each_pass(job, pass => {
+      tiles += pass.steps.sum(step => if step.stage == job.stack.size {
+        step.tiles.size
+      } else {
+        0
+      })
 
-  if needed_bytes > job.memory_limit { fail TooLittleMemory { needed_bytes } }
-  tiles
+      needed_bytes = max(needed_bytes, pass.peak_bytes)
+    })
+
+    if needed_bytes <= job.memory_limit { return tiles }
+    if job.workers == 1 { fail TooLittleMemory { needed_bytes } }
+
+    excess_workers = (needed_bytes - job.memory_limit).ceil_div(memory.bytes_per_worker)
+    job.workers = max(job.workers - excess_workers, 1)
+  }
 }
 
 // Makes a tile of the last stage, and writes its selected pixels to the draft.

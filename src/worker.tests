@@ -2,6 +2,7 @@ import system { FakeDisk }
 import ./geometry { Grid }
 import ./model { AnyImage, AnyRect, AnySelection, AnyStack, Image, Side }
 import ./pgm
+import ./selection { Selection }
 
 with Fs, Disk, FileInfo, FileControl = FakeDisk.new()
 
@@ -20,7 +21,7 @@ fn run_on(image: Image, job: Job) -> List<u8> {
 // Raises the job's memory limit until it's accepted.
 fn with_enough_memory(take job: Job) -> Job {
   loop {
-    _ = survey(job) catch TooLittleMemory(e) {
+    _ = survey(edit job) catch TooLittleMemory(e) {
       expect e.needed_bytes > job.memory_limit
       job.memory_limit = e.needed_bytes
       continue
@@ -36,7 +37,7 @@ test "the draft matches the whole image, whatever the tile size, view, memory an
   any_selection: AnySelection,
   tile_size: Side,
   view: AnyRect?,
-  memory_limit: u32,
+  spare_bytes: u32,
   workers: FewWorkers,
 ) {
   (image, stack) = (sample.image(), any_stack.map(filter => filter.filter()))
@@ -45,11 +46,26 @@ test "the draft matches the whole image, whatever the tile size, view, memory an
     stack,
     selection: any_selection.selection(sample.width, sample.height),
     view: view?.rect(),
-    memory_limit,
+    memory_limit: workers * memory.bytes_per_worker + spare_bytes,
     workers,
   })
 
   plan.each_pass(job, pass => { expect pass.peak_bytes <= job.memory_limit })
   chosen = any_selection.chosen(sample.width, sample.height)
   expect run_on(image, job) == image.filtered_inside(stack, chosen).pgm()
+}
+
+test "a job gives up workers before it's refused" {
+  grid = Grid { width: 8, height: 8, tile_size: 8 }
+  selection = Selection { rectangles: [grid.bounds()] }
+  room_for = each(0..=4)
+  memory_limit = room_for * memory.bytes_per_worker + 100_000
+  var job = Job { grid, stack: [:invert], selection, view: none, memory_limit, workers: 3 }
+  if room_for == 0 {
+    expect survey(edit job) fails TooLittleMemory { .. }
+  } else {
+    expect survey(edit job) == 1
+  }
+
+  expect job.workers == room_for.clamp(1, 3)
 }

@@ -1,0 +1,54 @@
+#!/bin/sh
+# Compares the real memory use of the built program, $PROGRAM, with its limit.
+set -eu
+
+# This has to be GNU time. Python would report its own size for a child that's smaller.
+if ! env time -f %M -o peak true 2> err; then
+  echo 'GNU time is needed to measure memory' > "$SKIP_FILE"
+  exit 0
+fi
+
+# Each thread has memory of its own, so every machine is given more cores than a tight job can use.
+export STET_CORES=8
+program_kilobytes=3072
+
+# Runs a job with a limit of this many kilobytes, and fails if its resident memory goes over.
+within() {
+  limit=$1
+  shift
+  env time -f %M -o peak "$PROGRAM" apply "$@" --memory "${limit}K" > /dev/null
+  if [ "$(cat peak)" -gt $((limit + program_kilobytes)) ]; then
+    echo "$(echo "$*" | cut -c 1-100): used $(cat peak)K with a limit of ${limit}K"
+    exit 1
+  fi
+  rm -r "$1.tilejob"
+}
+
+# Runs a job with the least memory that it accepts.
+within_least() {
+  least=1
+  until "$PROGRAM" plan "$@" --memory "${least}K" > /dev/null 2> err; do
+    grep -q 'needs at least' err
+    least=$(tr -cd 0-9 < err)
+  done
+  within "$least" "$@"
+}
+
+{ printf 'P5 8000 6000 255\n'; head -c 48000000 /dev/urandom; } > large.pgm
+{ printf 'P5 8000 6000 255\n'; head -c 48000000 /dev/urandom | tr '\200-\377' '\0'; } > mask.pgm
+{ printf 'P5 3000 3000 65535\n'; head -c 18000000 /dev/urandom; } > deep.pgm
+
+within_least large.pgm blur:300
+within_least large.pgm blur:50 --mask mask.pgm
+within_least large.pgm invert
+
+# Tiles of many widths use every size of block, on as many workers as each limit allows.
+scattered=$(awk 'BEGIN {
+  for (i = 1; i <= 200; i++) {
+    printf "--select=%d,%d,%d,%d ", i * 733 % 3000, i * 397 % 3000, i * 89 % 400 + 1, i * 53 % 400 + 1
+  }
+}')
+for kilobytes in 5000 10240 20480 40960; do
+  within "$kilobytes" deep.pgm invert blur:130 invert sharpen:9 $scattered
+done
+within_least deep.pgm blur:40 invert blur:130 --tile 700 $scattered
