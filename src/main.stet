@@ -60,7 +60,10 @@ fn filter_canvas(path: Path, opened: Canvas, take job: Job) {
   draft = opened.new_draft(path)
   files = worker.Files { layout: opened.layout, canvas: opened.file, draft }
   worker.run(job, files, (tiles, are_visible) => {
-    if are_visible { report.previews(opened.layout, tiles) }
+    if are_visible {
+      for tile in tiles { report.preview(opened.layout, tile) }
+    }
+
     progress.add_finished(tiles.size)
   })
 

@@ -87,6 +87,17 @@ test "visible tiles are finished and previewed before the others" with scenarios
   })
 }
 
+test "a preview that's printed in pieces is still one line and one file" with scenarios {
+  image = noise(each(199, 200, 201), 170, 65535)
+  with_canvas(image, () => {
+    expect run_command("apply c.pgm invert --view 0,0,1,1").stdout.lines() == [
+      "preview 0,0,{image.rows[0].size},170 {codec.base64(image.filtered([:invert]).pgm())}",
+      "progress 100%",
+      "applied",
+    ]
+  })
+}
+
 test "previews show the final pixels of all that's selected and in view" (
   sample: AnyImage,
   filter: AnyFilter,
@@ -176,11 +187,11 @@ test "plan shows the neighbors that each stage needs, and changes nothing" with 
   with_canvas(image, () => {
     options = "--tile 10 --select 10,10,20,10 --view 0,0,20,20 --workers 1"
     expect run_command("plan c.pgm blur:8 sharpen:3 {options}").stdout.lines() == [
-      "visible pass using 2588K",
+      "visible pass using 4124K",
       "  sharpen:3:100: 1 tile in 10,10,10,10",
       "  blur:8: 9 tiles in 7,7,16,16",
       "  read: 16 tiles in 0,0,31,31",
-      "pass using 2587K",
+      "pass using 4123K",
       "  sharpen:3:100: 1 tile in 20,10,10,10",
       "  blur:8: 9 tiles in 17,7,16,16",
       "  read: 16 tiles in 9,0,31,31",

@@ -1,14 +1,19 @@
 // How much memory a job's parts take. The figures err on the high side, to allow for the allocator.
 import ./geometry { Grid, Rect }
-import ./job { Job }
+import ./job { Job, Workers }
 import ./schedule { Step, window_of }
 
 // What a tile costs in the schedule's lists and maps, and in the map of live tiles.
 const bytes_per_scheduled_tile = 512
 
 // The allocator keeps a block for each thread and each size that it has used, even once all that
-// was in it is freed. This was measured, and also covers the buffers for copying files.
+// was in it is freed. The first thread also plans, copies files and prints. Both were measured, and
+// test/memory.sh has the jobs that came closest.
 pub const bytes_per_worker = 2560 * 1024
+const first_thread_bytes = 1536 * 1024
+
+// Returns what the workers take even when they hold no tile.
+pub fn workers_bytes(workers: Workers) -> Int { first_thread_bytes + workers * bytes_per_worker }
 
 // A list has a header, and its items' space is rounded up.
 fn list_bytes(items: Int, item_size: Int) -> Int { 48 + items * item_size * 5 / 4 }
@@ -54,8 +59,8 @@ fn scratch_bytes(job: Job, stage: Size, tile: Rect) -> Int {
   filtering + if stage == job.stack.size { patch_bytes(tile) + file_row } else { 0 }
 }
 
-// A preview is held as a PGM file, as base64 and as a line of output.
-fn preview_bytes(tile: Rect) -> Int { 4 * patch_bytes(tile) }
+// A preview's row is held as bytes, in a buffer that doubles, as base64 and as output.
+fn preview_bytes(tile: Rect) -> Int { 8 * list_bytes(tile.width(), 2) }
 
 // Returns the most that the steps' tiles and the workers' scratch space take at once.
 pub fn tile_bytes(job: Job, steps: [Step]) -> Int {

@@ -92,7 +92,7 @@ fn Layout.decode_row(self, bytes: [u8]) -> List<u16> {
   List.filled_by(bytes.size / 2, x => u16(bytes[2 * x]) * 256 + bytes[2 * x + 1])
 }
 
-fn Layout.encode_row(self, row: [u16]) -> List<u8> {
+pub fn Layout.encode_row(self, row: [u16]) -> List<u8> {
   if @pixel_size() == 1 { return row.map(pixel => u8(pixel)) }
   var bytes = List.filled(2 * row.size, u8(0))
   for x, pixel in row {
@@ -128,10 +128,7 @@ pub fn Layout.write_patch(self, file: io.File, patch: Patch) {
   }
 }
 
-// Returns a patch as a PGM file of its own.
-pub fn Layout.encode(self, patch: Patch) -> List<u8> {
-  var bytes = copy "P5\n{patch.area.width()} {patch.area.height()}\n{@white}\n".bytes
-  bytes.reserve(patch.area.size() * @pixel_size())
-  for row in patch.rows { bytes.extend(@encode_row(row)) }
-  bytes
+// Returns the header that an area would have as a PGM file of its own.
+pub fn Layout.header_for(self, area: Rect) -> Text {
+  "P5\n{area.width()} {area.height()}\n{@white}\n"
 }

@@ -70,7 +70,7 @@ fn pass_for(job: Job, region: Region, batch_size: Size) -> Pass? {
   })
 
   steps = schedule.steps_for(job.grid, job.stack, outputs, batch_size)
-  peak_bytes = fixed_bytes + job.workers * memory.bytes_per_worker + memory.tile_bytes(job, steps)
+  peak_bytes = fixed_bytes + memory.workers_bytes(job.workers) + memory.tile_bytes(job, steps)
   Pass { region: region.area, is_visible: region.is_visible, steps, peak_bytes }
 }
 

@@ -1,7 +1,7 @@
 import ./model { AnyRect, AnySelection, AnyStack, Side }
 import ./selection { Selection }
 
-const workers_bytes = 4 * memory.bytes_per_worker
+const workers_bytes = memory.workers_bytes(4)
 
 // Blurs all of a canvas of 8 by 8 tiles. `room` is the memory that its workers leave.
 fn large_job(room: Int, view: Rect? = none) -> Job {
@@ -69,7 +69,7 @@ test "each selected tile is finished once, the visible ones first, within the li
     job.memory_limit = max(job.memory_limit, memory.fixed_bytes(job, piece) + spare_bytes)
   })
 
-  job.memory_limit += job.workers * memory.bytes_per_worker
+  job.memory_limit += memory.workers_bytes(job.workers)
 
   passes = passes_of(job)
   var finished = List<(Rect, Bool)>()

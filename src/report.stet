@@ -7,12 +7,25 @@ import ./patch { Patch }
 import ./pgm { Layout }
 import ./plan { Pass }
 
-// Prints "preview X,Y,W,H DATA" for each tile, where DATA is a PGM file in base64. It waits for a
-// slow reader, so that previews never pile up in memory.
-pub fn previews(layout: Layout, tiles: [Patch]) {
-  for tile in tiles {
-    io.write_stdout(concat(["preview {tile.area} ", codec.base64(layout.encode(tile)), "\n"]))
+// A long preview is printed in pieces of about this size. A large block can't reuse the memory that
+// tiles have freed, so a whole preview would come on top of the job's peak.
+const piece_size = 32 * 1024
+
+// Prints "preview X,Y,W,H DATA", where DATA is a PGM file in base64. It waits for a slow reader, so
+// that previews never pile up in memory.
+pub fn preview(layout: Layout, tile: Patch) {
+  var start = "preview {tile.area} ", unsent = layout.header_for(tile.area).into_bytes()
+  for row in tile.rows {
+    unsent.extend(layout.encode_row(row))
+    if unsent.size >= piece_size {
+      sent_size = unsent.size - unsent.size % 3  // Anything else would be padded.
+      io.write_stdout(start + codec.base64(unsent[..sent_size]))
+      unsent.remove_range(0, sent_size)
+      start.clear()
+    }
   }
+
+  io.write_stdout("{start}{codec.base64(unsent)}\n")
 }
 
 // Counts finished tiles.

@@ -46,7 +46,7 @@ test "the draft matches the whole image, whatever the tile size, view, memory an
     stack,
     selection: any_selection.selection(sample.width, sample.height),
     view: view?.rect(),
-    memory_limit: workers * memory.bytes_per_worker + spare_bytes,
+    memory_limit: memory.workers_bytes(workers) + spare_bytes,
     workers,
   })
 
@@ -59,7 +59,7 @@ test "a job gives up workers before it's refused" {
   grid = Grid { width: 8, height: 8, tile_size: 8 }
   selection = Selection { rectangles: [grid.bounds()] }
   room_for = each(0..=4)
-  memory_limit = room_for * memory.bytes_per_worker + 100_000
+  memory_limit = memory.workers_bytes(1) + (room_for - 1) * memory.bytes_per_worker + 100_000
   var job = Job { grid, stack: [:invert], selection, view: none, memory_limit, workers: 3 }
   if room_for == 0 {
     expect survey(edit job) fails TooLittleMemory { .. }

@@ -48,7 +48,11 @@ scattered=$(awk 'BEGIN {
     printf "--select=%d,%d,%d,%d ", i * 733 % 3000, i * 397 % 3000, i * 89 % 400 + 1, i * 53 % 400 + 1
   }
 }')
-for kilobytes in 5000 10240 20480 40960; do
+for kilobytes in 6000 6500 10240 20480 40960; do
   within "$kilobytes" deep.pgm invert blur:130 invert sharpen:9 $scattered
 done
 within_least deep.pgm blur:40 invert blur:130 --tile 700 $scattered
+
+# Previews of large tiles come after those tiles' scratch space has been freed.
+within_least deep.pgm blur:300 --tile 2049 --view 0,0,3000,3000
+within_least deep.pgm blur:40 invert blur:130 --tile 700 --view 0,0,2973,2012
