@@ -187,11 +187,11 @@ test "plan shows the neighbors that each stage needs, and changes nothing" with 
   with_canvas(image, () => {
     options = "--tile 10 --select 10,10,20,10 --view 0,0,20,20 --workers 1"
     expect run_command("plan c.pgm blur:8 sharpen:3 {options}").stdout.lines() == [
-      "visible pass using 4124K",
+      "visible pass using 4125K",
       "  sharpen:3:100: 1 tile in 10,10,10,10",
       "  blur:8: 9 tiles in 7,7,16,16",
       "  read: 16 tiles in 0,0,31,31",
-      "pass using 4123K",
+      "pass using 4125K",
       "  sharpen:3:100: 1 tile in 20,10,10,10",
       "  blur:8: 9 tiles in 17,7,16,16",
       "  read: 16 tiles in 9,0,31,31",

@@ -6,6 +6,9 @@ import ./schedule { Step, window_of }
 // What a tile costs in the schedule's lists and maps, and in the map of live tiles.
 const bytes_per_scheduled_tile = 512
 
+// What a filter or a rectangle costs, from the command line to the job.
+const bytes_per_argument = 512
+
 // The allocator keeps a block for each thread and each size that it has used, even once all that
 // was in it is freed. The first thread also plans, copies files and prints. Both were measured, and
 // test/memory.sh has the jobs that came closest.
@@ -25,18 +28,20 @@ pub fn mask_bytes(grid: Grid) -> Int {
   grid.height * list_bytes(grid.width.ceil_div(64), 8) + 2 * list_bytes(grid.width, 2)
 }
 
-// Returns how many workers the limit has room for. They may take half of what the mask leaves,
+// Returns how many workers the limit has room for. They may take half of what the request leaves,
 // since tiles that are short of memory cost more time than fewer workers do.
 pub fn most_workers(job: Job) -> Int {
-  max((job.memory_limit - selection_bytes(job)) / 2 / bytes_per_worker, 1)
+  max((job.memory_limit - request_bytes(job)) / 2 / bytes_per_worker, 1)
 }
 
-fn selection_bytes(job: Job) -> Int {
-  if job.selection.mask.is_used() { mask_bytes(job.grid) } else { 0 }
+// Returns what the job's description takes: its filters, its rectangles and its mask.
+fn request_bytes(job: Job) -> Int {
+  (job.stack.size + job.selection.rectangles.size) * bytes_per_argument
+    + if job.selection.mask.is_used() { mask_bytes(job.grid) } else { 0 }
 }
 
-// Returns what the job holds throughout a region: the mask and the region's schedule. It's worked
-// out from the region's size, so that a schedule that wouldn't fit is never built.
+// Returns what the job holds throughout a region: its request and the region's schedule. It's
+// worked out from the region's size, so that a schedule that wouldn't fit is never built.
 pub fn fixed_bytes(job: Job, region: Rect) -> Int {
   var area = region, tiles = job.grid.cells_under(region).size()
   for filter in reverse job.stack {
@@ -44,7 +49,7 @@ pub fn fixed_bytes(job: Job, region: Rect) -> Int {
     tiles += job.grid.cells_under(area).size()
   }
 
-  tiles * bytes_per_scheduled_tile + selection_bytes(job)
+  tiles * bytes_per_scheduled_tile + request_bytes(job)
 }
 
 // Returns what a worker needs to make a tile, apart from the tile itself.

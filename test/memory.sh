@@ -56,3 +56,8 @@ within_least deep.pgm blur:40 invert blur:130 --tile 700 $scattered
 # Previews of large tiles come after those tiles' scratch space has been freed.
 within_least deep.pgm blur:300 --tile 2049 --view 0,0,3000,3000
 within_least deep.pgm blur:40 invert blur:130 --tile 700 --view 0,0,2973,2012
+
+# A paint program may describe a selection by thousands of rectangles.
+printf 'P5 2 2 255\nAAAA' > small.pgm
+within_least small.pgm invert $(yes -- --select=0,0,1,1 | head -n 30000)
+within_least small.pgm $(yes invert | head -n 50000)
