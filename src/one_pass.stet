@@ -44,6 +44,20 @@ pub spec fn filtered(image: Patch, filter: Filter, white: Int, x: Int, y: Int) -
   min(max(value, 0), white)
 }
 
+// True if `after` is all of `before`, filtered in one pass.
+pub spec fn is_filtered(after: Patch, before: Patch, filter: Filter, white: Int) -> Bool {
+  every x: Int, y: Int {
+    if is_in(before.area, x, y) { after.pixel(x, y) == filtered(before, filter, white, x, y) }
+  }
+}
+
+// True if each image after the first is the one before it, with the stack's next filter applied.
+pub spec fn are_stages(images: [Patch], bounds: Rect, stack: [Filter], white: Int) -> Bool {
+  images.size == stack.size + 1
+    and (every image in images { image.area == bounds })
+    and every k in 0..stack.size { is_filtered(images[k + 1], images[k], stack[k], white) }
+}
+
 pub proof fn without_left(image: Patch, left: Int, right: Int, top: Int, bottom: Int) {
   require left < right
   decreases right - left

@@ -141,7 +141,7 @@ pub fn Layout.encode_row(self, row: [u16]) -> List<u8> {
 pub fn Layout.read_area(self, file: io.File, area: Rect) -> Patch {
   require @bounds().covers(area)
   claim never uses files except [files.read]
-  claim if succeeds { result.area == area }
+  claim if succeeds { result.area == area and @bounds().covers(area) }
   claim every contents: List<u8> {
     if succeeds and io.holds(file.name, contents) { @shows(contents, result) }
   }

@@ -12,6 +12,11 @@ const tiles_per_worker = 4
 
 pub data Pass { region: Rect, is_visible: Bool, steps: List<Step>, peak_bytes: Int }
 
+// True if the pass makes this pixel of the stack's last stage.
+pub spec fn Pass.finishes(self, job: Job, x: Int, y: Int) -> Bool {
+  any step in @steps { step.makes(job.stack.size, x, y) }
+}
+
 pub data TooLittleMemory { needed_bytes: Int }
 
 pub TooLittleMemory is Shown {

@@ -4,11 +4,15 @@
 // is just the part of a grid cell that something needs, so thin borders don't cost whole cells.
 import ./cancel
 import ./filters { Filter }
-import ./geometry { Cell, Grid, Rect }
+import ./geometry { Cell, Grid, Rect, is_in }
 
 // A batch of one stage's tiles, which can all be made at once. `freed` lists the tiles of the stage
 // before that this step is the last to read.
 pub data Step { stage: Size, tiles: List<Rect>, freed: List<Rect> = [] }
+
+pub spec fn Step.makes(self, stage: Int, x: Int, y: Int) -> Bool {
+  @stage == stage and any tile in @tiles { is_in(tile, x, y) }
+}
 
 // `last_reader` is a position among the next stage's tiles.
 data Input { area: Rect, last_reader: Size }

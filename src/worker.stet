@@ -2,13 +2,16 @@
 import cores
 import io
 import ./cancel
-import ./geometry { Rect }
+import ./geometry { Rect, is_in }
 import ./job { Job }
 import ./memory
+import ./outcome { Outcome }
 import ./patch { Patch }
 import ./pgm { Layout }
 import ./plan { Pass, TooLittleMemory }
+import ./schedule { Step }
 import ./workspace { Workspace }
+import ./writes { writes_agree_with }
 
 // `draft` starts as a copy of `canvas`, so they have the same layout.
 pub data Files { layout: Layout, canvas: read io.File, draft: read io.File }
@@ -36,29 +39,163 @@ pub fn survey(edit job: Job) -> Int {
   }
 }
 
+// True if the canvas has been read as the outcome's original, and the outcome is right for the job.
+pub spec fn Files.lead_to(self, job: Job, outcome: Outcome) -> Bool {
+  outcome.is_right(job, @layout) and io.holds(@canvas.name, outcome.original)
+}
+
+fn read_tile(job: Job, files: Files, area: Rect) -> Patch {
+  claim if succeeds { result.area == area and files.layout.bounds().covers(area) }
+  claim every outcome: Outcome {
+    if succeeds and files.lead_to(job, outcome) { result.is_part_of(outcome.stages[0]) }
+  }
+
+  tile = files.layout.read_area(files.canvas, area)
+  prove every outcome: Outcome {
+    if files.lead_to(job, outcome) { tile.is_part_of(outcome.stages[0]) }
+  } by {
+    outcome.starts_with(job, files.layout, tile)
+  }
+
+  tile
+}
+
 // Makes a tile of the last stage, and writes its selected pixels to the draft.
 fn finish_tile(job: Job, files: Files, workspace: Workspace, area: Rect) -> Patch {
-  var tile = files.layout.read_area(files.canvas, area)
+  claim if succeeds { result.area == area }
+  claim every x: Int, y: Int {
+    if succeeds and is_in(area, x, y) { files.layout.has_written_pixel(x, y) }
+  }
+
+  claim every outcome: Outcome {
+    if succeeds and files.lead_to(job, outcome) and workspace.follows(outcome.stages) {
+      outcome.is_final(job, result) and writes_agree_with(files.draft.name, outcome.finished)
+    }
+  }
+
+  var tile = read_tile(job, files, area)
   job.selection.paint(edit tile, workspace.make_tile(job.stack.size, area))
+  prove every outcome: Outcome {
+    if files.lead_to(job, outcome) and workspace.follows(outcome.stages) {
+      outcome.is_final(job, tile)
+    }
+  }
+
+  prove every outcome: Outcome {
+    if outcome.is_right(job, files.layout) and outcome.is_final(job, tile) {
+      files.layout.shows(outcome.finished, tile)
+    }
+  } by {
+    outcome.ends_with(job, files.layout, tile)
+  }
+
   files.layout.write_patch(files.draft, tile)
   tile
 }
 
+// Makes a step's tiles, all at once.
+fn make_tiles(job: Job, files: Files, workspace: Workspace, step: Step) -> List<Patch> {
+  claim if succeeds { result.size == step.tiles.size }
+  claim if succeeds {
+    every i in 0..result.size { result[i].area == step.tiles[i] }
+  }
+
+  claim every x: Int, y: Int {
+    if succeeds and step.makes(job.stack.size, x, y) { files.layout.has_written_pixel(x, y) }
+  }
+
+  claim every outcome: Outcome {
+    if succeeds and files.lead_to(job, outcome) and workspace.follows(outcome.stages) {
+      writes_agree_with(files.draft.name, outcome.finished)
+        and every tile in result { outcome.has_tile(job, step.stage, tile) }
+    }
+  }
+
+  tiles = cores.map(step.tiles, area => {
+    cancel.check()
+    if step.stage == 0 { return read_tile(job, files, area) }
+    if step.stage < job.stack.size { return workspace.make_tile(step.stage, area) }
+    finish_tile(job, files, workspace, area)
+  })
+
+  prove every i in 0..step.tiles.size {
+    every x: Int, y: Int {
+      if step.stage >= job.stack.size and is_in(step.tiles[i], x, y) {
+        files.layout.has_written_pixel(x, y)
+      }
+    }
+  }
+
+  tiles
+}
+
+// Frees the tiles that a step was the last to read.
+fn free_inputs(edit workspace: Workspace, step: Step) {
+  claim every stages: List<Patch> {
+    if (old workspace).follows(stages) { workspace.follows(stages) }
+  }
+
+  for area in step.freed {
+    invariant every stages: List<Patch> {
+      if (old workspace).follows(stages) { workspace.follows(stages) }
+    }
+
+    workspace.free(step.stage - 1, area)
+  }
+}
+
+fn keep_tiles(edit workspace: Workspace, stage: Size, take tiles: List<Patch>) {
+  claim every stages: List<Patch> {
+    if (old workspace).follows(stages)
+        and stage < stages.size
+        and every tile in tiles { tile.is_part_of(stages[stage]) } {
+      workspace.follows(stages)
+    }
+  }
+
+  for tile in take tiles {
+    invariant every stages: List<Patch> {
+      if (old workspace).follows(stages)
+          and stage < stages.size
+          and every made in old tiles { made.is_part_of(stages[stage]) } {
+        workspace.follows(stages)
+      }
+    }
+
+    workspace.keep(stage, tile)
+  }
+}
+
 fn run_pass<E>(job: Job, files: Files, pass: Pass, on_finished: fn([Patch], Bool) fails E) {
   require pass.peak_bytes <= job.memory_limit
+  claim every x: Int, y: Int {
+    if succeeds and pass.finishes(job, x, y) { files.layout.has_written_pixel(x, y) }
+  }
+
+  claim every outcome: Outcome {
+    if succeeds and files.lead_to(job, outcome) {
+      writes_agree_with(files.draft.name, outcome.finished)
+    }
+  }
 
   var workspace = Workspace(job.grid, job.stack, files.layout.white)
-  for step in pass.steps {
-    tiles = cores.map(step.tiles, area => {
-      cancel.check()
-      if step.stage == 0 { return files.layout.read_area(files.canvas, area) }
-      if step.stage < job.stack.size { return workspace.make_tile(step.stage, area) }
-      finish_tile(job, files, workspace, area)
-    })
+  for done, step in pass.steps {
+    invariant every x: Int, y: Int {
+      if any i in 0..done { pass.steps[i].makes(job.stack.size, x, y) } {
+        files.layout.has_written_pixel(x, y)
+      }
+    }
 
-    for area in step.freed { workspace.free(step.stage - 1, area) }
+    invariant every outcome: Outcome {
+      if files.lead_to(job, outcome) {
+        workspace.follows(outcome.stages) and writes_agree_with(files.draft.name, outcome.finished)
+      }
+    }
+
+    tiles = make_tiles(job, files, workspace, step)
+    free_inputs(edit workspace, step)
     if step.stage < job.stack.size {
-      for tile in take tiles { workspace.keep(step.stage, tile) }
+      keep_tiles(edit workspace, step.stage, tiles)
     } else {
       on_finished(tiles, pass.is_visible)
     }

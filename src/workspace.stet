@@ -1,14 +1,28 @@
 // The tiles that are alive partway through a pass, and how the next ones are made from them.
 import ./filters { Filter }
 import ./geometry { Cell, Grid, Rect, is_in }
-import ./one_pass { filtered }
+import ./one_pass { are_stages, filtered }
 import ./patch { Patch }
 import ./schedule { window_of }
 
 // `live[k]` has the tiles of stage k, which are the input of stack[k].
-pub type Workspace { grid: Grid, stack: List<Filter>, white: u16, live: List<Map<Cell, Patch>> }
+pub type Workspace {
+  pub readonly grid: Grid,
+  pub readonly stack: List<Filter>,
+  pub readonly white: u16,
+  live: List<Map<Cell, Patch>>,
+}
+  claim @live.size == @stack.size
+  claim every method {
+    @grid == old @grid and @stack == old @stack and @white == old @white
+  }
 
 pub fn Workspace.new(grid: Grid, take stack: List<Filter>, white: u16) -> Workspace {
+  claim result.grid == grid and result.stack == stack and result.white == white
+  claim every stages: List<Patch> {
+    if are_stages(stages, grid.bounds(), stack, white) { result.follows(stages) }
+  }
+
   live = List.filled(stack.size, Map<Cell, Patch>())
   Workspace { grid, stack, white, live }
 }
@@ -20,12 +34,26 @@ pub spec fn Workspace.holds_parts_of(self, stage: Size, image: Patch) -> Bool {
     and every _, tile in @live[stage] { tile.is_part_of(image) }
 }
 
+// True if these are the stages of filtering a whole image, and each live tile is part of its own.
+pub spec fn Workspace.follows(self, stages: [Patch]) -> Bool {
+  are_stages(stages, @grid.bounds(), @stack, @white)
+    and every stage in 0..@stack.size { @holds_parts_of(stage, stages[stage]) }
+}
+
 pub fn Workspace.keep(edit self, stage: Size, take tile: Patch) {
+  claim every stages: List<Patch> {
+    if (old self).follows(stages) and tile.is_part_of(stages[stage]) { @follows(stages) }
+  }
+
   cell = @grid.cell_of(tile.area)
   @live[stage][cell] = tile
 }
 
 pub fn Workspace.free(edit self, stage: Size, tile: Rect) {
+  claim every stages: List<Patch> {
+    if (old self).follows(stages) { @follows(stages) }
+  }
+
   _ = @live[stage].swap_remove(@grid.cell_of(tile))
 }
 
@@ -74,6 +102,11 @@ pub fn Workspace.make_tile(self, stage: Size, area: Rect) -> Patch {
     if @holds_parts_of(stage - 1, image) and is_in(area, x, y) {
       result.pixel(x, y) == filtered(image, @stack[stage - 1], @white, x, y)
     }
+  }
+
+  // So it's part of what the stack's first `stage` filters make of the whole image.
+  claim every stages: List<Patch> {
+    if @follows(stages) { result.is_part_of(stages[stage]) }
   }
 
   filter = @stack[stage - 1]
