@@ -13,6 +13,10 @@ pub spec fn is_in(area: Rect, x: Int, y: Int) -> Bool {
   area.left <= x < area.right and area.top <= y < area.bottom
 }
 
+pub spec fn is_in_any(areas: [Rect], x: Int, y: Int) -> Bool {
+  any area in areas { is_in(area, x, y) }
+}
+
 pub fn Rect.of_size(width: Length, height: Length) -> Rect {
   Rect { left: 0, top: 0, right: width, bottom: height }
 }

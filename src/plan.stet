@@ -5,7 +5,7 @@
 import ./geometry { Grid, Rect }
 import ./job { Job }
 import ./memory
-import ./schedule { Step }
+import ./schedule { Step, any_makes }
 
 // A batch has a few tiles for each worker, so that few workers are idle as it ends.
 const tiles_per_worker = 4
@@ -14,7 +14,7 @@ pub data Pass { region: Rect, is_visible: Bool, steps: List<Step>, peak_bytes: I
 
 // True if the pass makes this pixel of the stack's last stage.
 pub spec fn Pass.finishes(self, job: Job, x: Int, y: Int) -> Bool {
-  any step in @steps { step.makes(job.stack.size, x, y) }
+  any_makes(@steps, job.stack.size, x, y)
 }
 
 pub data TooLittleMemory { needed_bytes: Int }

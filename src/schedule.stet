@@ -4,14 +4,22 @@
 // is just the part of a grid cell that something needs, so thin borders don't cost whole cells.
 import ./cancel
 import ./filters { Filter }
-import ./geometry { Cell, Grid, Rect, is_in }
+import ./geometry { Cell, Grid, Rect, is_in_any }
 
 // A batch of one stage's tiles, which can all be made at once. `freed` lists the tiles of the stage
 // before that this step is the last to read.
 pub data Step { stage: Size, tiles: List<Rect>, freed: List<Rect> = [] }
 
 pub spec fn Step.makes(self, stage: Int, x: Int, y: Int) -> Bool {
-  @stage == stage and any tile in @tiles { is_in(tile, x, y) }
+  @stage == stage and is_in_any(@tiles, x, y)
+}
+
+pub spec fn any_makes(steps: [Step], stage: Int, x: Int, y: Int) -> Bool {
+  any step in steps { step.makes(stage, x, y) }
+}
+
+spec fn are_of_stage(steps: [Step], stage: Int) -> Bool {
+  every step in steps { step.stage == stage }
 }
 
 // `last_reader` is a position among the next stage's tiles.
@@ -37,9 +45,34 @@ fn inputs_of(grid: Grid, filter: Filter, tiles: [Rect]) -> List<Input> {
 }
 
 fn batches(stage: Size, tiles: [Rect], batch_size: Size) -> Deque<Step> {
-  var steps = Deque<Step>()
-  for batch in tiles.chunks(batch_size) { steps.push_back(Step { stage, tiles: batch }) }
+  claim are_of_stage(result.items(), stage)
+  claim every x: Int, y: Int {
+    any_makes(result.items(), stage, x, y) == is_in_any(tiles, x, y)
+  }
+
+  var steps = Deque<Step>(), start = 0
+  while start < tiles.size {
+    invariant start <= tiles.size and are_of_stage(steps.items(), stage)
+    invariant every x: Int, y: Int {
+      any_makes(steps.items(), stage, x, y) == is_in_any(tiles[..start], x, y)
+    }
+
+    end = min(start + batch_size, tiles.size)
+    steps.push_back(Step { stage, tiles: tiles[start..end] })
+    start = end
+  }
+
   steps
+}
+
+// Has each input freed by the batch of its last reader.
+fn free_at_last_use(edit steps: Deque<Step>, inputs: [Input], batch_size: Size) {
+  claim steps.size == old steps.size
+  claim every i in 0..steps.size {
+    steps[i].stage == (old steps)[i].stage and steps[i].tiles == (old steps)[i].tiles
+  }
+
+  for input in inputs { steps[input.last_reader / batch_size].freed.push(input.area) }
 }
 
 // Returns true if a stage's next step reads nothing that the stage before has yet to make. Each
@@ -53,26 +86,68 @@ fn is_ready(grid: Grid, filter: Filter, step: Step, waiting_before: Deque<Step>)
   })
 }
 
-// Returns the steps that make `outputs`, which lie in different cells and are in reading order.
-pub fn steps_for(grid: Grid, stack: [Filter], outputs: [Rect], batch_size: Size) -> List<Step> {
-  require batch_size > 0
+// Returns each stage's steps, working backward from the outputs.
+fn steps_by_stage(
+  grid: Grid,
+  stack: [Filter],
+  outputs: [Rect],
+  batch_size: Size,
+) -> List<Deque<Step>> {
+  claim if succeeds { result.size == stack.size + 1 }
+  claim if succeeds {
+    every k in 0..result.size { are_of_stage(result[k].items(), k) }
+  }
+
+  claim every x: Int, y: Int {
+    if succeeds {
+      any_makes(result[stack.size].items(), stack.size, x, y) == is_in_any(outputs, x, y)
+    }
+  }
 
   var waiting = List.filled(stack.size + 1, Deque<Step>()), tiles = copy outputs
   for stage in reverse 1..waiting.size {
-    waiting[stage] = batches(stage, tiles, batch_size)
-    inputs = inputs_of(grid, stack[stage - 1], tiles)
-    for input in inputs {
-      waiting[stage][input.last_reader / batch_size].freed.push(input.area)
+    invariant waiting.size == stack.size + 1
+    invariant every k in 0..waiting.size { are_of_stage(waiting[k].items(), k) }
+    invariant if stage == waiting.size {
+      tiles == outputs
+    } else {
+      every x: Int, y: Int {
+        any_makes(waiting[stack.size].items(), stack.size, x, y) == is_in_any(outputs, x, y)
+      }
     }
 
+    inputs = inputs_of(grid, stack[stage - 1], tiles)
+    var steps = batches(stage, tiles, batch_size)
+    free_at_last_use(edit steps, inputs, batch_size)
+    waiting[stage] = steps
     tiles = inputs.map(input => input.area)
   }
 
   waiting[0] = batches(0, tiles, batch_size)
+  waiting
+}
+
+// Returns the steps that make `outputs`, which lie in different cells and are in reading order.
+pub fn steps_for(grid: Grid, stack: [Filter], outputs: [Rect], batch_size: Size) -> List<Step> {
+  require batch_size > 0
+  claim every x: Int, y: Int {
+    if succeeds {
+      any_makes(result, stack.size, x, y) == is_in_any(outputs, x, y)
+    }
+  }
 
   // The latest stage that can go on always does, so tiles are made late and freed early.
+  var waiting = steps_by_stage(grid, stack, outputs, batch_size)
   var steps = List<Step>(), stage = stack.size
   while not waiting[stack.size].is_empty() {
+    invariant waiting.size == stack.size + 1
+    invariant every k in 0..waiting.size { are_of_stage(waiting[k].items(), k) }
+    invariant every x: Int, y: Int {
+      (any_makes(steps, stack.size, x, y)
+          or any_makes(waiting[stack.size].items(), stack.size, x, y))
+        == is_in_any(outputs, x, y)
+    }
+
     if waiting[stage].first() is some(next)
         and (stage == 0 or is_ready(grid, stack[stage - 1], next, waiting[stage - 1])) {
       steps.push(waiting[stage].pop_front() else panic("the step was just seen"))
