@@ -103,8 +103,19 @@ pub fn Grid.cells_under(self, area: Rect) -> Rect {
   }
 }
 
+// True if the position is on the canvas, and its tile has a pixel in the area.
+pub spec fn Grid.tile_touches(self, area: Rect, x: Int, y: Int) -> Bool {
+  (left, top) = (x / @tile_size * @tile_size, y / @tile_size * @tile_size)
+  is_in(@bounds(), x, y)
+    and max(left, area.left) < min(min(left + @tile_size, @width), area.right)
+    and max(top, area.top) < min(min(top + @tile_size, @height), area.bottom)
+}
+
 // Widens an area of the canvas to the edges of the tiles that it touches.
 pub fn Grid.whole_tiles(self, area: Rect) -> Rect {
+  claim @bounds().covers(result)
+  claim every x: Int, y: Int { is_in(result, x, y) == @tile_touches(area, x, y) }
+
   cells = @cells_under(area)
   Rect {
     left: cells.left * @tile_size,

@@ -1,6 +1,6 @@
 // What the caller asked for.
 import ./filters { Filter }
-import ./geometry { Grid, Rect }
+import ./geometry { Grid, Rect, is_in }
 import ./selection { Selection }
 
 pub type Stack = List<Filter> where it.size > 0, "needs at least one filter"
@@ -14,6 +14,18 @@ pub data Job {
   view: Rect?,
   memory_limit: Int,
   workers: Workers,
+}
+
+// True of the pixels that the job has to filter.
+pub spec fn Job.selects(self, x: Int, y: Int) -> Bool {
+  is_in(@grid.bounds(), x, y) and @selection.selects(x, y)
+}
+
+// True if some of this pixel's tile is on screen.
+pub spec fn Job.is_visible(self, x: Int, y: Int) -> Bool {
+  opaque
+
+  @view is some(view) and @grid.tile_touches(view, x, y)
 }
 
 // Returns a rectangle that covers every pixel that the job may change.
