@@ -8,7 +8,7 @@ import ./memory
 import ./outcome { Outcome }
 import ./patch { Patch }
 import ./pgm { Layout }
-import ./plan { Pass, TooLittleMemory }
+import ./plan { Pass, Planner, TooLittleMemory }
 import ./schedule { Step }
 import ./workspace { Workspace }
 import ./writes { writes_agree_with }
@@ -205,6 +205,32 @@ fn run_pass<E>(job: Job, files: Files, pass: Pass, on_finished: fn([Patch], Bool
 // Runs a job that has passed its survey. `on_finished` gets each batch of finished tiles, and
 // whether they're visible.
 pub fn run<E>(job: Job, files: Files, on_finished: fn([Patch], Bool) fails E) {
+  // Every selected pixel is written.
+  claim every x: Int, y: Int {
+    if succeeds and job.selects(x, y) { files.layout.has_written_pixel(x, y) }
+  }
+
+  // Every byte that's written is the finished file's, and goes to the draft.
+  claim every outcome: Outcome {
+    if succeeds and files.lead_to(job, outcome) {
+      writes_agree_with(files.draft.name, outcome.finished)
+    }
+  }
+
   cores.at_most(job.workers)
-  plan.each_pass(job, pass => run_pass(job, files, pass, on_finished))
+  var planner = Planner(job)
+  while planner.next(job) is some(pass) {
+    invariant planner.is_in_order(job)
+    invariant every x: Int, y: Int {
+      if job.selects(x, y) {
+        planner.has_left(x, y) or files.layout.has_written_pixel(x, y)
+      }
+    }
+
+    invariant every outcome: Outcome {
+      if files.lead_to(job, outcome) { writes_agree_with(files.draft.name, outcome.finished) }
+    }
+
+    run_pass(job, files, pass, on_finished)
+  }
 }
