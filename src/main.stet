@@ -59,13 +59,7 @@ fn filter_canvas(path: Path, opened: Canvas, take job: Job) {
   var progress = report.Progress { total: worker.survey(edit job) }
   draft = opened.new_draft(path)
   files = worker.Files { layout: opened.layout, canvas: opened.file, draft }
-  worker.run(job, files, (tiles, are_visible) => {
-    if are_visible {
-      for tile in tiles { report.preview(opened.layout, tile) }
-    }
-
-    progress.add_finished(tiles.size)
-  })
+  worker.run(job, files, tiles => progress.add_finished(tiles))
 
   record = history.add(path, opened, draft, job.selected_area())
   opened.replace(path, draft) catch e {

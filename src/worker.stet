@@ -9,6 +9,7 @@ import ./outcome { Outcome }
 import ./patch { Patch }
 import ./pgm { Layout }
 import ./plan { Pass, Planner, TooLittleMemory }
+import ./report
 import ./schedule { Step }
 import ./workspace { Workspace }
 import ./writes { writes_agree_with }
@@ -166,7 +167,26 @@ fn keep_tiles(edit workspace: Workspace, stage: Size, take tiles: List<Patch>) {
   }
 }
 
-fn run_pass<E>(job: Job, files: Files, pass: Pass, on_finished: fn([Patch], Bool) fails E) {
+// True if a preview has been printed that covers this pixel.
+pub spec fn is_previewed(x: Int, y: Int) -> Bool {
+  any report.preview(_, tile) returned _ { is_in(tile.area, x, y) }
+}
+
+fn show(layout: Layout, tiles: [Patch]) {
+  claim every x: Int, y: Int {
+    if succeeds and any tile in tiles { is_in(tile.area, x, y) } { is_previewed(x, y) }
+  }
+
+  for done, tile in tiles {
+    invariant every x: Int, y: Int {
+      if any i in 0..done { is_in(tiles[i].area, x, y) } { is_previewed(x, y) }
+    }
+
+    report.preview(layout, tile)
+  }
+}
+
+fn run_pass<E>(job: Job, files: Files, pass: Pass, on_finished: fn(Size) fails E) {
   require pass.peak_bytes <= job.memory_limit
   claim every x: Int, y: Int {
     if succeeds and pass.finishes(job, x, y) { files.layout.has_written_pixel(x, y) }
@@ -176,6 +196,10 @@ fn run_pass<E>(job: Job, files: Files, pass: Pass, on_finished: fn([Patch], Bool
     if succeeds and files.lead_to(job, outcome) {
       writes_agree_with(files.draft.name, outcome.finished)
     }
+  }
+
+  claim every x: Int, y: Int {
+    if succeeds and pass.is_visible and pass.finishes(job, x, y) { is_previewed(x, y) }
   }
 
   var workspace = Workspace(job.grid, job.stack, files.layout.white)
@@ -192,19 +216,26 @@ fn run_pass<E>(job: Job, files: Files, pass: Pass, on_finished: fn([Patch], Bool
       }
     }
 
+    invariant every x: Int, y: Int {
+      if pass.is_visible and any i in 0..done { pass.steps[i].makes(job.stack.size, x, y) } {
+        is_previewed(x, y)
+      }
+    }
+
     tiles = make_tiles(job, files, workspace, step)
     free_inputs(edit workspace, step)
     if step.stage < job.stack.size {
       keep_tiles(edit workspace, step.stage, tiles)
     } else {
-      on_finished(tiles, pass.is_visible)
+      if pass.is_visible { show(files.layout, tiles) }
+      on_finished(tiles.size)
     }
   }
 }
 
-// Runs a job that has passed its survey. `on_finished` gets each batch of finished tiles, and
-// whether they're visible.
-pub fn run<E>(job: Job, files: Files, on_finished: fn([Patch], Bool) fails E) {
+// Runs a job that has passed its survey, and prints its previews. `on_finished` gets the size of
+// each batch of finished tiles.
+pub fn run<E>(job: Job, files: Files, on_finished: fn(Size) fails E) {
   // Every selected pixel is written.
   claim every x: Int, y: Int {
     if succeeds and job.selects(x, y) { files.layout.has_written_pixel(x, y) }
@@ -215,6 +246,28 @@ pub fn run<E>(job: Job, files: Files, on_finished: fn([Patch], Bool) fails E) {
     if succeeds and files.lead_to(job, outcome) {
       writes_agree_with(files.draft.name, outcome.finished)
     }
+  }
+
+  // Every selected pixel of a visible tile gets a preview.
+  claim every x: Int, y: Int {
+    if succeeds and job.selects(x, y) and job.is_visible(x, y) { is_previewed(x, y) }
+  }
+
+  // Each preview has the final pixels, even if the job then fails.
+  claim before report.preview(layout, tile) {
+    layout == files.layout and every outcome: Outcome {
+      if files.lead_to(job, outcome) { outcome.is_final(job, tile) }
+    }
+  }
+
+  // No work starts on a tile that's off screen until all of those previews have been printed.
+  claim before run_pass(_, _, pass, _) {
+    (every x: Int, y: Int {
+      if pass.finishes(job, x, y) { job.is_visible(x, y) }
+    })
+      or every x: Int, y: Int {
+        if job.selects(x, y) and job.is_visible(x, y) { is_previewed(x, y) }
+      }
   }
 
   cores.at_most(job.workers)
@@ -229,6 +282,10 @@ pub fn run<E>(job: Job, files: Files, on_finished: fn([Patch], Bool) fails E) {
 
     invariant every outcome: Outcome {
       if files.lead_to(job, outcome) { writes_agree_with(files.draft.name, outcome.finished) }
+    }
+
+    invariant every x: Int, y: Int {
+      if job.selects(x, y) and job.is_visible(x, y) { planner.has_left(x, y) or is_previewed(x, y) }
     }
 
     run_pass(job, files, pass, on_finished)

@@ -1,10 +1,11 @@
-import system { FakeDisk }
+import system { FakeDisk, FakeStdout }
 import ./geometry { Grid }
 import ./model { AnyImage, AnyRect, AnySelection, AnyStack, Image, Side }
 import ./pgm
 import ./selection { Selection }
 
 with Fs, Disk, FileInfo, FileControl = FakeDisk.new()
+with Stdout, Console = FakeStdout.new()
 
 type FewWorkers = Int where 1 <= it <= 3
 
@@ -14,7 +15,7 @@ fn run_on(image: Image, job: Job) -> List<u8> {
   io.save("draft", image.pgm())
   canvas = io.open("canvas")
   draft = io.open_to_write("draft")
-  run(job, Files { layout: pgm.read_layout(canvas), canvas, draft }, (_, _) => {})
+  run(job, Files { layout: pgm.read_layout(canvas), canvas, draft }, _ => {})
   draft.read_all()
 }
 
