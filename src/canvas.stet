@@ -3,6 +3,7 @@
 import io
 import ./cancel
 import ./pgm { Layout }
+import ./writes { has_written, writes_agree_with, writes_turn }
 
 const chunk_size = 256 * 1024
 
@@ -49,10 +50,42 @@ pub fn open(path: Path) -> Canvas {
   Canvas { file, layout, opened_as, lock }
 }
 
+// True if two files have the same `size` bytes at these positions.
+pub spec fn have_same_bytes(
+  first: [u8],
+  first_at: Int,
+  second: [u8],
+  second_at: Int,
+  size: Int,
+) -> Bool {
+  0 <= first_at <= first.size - size
+    and 0 <= second_at <= second.size - size
+    and every at in second_at..second_at + size { second[at] == first[at - second_at + first_at] }
+}
+
 // Copies `size` bytes from one file to another.
 pub fn copy_bytes(from: io.File, from_at: Int, to: io.File, to_at: Int, size: Int) {
+  claim every at in to_at..to_at + size {
+    if succeeds { has_written(at, at + 1) }
+  }
+
+  claim every source: List<u8>, target: List<u8> {
+    if succeeds
+        and io.holds(from.name, source)
+        and have_same_bytes(source, from_at, target, to_at, size) {
+      writes_agree_with(to.name, target)
+    }
+  }
+
   var buffer = List.filled(min(size, chunk_size), u8(0))
   for done in 0..size by chunk_size {
+    invariant every at in to_at..to_at + min(done, size) { has_written(at, at + 1) }
+    invariant every source: List<u8>, target: List<u8> {
+      if io.holds(from.name, source) and have_same_bytes(source, from_at, target, to_at, size) {
+        writes_agree_with(to.name, target)
+      }
+    }
+
     cancel.check()
     edit chunk = buffer[..min(size - done, chunk_size)]
     if from.read_at(from_at + done, edit chunk) < chunk.size { fail from.error(:changed) }
@@ -62,6 +95,12 @@ pub fn copy_bytes(from: io.File, from_at: Int, to: io.File, to_at: Int, size: In
 
 // Returns a copy of the canvas, with the same permissions.
 pub fn Canvas.new_draft(self, path: Path) -> io.File {
+  claim every contents: List<u8> {
+    if succeeds and io.holds(@file.name, contents) and contents.size == @opened_as.size {
+      writes_turn(result.name, [], contents)
+    }
+  }
+
   discard_draft(path)  // A run that was killed may have left one.
   draft = io.create_new(draft_path(path), replacing: path)
   copy_bytes(@file, 0, draft, 0, @opened_as.size)

@@ -31,11 +31,19 @@ pub spec fn Outcome.has_tile(self, job: Job, stage: Size, tile: Patch) -> Bool {
   stage < @stages.size and tile.is_part_of(@stages[stage])
 }
 
-// This leaves the bytes around the pixels open. So a claim that holds for every right outcome also
-// says that none of those is written.
+// True if the files differ only in the bytes of selected pixels. So they have the same header, and
+// the same bytes after the last pixel.
+pub spec fn Outcome.keeps_the_rest(self, job: Job, layout: Layout) -> Bool {
+  @finished.size == @original.size and every at in 0..@original.size {
+    @finished[at] == @original[at]
+      or any x: Int, y: Int { job.selects(x, y) and layout.is_byte_of(at, x, y) }
+  }
+}
+
 pub spec fn Outcome.is_right(self, job: Job, layout: Layout) -> Bool {
   opaque
 
+  claim if result { @keeps_the_rest(job, layout) }
   claim if result {
     are_stages(@stages, job.grid.bounds(), job.stack, layout.white)
   }
@@ -43,6 +51,7 @@ pub spec fn Outcome.is_right(self, job: Job, layout: Layout) -> Bool {
   job.grid.bounds() == layout.bounds()
     and are_stages(@stages, job.grid.bounds(), job.stack, layout.white)
     and layout.shows(@original, @stages[0])
+    and @keeps_the_rest(job, layout)
     and every y in 0..layout.height {
       every x in 0..layout.width { layout.pixel_in(@finished, x, y) == @final_pixel(job, x, y) }
     }
@@ -64,4 +73,31 @@ pub proof fn Outcome.starts_with(self, job: Job, layout: Layout, tile: Patch) {
 pub proof fn Outcome.ends_with(self, job: Job, layout: Layout, tile: Patch) {
   require @is_right(job, layout), layout.bounds().covers(tile.area), @is_final(job, tile)
   claim layout.shows(@finished, tile)
+}
+
+// A claim about every right outcome would say nothing if a slip above ruled them all out. So here's
+// one: three pixels between two other bytes, of which the last two are blurred and inverted.
+pub proof fn a_right_outcome(outcome: Outcome, job: Job, layout: Layout) {
+  require layout == Layout { width: 3, height: 1, white: 100, header_size: 1 }
+  require job.grid.bounds() == layout.bounds(), job.stack == [:blur(1), :invert]
+  require job.selection.rectangles == [Rect { left: 1, top: 0, right: 9, bottom: 9 }]
+  require not job.selection.mask.selects(0, 0)
+  require outcome.original == [7, 0, 0, 90, 8], outcome.finished == [7, 0, 70, 55, 8]
+  require outcome.stages.size == 3, every image in outcome.stages { image.area == layout.bounds() }
+  require outcome.stages[0].rows == [[0, 0, 90]]
+  require outcome.stages[1].rows == [[0, 30, 45]]
+  require outcome.stages[2].rows == [[100, 70, 55]]
+  claim outcome.is_right(job, layout)
+
+  prove job.selects(1, 0)
+    and job.selects(2, 0)
+    and layout.is_byte_of(2, 1, 0)
+    and layout.is_byte_of(3, 2, 0)
+  prove every x in 0..3 {
+    one_pass.column_sum(outcome.stages[0], x, 0, 1) == outcome.stages[0].pixel(x, 0)
+  }
+
+  prove one_pass.mean(outcome.stages[0], 1, 0, 0) == 0
+  prove one_pass.mean(outcome.stages[0], 1, 1, 0) == 30
+  prove one_pass.mean(outcome.stages[0], 1, 2, 0) == 45
 }

@@ -56,6 +56,11 @@ pub spec fn Layout.shows(self, contents: [u8], patch: Patch) -> Bool {
   }
 }
 
+// True if this byte of the file is one of that pixel's.
+pub spec fn Layout.is_byte_of(self, at: Int, x: Int, y: Int) -> Bool {
+  @position(x, y) <= at < @position(x + 1, y)
+}
+
 pub spec fn Layout.has_written_pixel(self, x: Int, y: Int) -> Bool {
   has_written(@position(x, y), @position(x + 1, y))
 }

@@ -12,7 +12,7 @@ import ./plan { Pass, Planner, TooLittleMemory }
 import ./report
 import ./schedule { Step }
 import ./workspace { Workspace }
-import ./writes { writes_agree_with }
+import ./writes { writes_agree_with, writes_turn }
 
 // `draft` starts as a copy of `canvas`, so they have the same layout.
 pub data Files { layout: Layout, canvas: read io.File, draft: read io.File }
@@ -236,17 +236,15 @@ fn run_pass<E>(job: Job, files: Files, pass: Pass, on_finished: fn(Size) fails E
 // Runs a job that has passed its survey, and prints its previews. `on_finished` gets the size of
 // each batch of finished tiles.
 pub fn run<E>(job: Job, files: Files, on_finished: fn(Size) fails E) {
-  // Every selected pixel is written.
-  claim every x: Int, y: Int {
-    if succeeds and job.selects(x, y) { files.layout.has_written_pixel(x, y) }
-  }
-
-  // Every byte that's written is the finished file's, and goes to the draft.
+  // It turns a copy of the canvas into the finished file, byte for byte.
   claim every outcome: Outcome {
     if succeeds and files.lead_to(job, outcome) {
-      writes_agree_with(files.draft.name, outcome.finished)
+      writes_turn(files.draft.name, outcome.original, outcome.finished)
     }
   }
+
+  // Even if it fails, it writes to nothing but the draft.
+  claim before io.File.write_at(file, _, _) { file.name == files.draft.name }
 
   // Every selected pixel of a visible tile gets a preview.
   claim every x: Int, y: Int {

@@ -1,7 +1,4 @@
 // Words for claims about what's written to a file. They're never run.
-//
-// If every write agrees with some contents, then each byte that was written now has its value in
-// those contents, whatever order the writes came in, and every other byte is as it was.
 import io
 
 // True if every write so far went to this file, and was of what `contents` has at that position.
@@ -14,4 +11,13 @@ pub spec fn writes_agree_with(name: Str, contents: [u8]) -> Bool {
 // True if a write has covered the bytes in from..to.
 pub spec fn has_written(from: Int, to: Int) -> Bool {
   any io.File.write_at(_, at, bytes) returned _ { at <= from and to <= at + bytes.size }
+}
+
+// True if the writes so far would turn a file that held `before` into one that holds `after`. Each
+// byte is either right already or has been written, and no write is wrong, so their order doesn't
+// matter.
+pub spec fn writes_turn(name: Str, before: [u8], after: [u8]) -> Bool {
+  before.size <= after.size
+    and writes_agree_with(name, after)
+    and every at in 0..after.size { before.get(at) == after[at] or has_written(at, at + 1) }
 }
