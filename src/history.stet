@@ -6,8 +6,10 @@ import bytes { Bytes }
 import io
 import xxh
 import ./cancel
-import ./canvas { Canvas, copy_bytes, work_folder }
-import ./geometry { Rect }
+import ./canvas { Canvas, copy_bytes, have_same_bytes, work_folder }
+import ./geometry { Rect, is_in, max_length }
+import ./pgm { Layout }
+import ./writes { has_written, writes_agree_with, writes_turn }
 
 // A record's file has this in its first `head_size` bytes, and then the area's old pixels.
 // `before` and `after` are checksums of the whole canvas file.
@@ -46,16 +48,20 @@ fn checksum(file: io.File) -> u64 {
 
 // The head's first byte is the size of its encoding.
 fn Head.padded(self) -> List<u8> {
+  claim result.size == head_size
+
+  // An area is saved as its text, which reads back if it fits on a canvas.
+  tested claim if Rect.of_size(max_length, max_length).covers(@area) { head_in(result) == self }
+
   encoded = bytes.encode(self)
   var head = concat([[u8(encoded.size)], encoded])
   head.grow_to(head_size, 0)
   head
 }
 
-fn read_head(file: io.File) -> Head? {
-  head = try file.read_exact(0, head_size)
-  bytes.try_decode<Head>(head[1..1 + Int(head[0])])
-}
+fn head_in(padded: [u8]) -> Head? { bytes.try_decode<Head>(padded[1..1 + Int(padded[0])]) }
+
+fn read_head(file: io.File) -> Head? { head_in(try file.read_exact(0, head_size)) }
 
 fn newest_record(path: Path) -> Record? {
   names = io.list_names(work_folder(path))
@@ -76,12 +82,88 @@ fn latest_change(path: Path, canvas_checksum: u64) -> Record? {
   newest_record(path)
 }
 
-// Passes on the position and size in the canvas's file of each row of an area, and its position in
-// a record's.
-fn each_row<E>(opened: Canvas, area: Rect, visit: fn(Int, Int, Int) fails E) {
-  size = area.width() * opened.layout.pixel_size()
+// True if a record's file has, after its head, each row of an area of `original`.
+spec fn is_record_of(record: [u8], original: [u8], layout: Layout, area: Rect) -> Bool {
+  size = (area.right - area.left) * layout.pixel_size()
+  record.size == head_size + (area.bottom - area.top) * size and every y in area.top..area.bottom {
+    have_same_bytes(
+      original,
+      layout.position(area.left, y),
+      record,
+      head_size + (y - area.top) * size,
+      size,
+    )
+  }
+}
+
+// True if two files differ only in the bytes of an area's pixels.
+pub spec fn differ_only_in(original: [u8], changed: [u8], layout: Layout, area: Rect) -> Bool {
+  changed.size == original.size and every at in 0..original.size {
+    changed[at] == original[at]
+      or any x: Int, y: Int { is_in(area, x, y) and layout.is_byte_of(at, x, y) }
+  }
+}
+
+fn write_record(opened: Canvas, head: Head, file: io.File) {
+  // It fills an empty file with the head and the canvas's old pixels.
+  claim every original: List<u8>, record: List<u8> {
+    if succeeds
+        and io.holds(opened.file.name, original)
+        and is_record_of(record, original, opened.layout, head.area)
+        and appears_at(record, head.padded(), 0) {
+      writes_turn(file.name, [], record)
+    }
+  }
+
+  (layout, area) = (opened.layout, head.area)
+  size = area.width() * layout.pixel_size()
+  file.write_at(0, head.padded())
   for y in area.top..area.bottom {
-    visit(opened.layout.offset(area.left, y), size, head_size + (y - area.top) * size)
+    invariant every at in 0..head_size + (y - area.top) * size { has_written(at, at + 1) }
+    invariant every original: List<u8>, record: List<u8> {
+      if io.holds(opened.file.name, original)
+          and is_record_of(record, original, layout, area)
+          and appears_at(record, head.padded(), 0) {
+        writes_agree_with(file.name, record)
+      }
+    }
+
+    copy_bytes(
+      opened.file,
+      layout.offset(area.left, y),
+      file,
+      head_size + (y - area.top) * size,
+      size,
+    )
+  }
+}
+
+fn restore_area(file: io.File, layout: Layout, area: Rect, draft: io.File) {
+  // It turns a copy of the changed canvas back into the file that the record was made from.
+  claim every original: List<u8>, changed: List<u8>, record: List<u8> {
+    if succeeds
+        and io.holds(file.name, record)
+        and is_record_of(record, original, layout, area)
+        and differ_only_in(original, changed, layout, area) {
+      writes_turn(draft.name, changed, original)
+    }
+  }
+
+  size = area.width() * layout.pixel_size()
+  for y in area.top..area.bottom {
+    invariant every row in area.top..y {
+      every at in layout.position(area.left, row)..layout.position(area.right, row) {
+        has_written(at, at + 1)
+      }
+    }
+
+    invariant every original: List<u8>, record: List<u8> {
+      if io.holds(file.name, record) and is_record_of(record, original, layout, area) {
+        writes_agree_with(draft.name, original)
+      }
+    }
+
+    copy_bytes(file, head_size + (y - area.top) * size, draft, layout.offset(area.left, y), size)
   }
 }
 
@@ -93,8 +175,7 @@ pub fn add(path: Path, opened: Canvas, draft: io.File, area: Rect) -> Int {
 
   discard_unfinished(path)
   file = io.create_new(unfinished_path(path), replacing: path)  // It's as private as the canvas.
-  file.write_at(0, head.padded())
-  each_row(opened, area, (at, size, saved_at) => copy_bytes(opened.file, at, file, saved_at, size))
+  write_record(opened, head, file)
   file.sync()
   file.close()
   io.rename_new(unfinished_path(path), record_path(path, number))
@@ -115,7 +196,7 @@ pub fn draft_before_latest(path: Path, opened: Canvas) -> (io.File, Int) {
   }
 
   draft = opened.new_draft(path)
-  each_row(opened, area, (at, size, saved_at) => copy_bytes(file, saved_at, draft, at, size))
+  restore_area(file, opened.layout, area, draft)
   if checksum(draft) != record.head.before { fail Problem.damaged(file.name) }
   (draft, record.number)
 }
