@@ -46,6 +46,11 @@ fn checksum(file: io.File) -> u64 {
   hash.digest()
 }
 
+// True if this sum has been worked out for the file.
+spec fn is_checksum(name: Str, sum: u64) -> Bool {
+  any checksum(file) returned found { file.name == name and found == sum }
+}
+
 // The head's first byte is the size of its encoding.
 fn Head.padded(self) -> List<u8> {
   claim result.size == head_size
@@ -170,6 +175,25 @@ fn restore_area(file: io.File, layout: Layout, area: Rect, draft: io.File) {
 // Saves what it takes to get from the draft back to the canvas, given that they differ only in
 // `area`. Returns the record's number.
 pub fn add(path: Path, opened: Canvas, draft: io.File, area: Rect) -> Int {
+  claim if succeeds { io.rename_new returned _ }
+
+  // A record gets its name only once it's whole and on the disk.
+  claim before io.rename_new(_, _, _) {
+    any write_record(source, head, _) returned _ {
+      source.file.name == opened.file.name
+        and source.layout == opened.layout
+        and head.area == area
+        and is_checksum(opened.file.name, head.before)
+        and is_checksum(draft.name, head.after)
+    }
+  }
+
+  claim before io.rename_new(_, _, _) {
+    after write_record(_, _, record) returned _ {
+      any io.File.sync(synced) returned _ { synced.name == record.name }
+    }
+  }
+
   head = Head { area, before: checksum(opened.file), after: checksum(draft) }
   number = 1 + (latest_change(path, head.before)?.number else 0)
 
@@ -184,6 +208,25 @@ pub fn add(path: Path, opened: Canvas, draft: io.File, area: Rect) -> Int {
 
 // Returns a draft of the canvas as it was before its latest change, and that record's number.
 pub fn draft_before_latest(path: Path, opened: Canvas) -> (io.File, Int) {
+  // The canvas is the one that the change left, and the draft is the one that it found, as far as
+  // checksums can tell.
+  claim if succeeds {
+    any latest_change(_, _) returned some(record) {
+      record.number == result.1
+        and is_checksum(opened.file.name, record.head.after)
+        and is_checksum(result.0.name, record.head.before)
+    }
+  }
+
+  claim if succeeds { restore_area returned _ }
+
+  // The record's own area is restored, over a new copy of the canvas.
+  claim before restore_area(_, layout, area, draft) {
+    layout == opened.layout
+      and (any latest_change(_, _) returned some(record) { record.head.area == area })
+      and any Canvas.new_draft(_, _) returned made { made.name == draft.name }
+  }
+
   canvas_checksum = checksum(opened.file)
   record = latest_change(path, canvas_checksum) else fail Problem.nothing_to_undo
   if canvas_checksum != record.head.after { fail Problem.edited_elsewhere }

@@ -30,5 +30,9 @@ pub spec fn Job.is_visible(self, x: Int, y: Int) -> Bool {
 
 // Returns a rectangle that covers every pixel that the job may change.
 pub fn Job.selected_area(self) -> Rect {
+  claim every x: Int, y: Int {
+    if @selects(x, y) { is_in(result, x, y) }
+  }
+
   @selection.bounds_in(@grid.bounds()) else panic("a request with nothing selected is refused")
 }

@@ -6,6 +6,7 @@ import tasks
 import ./canvas { Canvas }
 import ./history
 import ./job { Job, Stack }
+import ./outcome { Outcome }
 import ./pgm
 import ./plan
 import ./report
@@ -55,11 +56,40 @@ fn discard_work(path: Path) {
   clean_up(() => history.discard_unfinished(path))
 }
 
-fn filter_canvas(path: Path, opened: Canvas, take job: Job) {
-  var progress = report.Progress { total: worker.survey(edit job) }
+spec fn is_new_draft(file: io.File) -> Bool {
+  any Canvas.new_draft(_, _) returned draft { draft.name == file.name }
+}
+
+// `tiles` is how many the job will finish.
+fn filter_canvas(path: Path, opened: Canvas, job: Job, tiles: Int) {
+  proved require job.grid.bounds() == opened.layout.bounds()
+
+  // The workers read this canvas, and write to a new copy of it, which is the one that's put in its
+  // place.
+  claim before worker.run(given, files, _) {
+    identical(given, job)
+      and files.layout == opened.layout
+      and files.canvas.name == opened.file.name
+      and is_new_draft(files.draft)
+  }
+
+  claim before history.add(_, _, draft, _) { is_new_draft(draft) }
+  claim before Canvas.replace(_, _, draft) { is_new_draft(draft) }
+  claim Canvas.new_draft.calls.size <= 1
+
+  // The undo record's area has every byte that the job changes.
+  claim before history.add(_, _, _, area) {
+    every outcome: Outcome {
+      if outcome.is_right(job, opened.layout) {
+        history.differ_only_in(outcome.original, outcome.finished, opened.layout, area)
+      }
+    }
+  }
+
+  var progress = report.Progress { total: tiles }
   draft = opened.new_draft(path)
   files = worker.Files { layout: opened.layout, canvas: opened.file, draft }
-  worker.run(job, files, tiles => progress.add_finished(tiles))
+  worker.run(job, files, finished => progress.add_finished(finished))
 
   record = history.add(path, opened, draft, job.selected_area())
   opened.replace(path, draft) catch e {
@@ -77,9 +107,13 @@ fn apply(path: Path, take stack: Stack, options: Options) -> u8 {
   // The canvas is replaced only after every pass has run and the undo record is saved.
   claim before io.rename(_, _, _) { worker.run returned _ and history.add returned _ }
 
+  // A job that doesn't fit in its memory limit is refused before any work.
+  claim before Canvas.new_draft(_, _) { worker.survey returned _ }
+
   opened = canvas.open(path)
-  job = options.job(stack, opened.layout)
-  filter_canvas(path, opened, job) catch e {
+  var job = options.job(stack, opened.layout)
+  tiles = worker.survey(edit job)
+  filter_canvas(path, opened, job, tiles) catch e {
     discard_work(path)
     fail e
   }
@@ -100,6 +134,19 @@ fn restore_canvas(path: Path, opened: Canvas) -> Int {
 fn undo(path: Path) -> u8 {
   claim if fails { io.rename never returned _ }
   claim if succeeds { io.rename returned _ and result != exit_unchanged }
+
+  // The canvas is replaced by the draft whose checksum was right.
+  claim before Canvas.replace(_, _, draft) {
+    any history.draft_before_latest(_, _) returned made { made.0.name == draft.name }
+  }
+
+  // Once that's made, only its own record is removed, and only after the old canvas is on the disk.
+  claim before history.remove(_, number) {
+    not history.draft_before_latest returned _
+      or (io.rename returned _
+        and canvas.make_durable returned _
+        and any history.draft_before_latest(_, _) returned made { made.1 == number })
+  }
 
   opened = canvas.open(path)
   record = restore_canvas(path, opened) catch e {

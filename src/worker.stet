@@ -20,6 +20,8 @@ pub data Files { layout: Layout, canvas: read io.File, draft: read io.File }
 // Plans the whole job without running it, and returns how many tiles it will finish. It gives up
 // workers until the job fits in its memory limit, and fails if it wouldn't fit with just one.
 pub fn survey(edit job: Job) -> Int {
+  claim identical(job, Job { ..old job, workers: job.workers }) and job.workers <= old job.workers
+
   loop {
     var tiles = 0, needed_bytes = 0
     plan.each_pass(job, pass => {
