@@ -4,7 +4,7 @@ import cores
 import io
 import settings
 import ./cancel
-import ./geometry { Grid, Length, Rect }
+import ./geometry { Grid, Length, Rect, is_in }
 import ./job { Job, Stack, Workers }
 import ./memory
 import ./pgm { Layout }
@@ -52,6 +52,17 @@ pub Problem is Shown {
 }
 
 fn read_mask(path: Path, grid: Grid, memory_limit: Int) -> Mask {
+  // It selects just the pixels that aren't black in the file.
+  claim never uses files except [files.read]
+  claim every contents: List<u8>, x: Int, y: Int {
+    if succeeds and io.holds(path.display(), contents) {
+      any pgm.read_layout(_) returned layout {
+        result.selects(x, y)
+          == (is_in(grid.bounds(), x, y) and layout.pixel_in(contents, x, y) != 0)
+      }
+    }
+  }
+
   file = io.open(path)
   layout = pgm.read_layout(file)
   if layout.bounds() != grid.bounds() { fail Problem.mask_size }
@@ -61,6 +72,14 @@ fn read_mask(path: Path, grid: Grid, memory_limit: Int) -> Mask {
 
   var mask = Mask()
   for y in 0..grid.height {
+    invariant mask.height() == y
+    invariant every contents: List<u8>, i: Int, j: Int {
+      if io.holds(path.display(), contents) {
+        mask.selects(i, j)
+          == (is_in(grid.bounds(), i, j) and j < y and layout.pixel_in(contents, i, j) != 0)
+      }
+    }
+
     cancel.check()
     mask.add_row(layout.read_area(file, Rect { ..grid.bounds(), top: y, bottom: y + 1 }).rows[0])
   }

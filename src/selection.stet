@@ -4,31 +4,60 @@ import ./patch { Patch }
 
 // One bit for each pixel of the canvas. `bounds` covers those that are set.
 pub type Mask { rows: List<List<u64>> = [], bounds: Rect? = none }
+  claim every x: Int, y: Int {
+    if is_set(@rows, x, y) { @bounds is some(bounds) and is_in(bounds, x, y) }
+  }
+
+spec fn is_set(rows: [List<u64>], x: Int, y: Int) -> Bool {
+  0 <= y < rows.size and has_bit(rows[y], x)
+}
+
+spec fn has_bit(words: [u64], x: Int) -> Bool {
+  0 <= x < 64 * words.size and ((words[x / 64] >> (x % 64)) & 1) == 1
+}
 
 pub fn Mask.new() -> Mask { Mask {} }
 
+pub spec fn Mask.height(self) -> Int { @rows.size }
+
 pub fn Mask.is_used(self) -> Bool { not @rows.is_empty() }
+
+fn bits_for(pixels: [u16]) -> List<u64> {
+  claim every x: Int {
+    has_bit(result, x) == (0 <= x < pixels.size and pixels[x] != 0)
+  }
+
+  var words = List.filled(pixels.size.ceil_div(64), u64(0))
+  for x, pixel in pixels {
+    invariant every i: Int { has_bit(words, i) == (0 <= i < x and pixels[i] != 0) }
+
+    words[x / 64] |= u64(pixel != 0) << (x % 64)
+  }
+
+  words
+}
 
 // Adds the next row. Any pixel that isn't black is selected.
 pub fn Mask.add_row(edit self, pixels: [u16]) {
-  var words = List.filled(pixels.size.ceil_div(64), u64(0))
-  for x, pixel in pixels { words[x / 64] |= u64(pixel != 0) << (x % 64) }
+  claim @height() == (old self).height() + 1
+  claim every x: Int, y: Int {
+    @selects(x, y)
+      == if y == (old self).height() {
+        0 <= x < pixels.size and pixels[x] != 0
+      } else {
+        (old self).selects(x, y)
+      }
+  }
 
   if pixels.find_where(pixel => pixel != 0) is some(left)
       and pixels.find_last_where(pixel => pixel != 0) is some(last) {
     @bounds = Rect { left, top: @rows.size, right: last + 1, bottom: @rows.size + 1 }.hull(@bounds)
   }
 
-  @rows.push(words)
+  @rows.push(bits_for(pixels))
 }
 
-pub spec fn Mask.selects(self, x: Int, y: Int) -> Bool {
-  @bounds is some(bounds)
-    and is_in(bounds, x, y)
-    and 0 <= y < @rows.size
-    and 0 <= x < 64 * @rows[y].size
-    and ((@rows[y][x / 64] >> (x % 64)) & 1) == 1
-}
+pub spec fn Mask.selects(self, x: Int, y: Int) -> Bool { is_set(@rows, x, y) }
 
 fn Mask.has(self, x: Int, y: Int) -> Bool {
   claim result == @selects(x, y)
