@@ -79,13 +79,6 @@ pub fn copy_bytes(from: io.File, from_at: Int, to: io.File, to_at: Int, size: In
 
   var buffer = List.filled(min(size, chunk_size), u8(0))
   for done in 0..size by chunk_size {
-    invariant every at in to_at..to_at + min(done, size) { has_written(at, at + 1) }
-    invariant every source: List<u8>, target: List<u8> {
-      if io.holds(from.name, source) and have_same_bytes(source, from_at, target, to_at, size) {
-        writes_agree_with(to.name, target)
-      }
-    }
-
     cancel.check()
     edit chunk = buffer[..min(size - done, chunk_size)]
     if from.read_at(from_at + done, edit chunk) < chunk.size { fail from.error(:changed) }

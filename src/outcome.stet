@@ -61,12 +61,6 @@ pub spec fn Outcome.is_right(self, job: Job, layout: Layout) -> Bool {
 pub proof fn Outcome.starts_with(self, job: Job, layout: Layout, tile: Patch) {
   require @is_right(job, layout), layout.bounds().covers(tile.area), layout.shows(@original, tile)
   claim tile.is_part_of(@stages[0])
-
-  prove every x: Int, y: Int {
-    if is_in(tile.area, x, y) { tile.pixel(x, y) == @stages[0].pixel(x, y) }
-  } by {
-    prove layout.pixel_in(@original, x, y) == tile.pixel(x, y)
-  }
 }
 
 // The finished file shows any tile that has its final pixels.

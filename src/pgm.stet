@@ -155,7 +155,6 @@ pub fn Layout.read_area(self, file: io.File, area: Rect) -> Patch {
   rows.reserve(area.height())
   for y in area.top..area.bottom {
     invariant rows.size == y - area.top and bytes.size == (area.right - area.left) * @pixel_size()
-    invariant every row in rows { row.size == area.right - area.left }
     invariant every contents: List<u8> {
       if io.holds(file.name, contents) {
         every j in 0..rows.size {
@@ -202,10 +201,6 @@ pub fn Layout.write_patch(self, file: io.File, patch: Patch) {
       if is_in(patch.area, i, j) and j < patch.area.top + y { @has_written_pixel(i, j) }
     }
 
-    invariant every contents: List<u8> {
-      if @shows(contents, patch) { writes_agree_with(file.name, contents) }
-    }
-
     (at, bytes) = (@offset(patch.area.left, patch.area.top + y), @encode_row(row))
     prove every contents: List<u8> {
       if @shows(contents, patch) { appears_at(contents, bytes, at) }
@@ -232,10 +227,7 @@ proof fn row_appears(layout: Layout, contents: [u8], patch: Patch, y: Int, bytes
   prove every k in 0..bytes.size { contents.get(at + k) == bytes[k] } by {
     x = if layout.white <= 255 { k } else { k / 2 }
     prove layout.pixel_in(contents, patch.area.left + x, y) == patch.pixel(patch.area.left + x, y)
-    prove row[x] == layout.pixel_at(bytes, x * size)
   }
-
-  prove contents.get(at) == bytes[0] and contents.get(at + bytes.size - 1) == bytes[bytes.size - 1]
 }
 
 // Returns the header that an area would have as a PGM file of its own.

@@ -96,15 +96,7 @@ fn selected_tiles(job: Job, area: Rect) -> List<Rect> {
   var tiles = List<Rect>()
   cells = job.grid.cells_under(area)
   for row in cells.top..cells.bottom {
-    invariant every tile in tiles { area.covers(tile) }
-    invariant every x: Int, y: Int {
-      if is_in(area, x, y) and job.selects(x, y) and y < row * job.grid.tile_size {
-        is_in_any(tiles, x, y)
-      }
-    }
-
     for column in cells.left..cells.right {
-      invariant every tile in tiles { area.covers(tile) }
       invariant every x: Int, y: Int {
         if is_in(area, x, y)
             and job.selects(x, y)
@@ -234,9 +226,5 @@ pub fn Planner.next(edit self, job: Job) -> Pass? {
 
 pub fn each_pass<E>(job: Job, visit: fn(Pass) fails E) {
   var planner = Planner(job)
-  while planner.next(job) is some(pass) {
-    invariant planner.is_in_order(job)
-
-    visit(pass)
-  }
+  while planner.next(job) is some(pass) { visit(pass) }
 }

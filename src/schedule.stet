@@ -52,11 +52,6 @@ fn batches(stage: Size, tiles: [Rect], batch_size: Size) -> Deque<Step> {
 
   var steps = Deque<Step>(), start = 0
   while start < tiles.size {
-    invariant start <= tiles.size and are_of_stage(steps.items(), stage)
-    invariant every x: Int, y: Int {
-      any_makes(steps.items(), stage, x, y) == is_in_any(tiles[..start], x, y)
-    }
-
     end = min(start + batch_size, tiles.size)
     steps.push_back(Step { stage, tiles: tiles[start..end] })
     start = end
@@ -106,7 +101,6 @@ fn steps_by_stage(
 
   var waiting = List.filled(stack.size + 1, Deque<Step>()), tiles = copy outputs
   for stage in reverse 1..waiting.size {
-    invariant waiting.size == stack.size + 1
     invariant every k in 0..waiting.size { are_of_stage(waiting[k].items(), k) }
     invariant if stage == waiting.size {
       tiles == outputs
@@ -140,7 +134,6 @@ pub fn steps_for(grid: Grid, stack: [Filter], outputs: [Rect], batch_size: Size)
   var waiting = steps_by_stage(grid, stack, outputs, batch_size)
   var steps = List<Step>(), stage = stack.size
   while not waiting[stack.size].is_empty() {
-    invariant waiting.size == stack.size + 1
     invariant every k in 0..waiting.size { are_of_stage(waiting[k].items(), k) }
     invariant every x: Int, y: Int {
       (any_makes(steps, stack.size, x, y)

@@ -54,11 +54,6 @@ fn read_tile(job: Job, files: Files, area: Rect) -> Patch {
   }
 
   tile = files.layout.read_area(files.canvas, area)
-  prove every outcome: Outcome {
-    if files.lead_to(job, outcome) { tile.is_part_of(outcome.stages[0]) }
-  } by {
-    outcome.starts_with(job, files.layout, tile)
-  }
 
   tile
 }
@@ -82,14 +77,6 @@ fn finish_tile(job: Job, files: Files, workspace: Workspace, area: Rect) -> Patc
     if files.lead_to(job, outcome) and workspace.follows(outcome.stages) {
       outcome.is_final(job, tile)
     }
-  }
-
-  prove every outcome: Outcome {
-    if outcome.is_right(job, files.layout) and outcome.is_final(job, tile) {
-      files.layout.shows(outcome.finished, tile)
-    }
-  } by {
-    outcome.ends_with(job, files.layout, tile)
   }
 
   files.layout.write_patch(files.draft, tile)
@@ -138,13 +125,7 @@ fn free_inputs(edit workspace: Workspace, step: Step) {
     if (old workspace).follows(stages) { workspace.follows(stages) }
   }
 
-  for area in step.freed {
-    invariant every stages: List<Patch> {
-      if (old workspace).follows(stages) { workspace.follows(stages) }
-    }
-
-    workspace.free(step.stage - 1, area)
-  }
+  for area in step.freed { workspace.free(step.stage - 1, area) }
 }
 
 fn keep_tiles(edit workspace: Workspace, stage: Size, take tiles: List<Patch>) {
@@ -156,17 +137,7 @@ fn keep_tiles(edit workspace: Workspace, stage: Size, take tiles: List<Patch>) {
     }
   }
 
-  for tile in take tiles {
-    invariant every stages: List<Patch> {
-      if (old workspace).follows(stages)
-          and stage < stages.size
-          and every made in old tiles { made.is_part_of(stages[stage]) } {
-        workspace.follows(stages)
-      }
-    }
-
-    workspace.keep(stage, tile)
-  }
+  for tile in take tiles { workspace.keep(stage, tile) }
 }
 
 // True if a preview has been printed that covers this pixel.
