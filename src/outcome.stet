@@ -57,18 +57,6 @@ pub spec fn Outcome.is_right(self, job: Job, layout: Layout) -> Bool {
     }
 }
 
-// A tile that's read from the original file is part of the first stage.
-pub proof fn Outcome.starts_with(self, job: Job, layout: Layout, tile: Patch) {
-  require @is_right(job, layout), layout.bounds().covers(tile.area), layout.shows(@original, tile)
-  claim tile.is_part_of(@stages[0])
-}
-
-// The finished file shows any tile that has its final pixels.
-pub proof fn Outcome.ends_with(self, job: Job, layout: Layout, tile: Patch) {
-  require @is_right(job, layout), layout.bounds().covers(tile.area), @is_final(job, tile)
-  claim layout.shows(@finished, tile)
-}
-
 // A claim about every right outcome would say nothing if a slip above ruled them all out. So here's
 // one: three pixels between two other bytes, of which the last two are blurred and inverted.
 pub proof fn a_right_outcome(outcome: Outcome, job: Job, layout: Layout) {

@@ -47,17 +47,6 @@ pub spec fn Files.lead_to(self, job: Job, outcome: Outcome) -> Bool {
   outcome.is_right(job, @layout) and io.holds(@canvas.name, outcome.original)
 }
 
-fn read_tile(job: Job, files: Files, area: Rect) -> Patch {
-  claim if succeeds { result.area == area and files.layout.bounds().covers(area) }
-  claim every outcome: Outcome {
-    if succeeds and files.lead_to(job, outcome) { result.is_part_of(outcome.stages[0]) }
-  }
-
-  tile = files.layout.read_area(files.canvas, area)
-
-  tile
-}
-
 // Makes a tile of the last stage, and writes its selected pixels to the draft.
 fn finish_tile(job: Job, files: Files, workspace: Workspace, area: Rect) -> Patch {
   claim if succeeds { result.area == area }
@@ -71,7 +60,7 @@ fn finish_tile(job: Job, files: Files, workspace: Workspace, area: Rect) -> Patc
     }
   }
 
-  var tile = read_tile(job, files, area)
+  var tile = files.layout.read_area(files.canvas, area)
   job.selection.paint(edit tile, workspace.make_tile(job.stack.size, area))
   prove every outcome: Outcome {
     if files.lead_to(job, outcome) and workspace.follows(outcome.stages) {
@@ -103,7 +92,7 @@ fn make_tiles(job: Job, files: Files, workspace: Workspace, step: Step) -> List<
 
   tiles = cores.map(step.tiles, area => {
     cancel.check()
-    if step.stage == 0 { return read_tile(job, files, area) }
+    if step.stage == 0 { return files.layout.read_area(files.canvas, area) }
     if step.stage < job.stack.size { return workspace.make_tile(step.stage, area) }
     finish_tile(job, files, workspace, area)
   })
@@ -117,27 +106,6 @@ fn make_tiles(job: Job, files: Files, workspace: Workspace, step: Step) -> List<
   }
 
   tiles
-}
-
-// Frees the tiles that a step was the last to read.
-fn free_inputs(edit workspace: Workspace, step: Step) {
-  claim every stages: List<Patch> {
-    if (old workspace).follows(stages) { workspace.follows(stages) }
-  }
-
-  for area in step.freed { workspace.free(step.stage - 1, area) }
-}
-
-fn keep_tiles(edit workspace: Workspace, stage: Size, take tiles: List<Patch>) {
-  claim every stages: List<Patch> {
-    if (old workspace).follows(stages)
-        and stage < stages.size
-        and every tile in tiles { tile.is_part_of(stages[stage]) } {
-      workspace.follows(stages)
-    }
-  }
-
-  for tile in take tiles { workspace.keep(stage, tile) }
 }
 
 // True if a preview has been printed that covers this pixel.
@@ -196,9 +164,9 @@ fn run_pass<E>(job: Job, files: Files, pass: Pass, on_finished: fn(Size) fails E
     }
 
     tiles = make_tiles(job, files, workspace, step)
-    free_inputs(edit workspace, step)
+    for area in step.freed { workspace.free(step.stage - 1, area) }
     if step.stage < job.stack.size {
-      keep_tiles(edit workspace, step.stage, tiles)
+      for tile in take tiles { workspace.keep(step.stage, tile) }
     } else {
       if pass.is_visible { show(files.layout, tiles) }
       on_finished(tiles.size)
