@@ -18,8 +18,8 @@ const first_thread_bytes = 1536 * 1024
 // Returns what the workers take even when they hold no tile.
 pub fn workers_bytes(workers: Workers) -> Int { first_thread_bytes + workers * bytes_per_worker }
 
-// A list has a header, and its items' space is rounded up.
-fn list_bytes(items: Int, item_size: Int) -> Int { 48 + items * item_size * 5 / 4 }
+// A list has a header, and its items' space is rounded up, by 29% for the worst size measured.
+fn list_bytes(items: Int, item_size: Int) -> Int { 48 + items * item_size * 11 / 8 }
 
 fn patch_bytes(area: Rect) -> Int { area.height() * list_bytes(area.width(), 2) }
 

@@ -42,13 +42,17 @@ within_least large.pgm blur:300
 within_least large.pgm blur:50 --mask mask.pgm
 within_least large.pgm invert
 
+# The allocator rounds up these tiles' rows, and their window's, by the most.
+within_least large.pgm blur:2816 --tile 513 --select 3591,2565,513,513
+
 # Tiles of many widths use every size of block, on as many workers as each limit allows.
 scattered=$(awk 'BEGIN {
   for (i = 1; i <= 200; i++) {
     printf "--select=%d,%d,%d,%d ", i * 733 % 3000, i * 397 % 3000, i * 89 % 400 + 1, i * 53 % 400 + 1
   }
 }')
-for kilobytes in 6000 6500 10240 20480 40960; do
+within_least deep.pgm invert blur:130 invert sharpen:9 $scattered
+for kilobytes in 6500 10240 20480 40960; do
   within "$kilobytes" deep.pgm invert blur:130 invert sharpen:9 $scattered
 done
 within_least deep.pgm blur:40 invert blur:130 --tile 700 $scattered
