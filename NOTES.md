@@ -7,7 +7,7 @@ SPEC.md is a brief, so these are decisions that the owner may want to change.
 - **What is a canvas?** A binary PGM file (P5) with one gray channel of 8 or 16 bits. There is no color.
 - **What does a filter see at the canvas's edge?** Only the pixels that exist. A blur there averages a smaller square.
 - **What does a filter see at the selection's edge?** The whole image. Every filter of the stack runs as if there were no selection, and the selection then chooses which results are kept. So unselected pixels bleed in, and there is no feathering.
-- **What does the memory limit cover?** The job's tiles, scratch space, plan, mask and workers. The program itself takes up to 3 MB more.
+- **What does the memory limit cover?** The job's tiles, scratch space, plan, mask and workers. The program itself takes up to 3 MB more. A worker's own memory counts, so no job fits in 4M, and a limit under about 20M runs fewer than four workers.
 
 ## Rules that must always hold
 
@@ -23,8 +23,9 @@ SPEC.md is a brief, so these are decisions that the owner may want to change.
 - A mean rounds a half up. Sharpening rounds its adjustment toward zero, and stops at black and white.
 - A rectangle may reach outside the canvas. A job with no selected pixel on the canvas is refused.
 - A side, a radius or a percentage can be at most 1,000,000,000, so that the arithmetic fits.
-- Workers get at most half of the memory that the mask leaves, and fewer run if a tile needs the room. There's always one, so no job fits in 4M.
+- Workers get at most half of the memory that the mask leaves, and fewer run if a tile needs the room.
 - A preview covers a tile's selected part, so a visible tile with nothing selected has none.
+- A job that's canceled or fails partway through a preview may leave that line unfinished, with no line break.
 - A job waits for a slow reader of its output, and fails if the reader goes away before the change is made.
 - Runs on one canvas take turns. A job fails if it notices that another program changed the canvas meanwhile.
 - The canvas is replaced by a new file with the same header, trailing bytes and permissions. So a job needs disk space for a copy, a symbolic link is refused, and other hard links keep the old pixels.

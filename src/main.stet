@@ -107,7 +107,7 @@ fn apply(path: Path, take stack: Stack, options: Options) -> u8 {
   // The canvas is replaced only after every pass has run and the undo record is saved.
   claim before io.rename(_, _, _) { worker.run returned _ and history.add returned _ }
 
-  // A job that doesn't fit in its memory limit is refused before any work.
+  // No work starts until the whole job has passed its survey.
   claim before Canvas.new_draft(_, _) { worker.survey returned _ }
 
   opened = canvas.open(path)

@@ -40,6 +40,7 @@ pub spec fn Outcome.keeps_the_rest(self, job: Job, layout: Layout) -> Bool {
   }
 }
 
+// True if the stages start from the original's pixels, and the finished file has the final ones.
 pub spec fn Outcome.is_right(self, job: Job, layout: Layout) -> Bool {
   opaque
 

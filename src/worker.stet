@@ -199,7 +199,7 @@ pub fn run<E>(job: Job, files: Files, on_finished: fn(Size) fails E) {
     }
   }
 
-  // No work starts on a tile that's off screen until all of those previews have been printed.
+  // No pass that finishes a tile off screen starts until all of those previews have been printed.
   claim before run_pass(_, _, pass, _) {
     (every x: Int, y: Int {
       if pass.finishes(job, x, y) { job.is_visible(x, y) }

@@ -22,14 +22,14 @@ stack='blur:40 blur:40 sharpen:3:150 --select 100,7,3900,4000'
 cp original whole.pgm
 "$PROGRAM" apply whole.pgm $stack --tile 4096 --memory 1G > out
 
-# Without its limit, this job would take about twice as much. The program itself may add 4 MB.
+# Without its limit, this job would take about twice as much. The program itself may add 3 MB.
 cp original tiled.pgm
-within_megabytes 28 apply tiled.pgm $stack --tile 500 --memory 24M --view 2000,2000,600,400 > out
+within_megabytes 27 apply tiled.pgm $stack --tile 500 --memory 24M --view 2000,2000,600,400 > out
 cmp whole.pgm tiled.pgm
 [ "$(head -c 8 out)" = 'preview ' ]
 [ "$(tail -n 1 out)" = applied ]
 
-within_megabytes 28 undo tiled.pgm > out
+within_megabytes 27 undo tiled.pgm > out
 cmp original tiled.pgm
 
 # The previews fill the pipe, so the job is still running when the signal comes.
