@@ -2,8 +2,8 @@
 import codec
 import unix
 import server/scenarios {
-  CommandResult, becomes_true, check_all_or_nothing, check_concurrent, read_file_bytes, run_command,
-  set_disk_fault, start_command, wait, write_file,
+  CommandResult, becomes_true, main_host, check_all_or_nothing, check_concurrent, read_file_bytes,
+  run_command, set_disk_fault, start_command, wait, write_file,
 }
 import ./geometry { Rect }
 import ./model { AnyFilter, AnyImage, AnyRect, AnySelection, AnyStack, Image, Side, noise }
@@ -376,6 +376,50 @@ test "a job doesn't overwrite what another program saves meanwhile" with scenari
       == "tilejob: another program changed the canvas while this one was running\n"
     expect canvas_is(edited) and work_folder_contents() == before
   })
+}
+
+fn has_draft() -> Bool { read_file_bytes("c.pgm.tilejob/draft") is not none }
+
+// Calls `meddle` during each sync in turn, from the making of a run's draft until its rename. Each
+// of those runs has to fail, and to leave the canvas and its history as `meddle` left them.
+fn expect_runs_give_way(change: Change, meddle: fn(), put_back: fn()) {
+  with_history(() => {
+    (canvas, history) = (read_file_bytes("c.pgm"), work_folder_contents())
+    set_disk_fault(:slow(1s))
+    for seconds in 0..20 {
+      process = start_command(change.command)
+      expect becomes_true(1m, has_draft)
+      wait(1s * seconds)
+      if read_file_bytes("c.pgm") != canvas {
+        expect seconds > 0 and process.wait_for_exit(1m) == 0
+        return
+      }
+
+      meddle()
+      meddled = read_file_bytes("c.pgm")
+      expect process.wait_for_exit(1m) == 1
+      expect process.stderr()
+        == "tilejob: another program changed the canvas while this one was running\n"
+      expect read_file_bytes("c.pgm") == meddled and work_folder_contents() == history
+      put_back()
+    }
+
+    panic("the change never finished")
+  })
+}
+
+// Like a write through a mapping, this leaves the file's size and times as they were.
+fn flip_bit(position: u8, bit: u8) {
+  main_host().edit_disk(disk => {
+    edit contents = disk.files.get("c.pgm") else panic("no canvas")
+    contents[position % contents.size] ^= u8(1) << (bit % 8)
+  })
+}
+
+test "no run overwrites another program's edit, however quiet" (position: u8, bit: u8)
+    with scenarios {
+  change = each(Change.blur, Change.undo)
+  expect_runs_give_way(change, () => flip_bit(position, bit), () => flip_bit(position, bit))
 }
 
 test "two runs on one canvas take turns" with scenarios {
