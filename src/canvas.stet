@@ -1,6 +1,7 @@
 // The canvas on disk. It's never written in place: a change is made in a draft, and one rename puts
 // that in the canvas's place.
 import io
+import xxh
 import ./cancel
 import ./pgm { Layout }
 import ./writes { has_written, writes_agree_with, writes_turn }
@@ -16,10 +17,12 @@ pub Refusal is Shown {
   fn text(self) -> LogLine { @message }
 }
 
-// An open canvas, which no other run of this program changes meanwhile.
+// An open canvas, which no other run of this program changes meanwhile. `checksum` is of its whole
+// file, as it was opened.
 pub type Canvas {
   pub readonly file: io.File,
   pub readonly layout: Layout,
+  pub readonly checksum: u64,
   opened_as: io.Stat,
   lock: io.Lock,
 }
@@ -38,16 +41,42 @@ fn check_replaceable(path: Path) {
   _ = pgm.read_layout(io.open_to_write(path, create: false))
 }
 
+pub fn checksum(file: io.File) -> u64 {
+  var hash = xxh.Xxh64.new()
+  file.read_with(chunk => {
+    cancel.check()
+    hash.add(chunk)
+  })
+
+  hash.digest()
+}
+
+// True if this sum has been worked out for the file.
+pub spec fn is_checksum(name: Str, sum: u64) -> Bool {
+  any checksum(file) returned found { file.name == name and found == sum }
+}
+
 // Waits until any other run has finished with the canvas.
 pub fn open(path: Path) -> Canvas {
+  claim if succeeds { is_checksum(result.file.name, result.checksum) }
+
   check_replaceable(path)
   io.make_folders(work_folder(path))
   lock = io.lock("{work_folder(path)}/")
 
   file = io.open(path)
   opened_as = file.stat()
+  sum = checksum(file)  // This comes first, so that it vouches for every other read.
   layout = pgm.read_layout(file)
-  Canvas { file, layout, opened_as, lock }
+  Canvas { file, layout, checksum: sum, opened_as, lock }
+}
+
+// Fails if another program has changed the canvas since it was opened. It reads the whole file,
+// since a write through a mapping may leave the size and the times as they were.
+pub fn Canvas.check_unchanged(self, path: Path) {
+  claim if succeeds { is_checksum(@file.name, @checksum) }
+
+  if checksum(@file) != @checksum or io.stat_no_follow(path) != @opened_as { fail Refusal.changed }
 }
 
 // True if two files have the same `size` bytes at these positions.
@@ -105,10 +134,12 @@ pub fn discard_draft(path: Path) { io.remove(draft_path(path), durable: false) }
 // Puts the draft in the canvas's place. The rename comes last and doesn't sync, so that a failure
 // always means that the canvas is unchanged. Call `make_durable` next.
 pub fn Canvas.replace(self, path: Path, take draft: io.File) {
+  claim before io.rename(_, _, _) { is_checksum(@file.name, @checksum) }
+
   draft.sync()
   draft.close()
   cancel.check()
-  if io.stat_no_follow(path) != @opened_as { fail Refusal.changed }
+  @check_unchanged(path)
   io.rename(draft_path(path), path, durable: false)
 }
 

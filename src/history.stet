@@ -4,9 +4,7 @@
 // one too many, but never one too few, and the canvas's checksum shows which it was.
 import bytes { Bytes }
 import io
-import xxh
-import ./cancel
-import ./canvas { Canvas, copy_bytes, have_same_bytes, work_folder }
+import ./canvas { Canvas, checksum, copy_bytes, have_same_bytes, is_checksum, work_folder }
 import ./geometry { Rect, is_in, max_length }
 import ./pgm { Layout }
 import ./writes { has_written, writes_agree_with, writes_turn }
@@ -35,21 +33,6 @@ pub Problem is Shown {
 
 fn record_path(path: Path, number: Int) -> Path { "{work_folder(path)}/undo-{number}" }
 fn unfinished_path(path: Path) -> Path { "{work_folder(path)}/unfinished-undo" }
-
-fn checksum(file: io.File) -> u64 {
-  var hash = xxh.Xxh64.new()
-  file.read_with(chunk => {
-    cancel.check()
-    hash.add(chunk)
-  })
-
-  hash.digest()
-}
-
-// True if this sum has been worked out for the file.
-spec fn is_checksum(name: Str, sum: u64) -> Bool {
-  any checksum(file) returned found { file.name == name and found == sum }
-}
 
 // The head's first byte is the size of its encoding.
 fn Head.padded(self) -> List<u8> {
@@ -183,7 +166,7 @@ pub fn add(path: Path, opened: Canvas, draft: io.File, area: Rect) -> Int {
       source.file.name == opened.file.name
         and source.layout == opened.layout
         and head.area == area
-        and is_checksum(opened.file.name, head.before)
+        and head.before == opened.checksum
         and is_checksum(draft.name, head.after)
     }
   }
@@ -194,7 +177,7 @@ pub fn add(path: Path, opened: Canvas, draft: io.File, area: Rect) -> Int {
     }
   }
 
-  head = Head { area, before: checksum(opened.file), after: checksum(draft) }
+  head = Head { area, before: opened.checksum, after: checksum(draft) }
   number = 1 + (latest_change(path, head.before)?.number else 0)
 
   discard_unfinished(path)
@@ -213,7 +196,7 @@ pub fn draft_before_latest(path: Path, opened: Canvas) -> (io.File, Int) {
   claim if succeeds {
     any latest_change(_, _) returned some(record) {
       record.number == result.1
-        and is_checksum(opened.file.name, record.head.after)
+        and record.head.after == opened.checksum
         and is_checksum(result.0.name, record.head.before)
     }
   }
@@ -227,9 +210,8 @@ pub fn draft_before_latest(path: Path, opened: Canvas) -> (io.File, Int) {
       and any Canvas.new_draft(_, _) returned made { made.name == draft.name }
   }
 
-  canvas_checksum = checksum(opened.file)
-  record = latest_change(path, canvas_checksum) else fail Problem.nothing_to_undo
-  if canvas_checksum != record.head.after { fail Problem.edited_elsewhere }
+  record = latest_change(path, opened.checksum) else fail Problem.nothing_to_undo
+  if opened.checksum != record.head.after { fail Problem.edited_elsewhere }
 
   file = io.open(record_path(path, record.number))
   area = record.head.area
@@ -240,7 +222,11 @@ pub fn draft_before_latest(path: Path, opened: Canvas) -> (io.File, Int) {
 
   draft = opened.new_draft(path)
   restore_area(file, opened.layout, area, draft)
-  if checksum(draft) != record.head.before { fail Problem.damaged(file.name) }
+  if checksum(draft) != record.head.before {
+    opened.check_unchanged(path)  // Then it wouldn't be the record's fault.
+    fail Problem.damaged(file.name)
+  }
+
   (draft, record.number)
 }
 
