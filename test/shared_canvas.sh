@@ -29,4 +29,7 @@ with open("c.pgm", "r+b") as canvas, mmap.mmap(canvas.fileno(), 0) as pixels:
 
     paint(1)
     expect_job_gives_way(lambda: paint(2))
+
+os.chmod("c.pgm", 0o644)
+expect_job_gives_way(lambda: os.chmod("c.pgm", 0o600))
 END
