@@ -1,6 +1,7 @@
 // These tests run the real main on a simulated machine.
 import codec
-import unix
+import file_details
+import unix { FileControl }
 import server/scenarios {
   CommandResult, becomes_true, main_host, check_all_or_nothing, check_concurrent, read_file_bytes,
   run_command, set_disk_fault, start_command, wait, write_file,
@@ -420,6 +421,32 @@ test "no run overwrites another program's edit, however quiet" (position: u8, bi
     with scenarios {
   change = each(Change.blur, Change.undo)
   expect_runs_give_way(change, () => flip_bit(position, bit), () => flip_bit(position, bit))
+}
+
+fn set_access(mode: Int, user: Int, group: Int) {
+  file_details.chown("c.pgm", user, group)
+  file_details.chmod("c.pgm", mode)
+}
+
+test "no run takes back a change to who may use the canvas" with scenarios {
+  change = each(Change.blur, Change.undo)
+  (mode, user, group) =
+    each((0o600, 0, 0), (0o444, 0, 0), (0o664, 0, 0), (0o644, 7, 0), (0o644, 0, 7))
+  expect_runs_give_way(change, () => set_access(mode, user, group), () => set_access(0o644, 0, 0))
+}
+
+// Linux keeps an access list as an attribute, and changing one needn't change the mode.
+test "no run drops an attribute that the canvas is given meanwhile" with scenarios {
+  var value = 0
+  expect_runs_give_way(
+    each(Change.blur, Change.undo),
+    () => {
+      value += 1
+      file = io.open_to_write("c.pgm")
+      expect FileControl.set_attribute(file.handle, "user.tag", "{value}") is :done
+    },
+    () => {},
+  )
 }
 
 test "two runs on one canvas take turns" with scenarios {
