@@ -1,6 +1,9 @@
 // The canvas on disk. It's never written in place: a change is made in a draft, and one rename puts
 // that in the canvas's place.
+import file_details
 import io
+import system { FileTime }
+import unix { Metadata }
 import xxh
 import ./cancel
 import ./pgm { Layout }
@@ -17,13 +20,33 @@ pub Refusal is Shown {
   fn text(self) -> LogLine { @message }
 }
 
+// What can be seen of a file without reading it. `changed` also moves with its access list and its
+// other attributes, but only once in each tick of the disk's clock.
+data Stamp {
+  identity: (Int, Int),
+  size: Int,
+  modified: FileTime,
+  changed: FileTime,
+  access: (Int, Int, Int),
+}
+
+fn stamp_of(file: Metadata) -> Stamp {
+  Stamp {
+    identity: (file.device, file.inode),
+    size: file.size,
+    modified: file.modified,
+    changed: file.changed,
+    access: (file.mode, file.user, file.group),
+  }
+}
+
 // An open canvas, which no other run of this program changes meanwhile. `checksum` is of its whole
 // file, as it was opened.
 pub type Canvas {
   pub readonly file: io.File,
   pub readonly layout: Layout,
   pub readonly checksum: u64,
-  opened_as: io.Stat,
+  opened_as: Stamp,
   lock: io.Lock,
 }
 
@@ -65,7 +88,7 @@ pub fn open(path: Path) -> Canvas {
   lock = io.lock("{work_folder(path)}/")
 
   file = io.open(path)
-  opened_as = file.stat()
+  opened_as = stamp_of(file_details.metadata_of(file))
   sum = checksum(file)  // This comes first, so that it vouches for every other read.
   layout = pgm.read_layout(file)
   Canvas { file, layout, checksum: sum, opened_as, lock }
@@ -76,7 +99,10 @@ pub fn open(path: Path) -> Canvas {
 pub fn Canvas.check_unchanged(self, path: Path) {
   claim if succeeds { is_checksum(@file.name, @checksum) }
 
-  if checksum(@file) != @checksum or io.stat_no_follow(path) != @opened_as { fail Refusal.changed }
+  if checksum(@file) != @checksum { fail Refusal.changed }
+
+  now = file_details.metadata(path, follow: false) else fail Refusal.changed
+  if stamp_of(now) != @opened_as { fail Refusal.changed }
 }
 
 // True if two files have the same `size` bytes at these positions.

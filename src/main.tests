@@ -442,7 +442,7 @@ test "no run drops an attribute that the canvas is given meanwhile" with scenari
     each(Change.blur, Change.undo),
     () => {
       value += 1
-      file = io.open_to_write("c.pgm")
+      file = io.open_to_write("c.pgm", durable: false)
       expect FileControl.set_attribute(file.handle, "user.tag", "{value}") is :done
     },
     () => {},
