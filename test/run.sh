@@ -31,6 +31,16 @@ expect_exit 1 apply link.pgm invert
 [ -L link.pgm ]
 cmp blurred art/c.pgm
 
+# So is a work folder that's a link, and the folder that it leads to is left alone.
+mkdir letters
+echo 'Dear Ann' > letters/draft
+cp original sent.pgm
+ln -s letters sent.pgm.tilejob
+expect_exit 1 undo sent.pgm
+expect_exit 1 apply sent.pgm invert
+[ "$(ls letters)" = draft ]
+grep -q Ann letters/draft
+
 # The record of the old pixels is as private as the canvas, and brings them back.
 [ -n "$(find art/c.pgm.tilejob/undo-1 -perm 640)" ]
 expect_exit 0 undo art/c.pgm
