@@ -1,6 +1,7 @@
 // These tests run the real main on a simulated machine.
 import codec
 import file_details
+import system
 import unix { FileControl }
 import server/scenarios {
   CommandResult, becomes_true, main_host, check_all_or_nothing, check_concurrent, read_file_bytes,
@@ -447,6 +448,28 @@ test "no run drops an attribute that the canvas is given meanwhile" with scenari
     },
     () => {},
   )
+}
+
+test "no link among the work files leads a run to change another folder" with scenarios {
+  (link, target) = each(
+    ("c.pgm.tilejob", "/here/other"),
+    ("c.pgm.tilejob/draft", "/here/other/draft"),
+    ("c.pgm.tilejob/unfinished-undo", "/here/other/unfinished-undo"),
+    ("c.pgm.tilejob/undo-1", "/here/other/undo-1"),
+    ("c.pgm.tilejob/undo-2", "/here/other/undo-2"),
+  )
+
+  with_history(() => {
+    // These are good records, so that a run has no other reason to stop.
+    record = read_file_bytes("c.pgm.tilejob/undo-1") else panic("no record")
+    for name in work_files { write_file("other/{name}", record) }
+    io.remove_tree(system.any_path(link))
+    file_details.make_symlink(system.any_path(target), system.any_path(link))
+
+    _ = run_command(each(Change.blur, Change.undo).command)
+    expect io.list_names("other") == work_files.sorted()
+    expect work_files.all(name => read_file_bytes("other/{name}") == record)
+  })
 }
 
 test "two runs on one canvas take turns" with scenarios {
