@@ -28,7 +28,8 @@ SPEC.md is a brief, so these are decisions that the owner may want to change.
 - A job that's canceled or fails partway through a preview may leave that line unfinished, with no line break.
 - A job waits for a slow reader of its output, and fails if the reader goes away before the change is made.
 - Runs on one canvas take turns. A job or an undo fails if another program changed the canvas meanwhile, or its permissions, owner, attributes or hard links. It rereads the whole file just before it replaces it, so only an edit during that last read, or after it, can be lost.
-- The canvas is replaced by a new file with the same header, trailing bytes and permissions. So a job needs disk space for a copy, a symbolic link is refused, and other hard links keep the old pixels.
+- The canvas is replaced by a new file with the same header, trailing bytes and permissions. So a job needs disk space for a copy, and other hard links keep the old pixels.
+- A run is refused if the canvas or CANVAS.tilejob is a symbolic link.
 - A pixel above the file's maximum value fails the job that reads it.
 - Undo is refused if another program has edited the canvas since the change. There is no redo.
 - A job that happens to change no pixel is still one step to undo.

@@ -13,6 +13,7 @@ const chunk_size = 256 * 1024
 
 pub table Refusal | message: LogLine {
   not_a_file      | "the canvas has to be a regular file, and not a link"
+  not_a_folder    | "the canvas's .tilejob has to be a folder, and not a link"
   changed         | "another program changed the canvas while this one was running"
 }
 
@@ -64,6 +65,17 @@ fn check_replaceable(path: Path) {
   _ = pgm.read_layout(io.open_to_write(path, create: false))
 }
 
+// A link is refused, since a run would delete and add files wherever it led.
+fn lock_work_folder(path: Path) -> io.Lock {
+  folder = work_folder(path)
+  if io.stat_no_follow(folder) is some(stat) and stat.kind is not :folder {
+    fail Refusal.not_a_folder
+  }
+
+  io.make_folders(folder)
+  io.lock("{folder}/")
+}
+
 pub fn checksum(file: io.File) -> u64 {
   var hash = xxh.Xxh64.new()
   file.read_with(chunk => {
@@ -84,8 +96,7 @@ pub fn open(path: Path) -> Canvas {
   claim if succeeds { is_checksum(result.file.name, result.checksum) }
 
   check_replaceable(path)
-  io.make_folders(work_folder(path))
-  lock = io.lock("{work_folder(path)}/")
+  lock = lock_work_folder(path)
 
   file = io.open(path)
   opened_as = stamp_of(file_details.metadata_of(file))
