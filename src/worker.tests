@@ -70,3 +70,31 @@ test "a job gives up workers before it's refused" {
 
   expect job.workers == room_for.clamp(1, 3)
 }
+
+// Returns how many pixels the job's filters read, for each of the workers that its survey leaves.
+fn pixels_per_worker(take job: Job) -> Int {
+  _ = survey(edit job)
+  var pixels = 0
+  plan.each_pass(job, pass => {
+    for step in pass.steps {
+      border = if step.stage == 0 { 0 } else { job.stack[step.stage - 1].border() }
+      pixels += step.tiles.sum(tile => tile.with_border(border, job.grid.bounds()).size())
+    }
+  })
+
+  pixels / job.workers
+}
+
+test "a wide Gaussian blur is no more work for each of four workers than for one alone" {
+  grid = Grid { width: 8000, height: 6000, tile_size: 512 }
+  job = Job {
+    grid,
+    stack: [:blur(1500), :blur(1500), :blur(1500)],
+    selection: Selection { rectangles: [grid.bounds()] },
+    view: none,
+    memory_limit: 256 << 20,
+    workers: 4,
+  }
+
+  expect pixels_per_worker(job) <= pixels_per_worker(Job { ..job, workers: 1 })
+}
