@@ -1,6 +1,7 @@
 import system { FakeDisk, FakeStdout }
+import ./filters { Filter }
 import ./geometry { Grid }
-import ./model { AnyImage, AnyRect, AnySelection, AnyStack, Image, Side }
+import ./model { AnyImage, AnyRect, AnySelection, AnyStack, Image, Side, SmallRadius }
 import ./pgm
 import ./selection { Selection }
 
@@ -97,4 +98,37 @@ test "a wide Gaussian blur is no more work for each of four workers than for one
   }
 
   expect pixels_per_worker(job) <= pixels_per_worker(Job { ..job, workers: 1 })
+}
+
+// `room` is in units of 256K, and a radius in units of 200 pixels.
+test "allowing more workers never gives each of them more to do" (
+  size: (Side, Side),
+  radii: [SmallRadius; 2],
+  view: AnyRect?,
+  room: u8,
+  workers: FewWorkers,
+) {
+  grid = Grid { width: 256 * size.0, height: 256 * size.1, tile_size: 256 }
+  var alone = with_enough_memory(Job {
+    grid,
+    stack: radii.map(radius => :blur(200 * radius)),
+    selection: Selection { rectangles: [grid.bounds()] },
+    view: view?.rect(),
+    memory_limit: 0,
+    workers: 1,
+  })
+
+  alone.memory_limit += Int(room) << 18
+  expect pixels_per_worker(Job { ..alone, workers: 2 * workers }) <= pixels_per_worker(alone)
+}
+
+test "a job with room to spare keeps all of its workers" (
+  radius: SmallRadius,
+  workers: FewWorkers,
+) {
+  grid = Grid { width: 2048, height: 2048, tile_size: 256 }
+  selection = Selection { rectangles: [grid.bounds()] }
+  stack: List<Filter> = [:blur(200 * radius), :invert]
+  var job = Job { grid, stack, selection, view: none, memory_limit: 1 << 30, workers: 2 * workers }
+  expect survey(edit job) == 64 and job.workers == 2 * workers
 }
