@@ -23,7 +23,7 @@ SPEC.md is a brief, so these are decisions that the owner may want to change.
 - A mean rounds a half up. Sharpening rounds its adjustment toward zero, and stops at black and white.
 - A rectangle may reach outside the canvas. A job with no selected pixel on the canvas is refused.
 - A side, a radius or a percentage can be at most 1,000,000,000, so that the arithmetic fits.
-- Workers get at most half of the memory that the mask leaves, and fewer run if a tile needs the room.
+- Workers get at most half of the memory that the mask leaves, and fewer run if a tile needs the room, or if the passes that the room saves should make the job quicker.
 - A preview covers a tile's selected part, so a visible tile with nothing selected has none.
 - A job that's canceled or fails partway through a preview may leave that line unfinished, with no line break.
 - A job waits for a slow reader of its output, and fails if the reader goes away before the change is made.

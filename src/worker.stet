@@ -2,6 +2,7 @@
 import cores
 import io
 import ./cancel
+import ./estimate { Estimate }
 import ./geometry { Rect, is_in }
 import ./job { Job }
 import ./memory
@@ -17,29 +18,37 @@ import ./writes { writes_agree_with, writes_turn }
 // `draft` starts as a copy of `canvas`, so they have the same layout.
 pub data Files { layout: Layout, canvas: read io.File, draft: read io.File }
 
-// Plans the whole job without running it, and returns how many tiles it will finish. It gives up
-// workers until the job fits in its memory limit, and fails if it wouldn't fit with just one.
-pub fn survey(edit job: Job) -> Int {
+// Gives up workers until the job fits in its memory limit, and fails if it wouldn't with just one.
+fn fit(edit job: Job) -> Estimate {
   claim identical(job, Job { ..old job, workers: job.workers }) and job.workers <= old job.workers
 
   loop {
-    var tiles = 0, needed_bytes = 0
-    plan.each_pass(job, pass => {
-      tiles += pass.steps.sum(step => if step.stage == job.stack.size {
-        step.tiles.size
-      } else {
-        0
-      })
+    needs = Estimate(job)
+    if needs.peak_bytes <= job.memory_limit { return needs }
+    if job.workers == 1 { fail TooLittleMemory { needed_bytes: needs.peak_bytes } }
 
-      needed_bytes = max(needed_bytes, pass.peak_bytes)
-    })
-
-    if needed_bytes <= job.memory_limit { return tiles }
-    if job.workers == 1 { fail TooLittleMemory { needed_bytes } }
-
-    excess_workers = (needed_bytes - job.memory_limit).ceil_div(memory.bytes_per_worker)
+    excess_workers = (needs.peak_bytes - job.memory_limit).ceil_div(memory.bytes_per_worker)
     job.workers = max(job.workers - excess_workers, 1)
   }
+}
+
+// Plans the whole job without running it, and returns how many tiles it will finish. It leaves the
+// job with the workers that fit, or with fewer if they'd be quicker: the room that they free can
+// save many passes, each of which would work out its borders again.
+pub fn survey(edit job: Job) -> Int {
+  claim identical(job, Job { ..old job, workers: job.workers }) and job.workers <= old job.workers
+
+  var best = fit(edit job), best_workers = job.workers
+  while job.workers > 1 and best.least_work / (job.workers / 2) < best.time {
+    job.workers /= 2
+    other = Estimate(job)
+    if other.time < best.time and other.peak_bytes <= job.memory_limit {
+      (best, best_workers) = (other, job.workers)
+    }
+  }
+
+  job.workers = best_workers
+  best.tiles
 }
 
 // True if the canvas has been read as the outcome's original, and the outcome is right for the job.
