@@ -284,6 +284,32 @@ test "a damaged record restores the exact canvas or nothing" (
   })
 }
 
+fn damaged(record: Str) -> CommandResult {
+  refused("\"c.pgm.tilejob/{record}\": this undo record is damaged")
+}
+
+// What a job prints if it has one tile, which is in view and ends as this image.
+fn previewed(image: Image) -> CommandResult {
+  area = Rect.of_size(image.rows[0].size, image.rows.size)
+  CommandResult { stdout: "preview {area} {codec.base64(image.pgm())}\nprogress 100%\napplied\n" }
+}
+
+test "a job succeeds after a record that's junk or empty, and is undone as far as that"
+    with scenarios {
+  (record, contents) = each(("undo-1", "junk"), ("undo-7", ""))
+  image = Image { rows: [[65, 90], [97, 122]], white: 255 }
+  with_canvas(image, () => {
+    write_file("c.pgm.tilejob/{record}", contents)
+    expect run_command("apply c.pgm invert --view 0,0,2,2")
+      == previewed(Image { rows: [[190, 165], [158, 133]], white: 255 })
+    expect run_command("undo c.pgm") == CommandResult { stdout: "undone\n" }
+    expect run_command("undo c.pgm") == damaged(record)
+    expect run_command("apply c.pgm blur:0 --view 0,0,2,2") == previewed(image)
+    expect run_command("apply c.pgm blur:3000 --view 0,0,2,2")
+      == previewed(Image { rows: [[94, 94], [94, 94]], white: 255 })
+  })
+}
+
 table Change | command: Str {
   blur       | "apply c.pgm blur:1 --tile 2"
   threshold  | "apply c.pgm threshold:128"
