@@ -310,6 +310,81 @@ test "a job succeeds after a record that's junk or empty, and is undone as far a
   })
 }
 
+type Damage = cut(u16) | flip(u8) | junk(List<u8>) | unreadable | folder | broken_link
+
+fn Damage.do_to(self, name: Str) {
+  path = system.any_path(name)
+  var record = io.read(path)
+  match self {
+    :cut(size) => io.save(path, record[..size % record.size])
+    :flip(position) => {
+      record[position % 64] ^= 1
+      io.save(path, record)
+    }
+    :junk(junk) => io.save(path, concat([junk, List.filled(record.size, u8(0))]))
+    :unreadable => file_details.chmod(path, 0)
+    :folder => {
+      io.remove(path)
+      io.make_folders(path)
+    }
+    :broken_link => {
+      io.remove(path)
+      file_details.make_symlink("nowhere", path)
+    }
+  }
+}
+
+// Returns the names in the work folder, each with its contents if it's a file.
+fn history_files() -> List<(Text, List<u8>?)> {
+  io.list_names("c.pgm.tilejob").map(name => (name, read_file_bytes("c.pgm.tilejob/{name}")))
+}
+
+test "no damage to old records stops a new job or its undo, and undo skips none" (
+  damages: [Damage?; 2],
+  filters: [AnyFilter; 2],
+) with scenarios {
+  with_canvas(noise(3, 2, 255), () => {
+    var earlier = List<List<u8>?>()
+    for x in 0..2 {
+      earlier.push(read_file_bytes("c.pgm"))
+      expect run_command("apply c.pgm invert --select {x},0,1,2").exit_code == 0
+    }
+
+    for at, damage in damages {
+      if damage is some(done) { done.do_to("c.pgm.tilejob/undo-{at + 1}") }
+    }
+
+    old_records = history_files()
+    for filter in filters {
+      earlier.push(read_file_bytes("c.pgm"))
+      expect run_command("apply c.pgm {filter.filter()}")
+        == CommandResult { stdout: "progress 100%\napplied\n" }
+    }
+
+    for _ in filters {
+      expect run_command("undo c.pgm") == CommandResult { stdout: "undone\n" }
+      expect read_file_bytes("c.pgm") == earlier.remove(earlier.size - 1)
+    }
+
+    expect history_files() == old_records
+    for at, before in reverse earlier {
+      state = (read_file_bytes("c.pgm"), history_files())
+      result = run_command("undo c.pgm")
+      if result.exit_code == 0 {
+        expect read_file_bytes("c.pgm") == before
+        continue
+      }
+
+      // A flipped bit in a checksum can look like another program's edit.
+      expect result.exit_code == 1 and damages[at] is not none
+      expect result.stderr.contains("undo-{at + 1}") or damages[at] is some(:flip(_))
+      expect run_command("undo c.pgm") == result
+      expect (read_file_bytes("c.pgm"), history_files()) == state
+      return
+    }
+  })
+}
+
 table Change | command: Str {
   blur       | "apply c.pgm blur:1 --tile 2"
   threshold  | "apply c.pgm threshold:128"
