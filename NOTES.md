@@ -3,7 +3,6 @@
 ## Open questions
 
 - **Should there be color, or feathering?** The owner has left both for a later ticket. A canvas has one gray channel, and a pixel is either selected or not.
-- **Should a damaged undo record stop new jobs?** If the newest record's head can't be read, every job fails as it ends, and names the file to delete. A job could set the record aside instead.
 - **Should a job that will be very slow be refused, or choose its own tile size?** Neither happens. A wide blur that barely fits in its limit can take minutes, where more memory or larger tiles would take seconds.
 
 ## Rules that must always hold
@@ -14,6 +13,7 @@
 4. A finished job is one change, and one undo gives me back the exact file that I had.
 5. My job stays within its memory limit, or is refused before it starts.
 6. The tiles that I can see are finished first, and their previews show the final pixels.
+7. Damage to an old undo record never stops a new job, or the undo of that job.
 
 ## Other rules
 
@@ -33,6 +33,7 @@
 - A pixel above the file's maximum value fails the job that reads it.
 - Undo is refused if another program has edited the canvas since the change. There is no redo.
 - If another program puts back the exact file from before the latest change, that looks just like a crash. So the next run drops that change's record, and undo takes back the change before it.
+- A record that's damaged, or can't be read at all, is left as it is. An undo that reaches it is refused, names it, changes nothing and never skips it. Damage that only alters a checksum in its head can look like another program's edit, or like a crash if its job changed no pixel.
 - A job that happens to change no pixel is still one step to undo.
 - An undo record holds the old pixels of the selection's bounding rectangle, and stays until it's undone. A failed or canceled job may leave CANVAS.tilejob behind, empty.
 - CANVAS.tilejob belongs to whoever ran the first job, with their usual permissions, so someone else who may edit the canvas may be unable to run one.

@@ -51,23 +51,45 @@ fn head_in(padded: [u8]) -> Head? { bytes.try_decode<Head>(padded[1..1 + Int(pad
 
 fn read_head(file: io.File) -> Head? { head_in(try file.read_exact(0, head_size)) }
 
+fn newest_number(path: Path) -> Int? {
+  io.list_names(work_folder(path)).filter_map(name => name.strip_prefix("undo-")?.to_int()).max()
+}
+
 fn newest_record(path: Path) -> Record? {
-  names = io.list_names(work_folder(path))
-  number = try names.filter_map(name => name.strip_prefix("undo-")?.to_int()).max()
+  number = try newest_number(path)
   file = io.open(record_path(path, number))
   Record { number, head: read_head(file) else fail Problem.damaged(file.name) }
 }
 
-// Returns the record of the canvas's latest change. It first removes one that a crash left behind,
-// whose change was never made or has been undone.
-fn latest_change(path: Path, canvas_checksum: u64) -> Record? {
-  record = try newest_record(path)
-  if canvas_checksum == record.head.after or canvas_checksum != record.head.before { return record }
+// True if a crash left the record behind: its change was never made, or has been undone.
+fn Record.is_left_over(self, canvas_checksum: u64) -> Bool {
+  canvas_checksum == @head.before and canvas_checksum != @head.after
+}
 
+fn remove_left_over(path: Path, record: Record) {
   // Otherwise a power cut could bring back the change without its record.
   canvas.make_durable(path)
   remove(path, record.number)
-  newest_record(path)
+}
+
+// Returns the record of the canvas's latest change, once any that were left over have been removed.
+fn latest_change(path: Path, canvas_checksum: u64) -> Record? {
+  loop {
+    record = try newest_record(path)
+    if not record.is_left_over(canvas_checksum) { return record }
+    remove_left_over(path, record)
+  }
+}
+
+// Returns the number for a new record. A job needs nothing from the old ones, so one that can't be
+// read, for whatever reason, is left for undo to report.
+fn next_number(path: Path, canvas_checksum: u64) -> Int {
+  newest = newest_record(path) catch _ { none }
+  if newest is some(record) and record.is_left_over(canvas_checksum) {
+    remove_left_over(path, record)
+  }
+
+  1 + (newest_number(path) else 0)
 }
 
 // True if a record's file has, after its head, each row of an area of `original`.
@@ -177,8 +199,15 @@ pub fn add(path: Path, opened: Canvas, draft: io.File, area: Rect) -> Int {
     }
   }
 
+  // The only record that it removes is one whose head it has read, and which a crash left behind.
+  claim before remove(_, removed) {
+    any newest_record(_) returned some(record) {
+      record.number == removed and record.is_left_over(opened.checksum)
+    }
+  }
+
   head = Head { area, before: opened.checksum, after: checksum(draft) }
-  number = 1 + (latest_change(path, head.before)?.number else 0)
+  number = next_number(path, head.before)
 
   discard_unfinished(path)
   file = io.create_new(unfinished_path(path), replacing: path)  // It's as private as the canvas.

@@ -399,6 +399,21 @@ fn with_history(scene: fn()) {
   })
 }
 
+// Putting the earlier file back leaves just what a crash before the rename does.
+test "undo gets past a crash's record that the next job couldn't read" with scenarios {
+  original = noise(3, 2, 255)
+  with_history(() => {
+    expect run_command(Change.blur.command).exit_code == 0
+    write_file("c.pgm", original.filtered([:invert]).pgm())
+    file_details.chmod("c.pgm.tilejob/undo-2", 0)
+    expect run_command(Change.threshold.command).exit_code == 0
+    write_file("c.pgm", original.filtered([:invert]).pgm())
+    file_details.chmod("c.pgm.tilejob/undo-2", 0o644)
+
+    expect run_command("undo c.pgm").exit_code == 0 and canvas_is(original)
+  })
+}
+
 // A crash may leave these, and the next test shows that they do no harm.
 const work_files: List<Text> = ["draft", "unfinished-undo", "undo-1", "undo-2"]
 
