@@ -168,16 +168,30 @@ test "a job that can't run is refused, and says why" with scenarios {
   })
 }
 
+// Returns the limit that a refusal names, in K.
+fn figure_in(refusal: CommandResult) -> Int {
+  refusal.stderr.strip_prefix("tilejob: this job needs at least --memory ")
+      ?.strip_suffix("K\n")
+      ?.to_int()
+    else panic("{refusal}")
+}
+
+test "a limit too small to count the plan or the mask gets a figure that will do" with scenarios {
+  with_canvas(noise(2, 2, 255), () => {
+    command = "{each("apply", "plan")} c.pgm blur:50 {each("", "--mask c.pgm")} --memory"
+    refusal = run_command("{command} {each("0", "1K")}")
+    expect refusal.exit_code == 1 and refusal.stdout == ""
+    expect run_command("{command} {figure_in(refusal)}K").stderr == ""
+  })
+}
+
 test "a refusal names the least memory that will do" with scenarios {
   image = noise(40, 40, 255)
   with_canvas(image, () => {
     command = "apply c.pgm blur:4 sharpen:2 --tile 8 --memory"
     refusal = run_command("{command} 16K")
     expect refusal.exit_code == 1
-    needed = refusal.stderr.strip_prefix("tilejob: this job needs at least --memory ")
-        ?.strip_suffix("K\n")
-        ?.to_int()
-      else panic("{refusal.stderr}")
+    needed = figure_in(refusal)
     expect run_command("{command} {needed - 1}K") == refusal and canvas_is(image)
     expect run_command("{command} {needed}K").exit_code == 0
     expect canvas_is(image.filtered([:blur(4), :sharpen(2, 100)]))
