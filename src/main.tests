@@ -185,6 +185,27 @@ test "a limit too small to count the plan or the mask gets a figure that will do
   })
 }
 
+test "no command is refused with the limit that it named, or a larger one" (
+  sample: AnyImage,
+  any_stack: AnyStack,
+  has_mask: Bool,
+  tile_size: Side?,
+  limit: u16,
+  spare_kilobytes: u16,
+) with scenarios {
+  words = any_stack.map(filter => filter.filter().text()).join(" ")
+  mask = if has_mask { "--mask mask.pgm" } else { "" }
+  tile = if tile_size is some(size) { "--tile {size}" } else { "" }
+  job = "c.pgm {words} {mask} {tile} --view 0,0,1,1 --memory"
+  with_canvas(sample.image(), () => {
+    write_file("mask.pgm", sample.image().filtered([:threshold(0)]).pgm())
+    refusal = run_command("apply {job} {limit}")
+    expect run_command("plan {job} {limit}") == refusal
+    expect run_command("plan {job} {figure_in(refusal) + spare_kilobytes}K").exit_code == 0
+    expect run_command("apply {job} {figure_in(refusal)}K").exit_code == 0
+  })
+}
+
 test "a refusal names the least memory that will do" with scenarios {
   image = noise(40, 40, 255)
   with_canvas(image, () => {

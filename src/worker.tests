@@ -72,6 +72,55 @@ test "a job gives up workers before it's refused" {
   expect job.workers == room_for.clamp(1, 3)
 }
 
+// Returns the limit that the job asks for, or none if it's accepted with this one.
+fn figure_for(job: Job, memory_limit: Int) -> Int? {
+  var tried = Job { ..job, memory_limit }
+  _ = survey(edit tried) catch TooLittleMemory(e) { return e.needed_bytes }
+  none
+}
+
+// At the smallest scale a job's plan takes more memory than its pixels, and at the largest far
+// less.
+fn scaled(area: Rect, scale: Int) -> Rect {
+  Rect {
+    left: area.left * scale,
+    top: area.top * scale,
+    right: area.right * scale,
+    bottom: area.bottom * scale,
+  }
+}
+
+test "a refusal's figure is enough, and is the least if the plan could be counted" (
+  size: (Side, Side, Side),
+  radii: [SmallRadius; 3],
+  selected: List<AnyRect>,
+  view: AnyRect?,
+  workers: FewWorkers,
+  limit: u16,
+  spare_bytes: u32,
+) {
+  scale = each(1, 7, 301)
+  grid = Grid { width: size.0 * scale, height: size.1 * scale, tile_size: size.2 * scale }
+  corner = Rect { ..grid.bounds(), left: grid.width - 1, top: grid.height - 1 }
+  job = Job {
+    grid,
+    stack: radii.map(radius => :blur(radius * scale / 2)),
+    selection: Selection {
+      rectangles: selected.map(area => scaled(area.rect(), scale)) + [corner],
+    },
+    view: view.map(area => scaled(area.rect(), scale)),
+    memory_limit: 0,
+    workers,
+  }
+
+  first = figure_for(job, limit) else panic("no job fits in 64K")
+  expect figure_for(job, first) is none and figure_for(job, first + spare_bytes) is none
+
+  least = figure_for(job, memory.workers_bytes(1)) else panic("a worker leaves no room")
+  expect figure_for(job, least) is none and figure_for(job, least + spare_bytes) is none
+  expect figure_for(job, least - 1) == least
+}
+
 // Returns how many pixels the job's filters read, for each of the workers that its survey leaves.
 fn pixels_per_worker(take job: Job) -> Int {
   _ = survey(edit job)
