@@ -14,6 +14,7 @@
 5. My job stays within its memory limit, or is refused before it starts.
 6. The tiles that I can see are finished first, and their previews show the final pixels.
 7. Damage to an old undo record never stops a new job, or the undo of that job.
+8. When a refusal names a memory limit, the same job is never refused for memory with that limit or a larger one.
 
 ## Other rules
 

@@ -66,7 +66,7 @@ test "a mask that's empty, the wrong size or over the memory limit is refused" w
     expect run_command("apply c.pgm invert --mask tall.pgm")
       == refused("the mask has to be the same size as the canvas")
     expect run_command("apply c.pgm invert --mask black.pgm --memory 10")
-      == refused("this job needs at least --memory 1K")
+      == refused("this job needs at least --memory 4102K")
     expect canvas_is(image)
   })
 }

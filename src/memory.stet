@@ -18,8 +18,10 @@ const first_thread_bytes = 1536 * 1024
 // Returns what the workers take even when they hold no tile.
 pub fn workers_bytes(workers: Workers) -> Int { first_thread_bytes + workers * bytes_per_worker }
 
+const list_header_bytes = 48
+
 // A list has a header, and its items' space is rounded up, by 29% for the worst size measured.
-fn list_bytes(items: Int, item_size: Int) -> Int { 48 + items * item_size * 11 / 8 }
+fn list_bytes(items: Int, item_size: Int) -> Int { list_header_bytes + items * item_size * 11 / 8 }
 
 fn patch_bytes(area: Rect) -> Int { area.height() * list_bytes(area.width(), 2) }
 
@@ -52,16 +54,19 @@ pub fn fixed_bytes(job: Job, region: Rect) -> Int {
   tiles * bytes_per_scheduled_tile + request_bytes(job)
 }
 
+fn file_row_bytes(tile: Rect) -> Int { list_bytes(tile.width(), 2) }
+
+fn filtering_bytes(window: Rect) -> Int { patch_bytes(window) + list_bytes(window.width(), 8) }
+
+// The last stage also reads the old pixels, to keep those that aren't selected.
+fn finishing_bytes(tile: Rect) -> Int { patch_bytes(tile) + file_row_bytes(tile) }
+
 // Returns what a worker needs to make a tile, apart from the tile itself.
 fn scratch_bytes(job: Job, stage: Size, tile: Rect) -> Int {
-  file_row = list_bytes(tile.width(), 2)
-  if stage == 0 { return file_row }
+  if stage == 0 { return file_row_bytes(tile) }
 
-  window = window_of(job.grid, job.stack[stage - 1], tile)
-  filtering = patch_bytes(window) + list_bytes(window.width(), 8)
-
-  // The last stage also reads the old pixels, to keep those that aren't selected.
-  filtering + if stage == job.stack.size { patch_bytes(tile) + file_row } else { 0 }
+  filtering_bytes(window_of(job.grid, job.stack[stage - 1], tile))
+    + if stage == job.stack.size { finishing_bytes(tile) } else { 0 }
 }
 
 // A preview's row is held as bytes, in a buffer that doubles, as base64 and as output.
@@ -84,4 +89,32 @@ pub fn tile_bytes(job: Job, steps: [Step]) -> Int {
   }
 
   peak
+}
+
+// Returns the most that a stage takes to hold and schedule an area of this size, however the grid's
+// lines cut it.
+fn stage_bytes(grid: Grid, area: Rect) -> Int {
+  columns = area.width().ceil_div(grid.tile_size) + 1
+  rows = area.height().ceil_div(grid.tile_size) + 1
+  patch_bytes(area)
+    + columns * (area.height() * list_header_bytes + rows * bytes_per_scheduled_tile)
+}
+
+// Returns a limit in which one worker can finish any tile of an area, without building a schedule.
+// It takes the largest tile, gives it full borders, and frees nothing.
+pub fn enough_for_any_tile(job: Job, area: Rect) -> Int {
+  grid = job.grid
+  tile = Rect.of_size(min(grid.tile_size, area.width()), min(grid.tile_size, area.height()))
+  var window = tile, stages = stage_bytes(grid, tile)
+  for filter in reverse job.stack {
+    window = Rect.of_size(
+      min(window.width() + 2 * filter.border(), grid.width),
+      min(window.height() + 2 * filter.border(), grid.height),
+    )
+
+    stages += stage_bytes(grid, window)
+  }
+
+  scratch = filtering_bytes(window) + finishing_bytes(tile) + preview_bytes(tile)
+  workers_bytes(1) + request_bytes(job) + stages + scratch
 }

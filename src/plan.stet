@@ -17,6 +17,7 @@ pub spec fn Pass.finishes(self, job: Job, x: Int, y: Int) -> Bool {
   any_makes(@steps, job.stack.size, x, y)
 }
 
+// The same job is accepted with `needed_bytes`, or any larger limit.
 pub data TooLittleMemory { needed_bytes: Int }
 
 pub TooLittleMemory is Shown {
@@ -144,8 +145,10 @@ fn pass_for_one_tile(job: Job, region: Region) -> Pass {
 
   var batch_size: Size = job.workers * tiles_per_worker
   loop {
-    pass = pass_for(job, region, batch_size)
-      else fail TooLittleMemory { needed_bytes: memory.fixed_bytes(job, region.area) }
+    pass = pass_for(job, region, batch_size) else {
+      // This ends the planning, so the figure has to cover the job's other tiles too.
+      fail TooLittleMemory { needed_bytes: memory.enough_for_any_tile(job, job.selected_area()) }
+    }
 
     if pass.peak_bytes <= job.memory_limit or batch_size == 1 { return pass }
     batch_size /= 2

@@ -51,24 +51,31 @@ pub Problem is Shown {
   fn text(self) -> LogLine { @message }
 }
 
-fn read_mask(path: Path, grid: Grid, memory_limit: Int) -> Mask {
+// Reads the mask for a job that has none yet.
+fn read_mask(path: Path, job: Job) -> Mask {
   // It selects just the pixels that aren't black in the file.
   claim never uses files except [files.read]
   claim every contents: List<u8>, x: Int, y: Int {
     if succeeds and io.holds(path.display(), contents) {
       any pgm.read_layout(_) returned layout {
         result.selects(x, y)
-          == (is_in(grid.bounds(), x, y) and layout.pixel_in(contents, x, y) != 0)
+          == (is_in(job.grid.bounds(), x, y) and layout.pixel_in(contents, x, y) != 0)
       }
     }
   }
 
+  grid = job.grid
   file = io.open(path)
   layout = pgm.read_layout(file)
   if layout.bounds() != grid.bounds() { fail Problem.mask_size }
 
-  needed_bytes = memory.mask_bytes(grid)
-  if needed_bytes > memory_limit { fail TooLittleMemory { needed_bytes } }
+  mask_bytes = memory.mask_bytes(grid)
+  if mask_bytes > job.memory_limit {
+    // Until it's read, it might select any tile.
+    fail TooLittleMemory {
+      needed_bytes: mask_bytes + memory.enough_for_any_tile(job, grid.bounds()),
+    }
+  }
 
   var mask = Mask()
   for y in 0..grid.height {
@@ -87,21 +94,15 @@ fn read_mask(path: Path, grid: Grid, memory_limit: Int) -> Mask {
   mask
 }
 
-fn Options.selection(self, grid: Grid) -> Selection {
-  if @mask is some(file) {
-    return Selection { rectangles: @select, mask: read_mask(file.path(), grid, @memory.bytes) }
-  }
-
-  Selection { rectangles: if @select.is_empty() { [grid.bounds()] } else { @select } }
-}
-
 pub fn Options.job(self, take stack: Stack, layout: Layout) -> Job {
   grid = Grid { width: layout.width, height: layout.height, tile_size: @tile }
-  selection = @selection(grid)
-  if selection.bounds_in(grid.bounds()) is none { fail Problem.nothing_selected }
-
+  selects_all = @select.is_empty() and @mask is none
+  selection = Selection { rectangles: if selects_all { [grid.bounds()] } else { @select } }
   workers = min(@workers else cores.count(), cores.count())
   var job = Job { grid, stack, selection, view: @view, memory_limit: @memory.bytes, workers }
+  if @mask is some(file) { job.selection.mask = read_mask(file.path(), job) }
+  if job.selection.bounds_in(grid.bounds()) is none { fail Problem.nothing_selected }
+
   job.workers = min(workers, memory.most_workers(job))
   job
 }

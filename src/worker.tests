@@ -20,17 +20,15 @@ fn run_on(image: Image, job: Job) -> List<u8> {
   draft.read_all()
 }
 
-// Raises the job's memory limit until it's accepted.
+// Surveys the job, with the limit that it asks for if it's refused.
 fn with_enough_memory(take job: Job) -> Job {
-  loop {
-    _ = survey(edit job) catch TooLittleMemory(e) {
-      expect e.needed_bytes > job.memory_limit
-      job.memory_limit = e.needed_bytes
-      continue
-    }
-
-    return job
+  _ = survey(edit job) catch TooLittleMemory(e) {
+    expect e.needed_bytes > job.memory_limit
+    job.memory_limit = e.needed_bytes
+    survey(edit job)
   }
+
+  job
 }
 
 test "the draft matches the whole image, whatever the tile size, view, memory and workers" (
@@ -90,7 +88,7 @@ fn scaled(area: Rect, scale: Int) -> Rect {
   }
 }
 
-test "a refusal's figure is enough, and is the least if the plan could be counted" (
+test "a refusal's figure is enough, and is exact if the plan could be counted" (
   size: (Side, Side, Side),
   radii: [SmallRadius; 3],
   selected: List<AnyRect>,
@@ -116,9 +114,24 @@ test "a refusal's figure is enough, and is the least if the plan could be counte
   first = figure_for(job, limit) else panic("no job fits in 64K")
   expect figure_for(job, first) is none and figure_for(job, first + spare_bytes) is none
 
-  least = figure_for(job, memory.workers_bytes(1)) else panic("a worker leaves no room")
-  expect figure_for(job, least) is none and figure_for(job, least + spare_bytes) is none
-  expect figure_for(job, least - 1) == least
+  alone = Job { ..job, memory_limit: memory.workers_bytes(1), workers: 1 }
+  exact = figure_for(job, alone.memory_limit) else panic("a worker leaves no room")
+  expect figure_for(job, exact) is none and figure_for(job, exact + spare_bytes) is none
+  expect exact == Estimate(alone).peak_bytes
+
+  // With several filters, a larger batch can free its inputs sooner, and so fit in a little less.
+  single = Job { ..job, stack: [job.stack[0]] }
+  least = figure_for(single, alone.memory_limit) else panic("a worker leaves no room")
+  expect figure_for(single, least - 1) == least and figure_for(single, least) is none
+}
+
+test "a figure is enough even if a larger batch would fit in less" {
+  grid = Grid { width: 7, height: 42, tile_size: 14 }
+  selection = Selection { rectangles: [Rect.of_size(7, 28)] }
+  stack: List<Filter> = [:blur(3), :blur(7), :blur(7)]
+  job = Job { grid, stack, selection, view: none, memory_limit: 0, workers: 1 }
+  figure = figure_for(job, memory.workers_bytes(1)) else panic("a worker leaves no room")
+  for spare_bytes in 0..4096 by 64 { expect figure_for(job, figure + spare_bytes) is none }
 }
 
 // Returns how many pixels the job's filters read, for each of the workers that its survey leaves.
@@ -163,7 +176,7 @@ test "allowing more workers never gives each of them more to do" (
     stack: radii.map(radius => :blur(200 * radius)),
     selection: Selection { rectangles: [grid.bounds()] },
     view: view?.rect(),
-    memory_limit: 0,
+    memory_limit: memory.workers_bytes(1),
     workers: 1,
   })
 

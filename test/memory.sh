@@ -24,12 +24,24 @@ within() {
   rm -r "$1.tilejob"
 }
 
-# Runs a job with the least memory that it accepts.
+is_accepted() {
+  tried=$1
+  shift
+  "$PROGRAM" plan "$@" --memory "${tried}K" > /dev/null 2> err && return
+  grep -q 'needs at least' err || { cat err; exit 1; }
+  return 1
+}
+
+# Runs a job with the least memory that it accepts. The first figure is enough but may be too high,
+# so this searches below it.
 within_least() {
-  least=1
-  until "$PROGRAM" plan "$@" --memory "${least}K" > /dev/null 2> err; do
-    grep -q 'needs at least' err
-    least=$(tr -cd 0-9 < err)
+  refused=1
+  if is_accepted "$refused" "$@"; then exit 1; fi
+  least=$(tr -cd 0-9 < err)
+  is_accepted "$least" "$@"
+  while [ $((least - refused)) -gt 1 ]; do
+    middle=$(((refused + least) / 2))
+    if is_accepted "$middle" "$@"; then least=$middle; else refused=$middle; fi
   done
   within "$least" "$@"
 }
