@@ -3,6 +3,7 @@ import ./filters { Filter }
 import ./geometry { Grid }
 import ./model { AnyImage, AnyRect, AnySelection, AnyStack, Image, Side, SmallRadius }
 import ./pgm
+import ./request { ByteCount, Options }
 import ./selection { Selection }
 
 with Fs, Disk, FileInfo, FileControl = FakeDisk.new()
@@ -160,6 +161,27 @@ test "a wide Gaussian blur is no more work for each of four workers than for one
   }
 
   expect pixels_per_worker(job) <= pixels_per_worker(Job { ..job, workers: 1 })
+}
+
+// Returns the job that these options make of an 8-bit canvas, on a machine with four cores.
+fn requested(width: Int, height: Int, stack: List<Filter>, options: Options) -> Job {
+  job = options.job(stack, Layout { width, height, white: 255, header_size: 0 })
+  Job { ..job, workers: min(4, memory.most_workers(job)) }
+}
+
+test "a wide blur with no --tile is at most twice the work of --tile 1000" {
+  (radius, count, megabytes) = each((3000, 1, 256), (1500, 3, 256), (2000, 3, 300))
+  stack = List<Filter>.filled(count, :blur(radius))
+  options = Options {
+    select: [],
+    mask: none,
+    view: none,
+    workers: none,
+    memory: ByteCount { bytes: megabytes << 20 },
+  }
+
+  expect pixels_per_worker(requested(8000, 6000, stack, options))
+    <= 2 * pixels_per_worker(requested(8000, 6000, stack, Options { ..options, tile: 1000 }))
 }
 
 // `room` is in units of 256K, and a radius in units of 200 pixels.
