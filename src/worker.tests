@@ -163,6 +163,10 @@ test "a wide Gaussian blur is no more work for each of four workers than for one
   expect pixels_per_worker(job) <= pixels_per_worker(Job { ..job, workers: 1 })
 }
 
+fn limited_to(bytes: Int) -> Options {
+  Options { select: [], mask: none, view: none, memory: ByteCount { bytes }, workers: none }
+}
+
 // Returns the job that these options make of an 8-bit canvas, on a machine with four cores.
 fn requested(width: Int, height: Int, stack: List<Filter>, options: Options) -> Job {
   job = options.job(stack, Layout { width, height, white: 255, header_size: 0 })
@@ -172,16 +176,43 @@ fn requested(width: Int, height: Int, stack: List<Filter>, options: Options) -> 
 test "a wide blur with no --tile is at most twice the work of --tile 1000" {
   (radius, count, megabytes) = each((3000, 1, 256), (1500, 3, 256), (2000, 3, 300))
   stack = List<Filter>.filled(count, :blur(radius))
-  options = Options {
-    select: [],
-    mask: none,
-    view: none,
-    workers: none,
-    memory: ByteCount { bytes: megabytes << 20 },
-  }
-
+  options = limited_to(megabytes << 20)
   expect pixels_per_worker(requested(8000, 6000, stack, options))
     <= 2 * pixels_per_worker(requested(8000, 6000, stack, Options { ..options, tile: 1000 }))
+}
+
+// `room` is what the limit has beyond the needs of the tiles that the job is compared with, in
+// units of 256K.
+test "a wide job fits wherever a usual tile size does, and isn't much slower" (
+  size: (Side, Side),
+  wide: SmallRadius,
+  other: SmallRadius?,
+  view: AnyRect?,
+  room: u8,
+) {
+  (width, height) = (250 * size.0, 250 * size.1)
+  var stack: List<Filter> = [:sharpen(257 + 300 * wide, 100)]
+  if other is some(radius) { stack.push(:blur(200 * radius)) }
+
+  tile = each(256, 500, 1000)
+  var options = Options {
+    ..limited_to(memory.workers_bytes(1)),
+    view: view.map(area => scaled(area.rect(), 250)),
+  }
+
+  needed =
+    with_enough_memory(requested(width, height, stack, Options { ..options, tile })).memory_limit
+  options.memory.bytes = needed + (Int(room) << 18)
+
+  var job = requested(width, height, stack, options)
+  var given = requested(width, height, stack, Options { ..options, tile })
+  _ = survey(edit job)
+  _ = survey(edit given)
+  expect given.grid.tile_size == tile
+
+  // Unlike pixels for each worker, this allows for workers that a few large tiles leave idle.
+  expect Estimate(job).time <= 2 * Estimate(given).time
+  plan.each_pass(job, pass => { expect pass.peak_bytes <= job.memory_limit })
 }
 
 // `room` is in units of 256K, and a radius in units of 200 pixels.
