@@ -3,7 +3,6 @@
 ## Open questions
 
 - **Should there be color, or feathering?** The owner has left both for a later ticket. A canvas has one gray channel, and a pixel is either selected or not.
-- **Should a job that will be very slow be refused, or choose its own tile size?** Neither happens. A wide blur that barely fits in its limit can take minutes, where more memory or larger tiles would take seconds.
 
 ## Rules that must always hold
 
@@ -15,6 +14,7 @@
 6. The tiles that I can see are finished first, and their previews show the final pixels.
 7. Damage to an old undo record never stops a new job, or the undo of that job.
 8. When a refusal names a memory limit, the same job is never refused for memory with that limit or a larger one.
+9. Whatever tile size my job chooses, it gives the same pixels and stays within my memory limit.
 
 ## Other rules
 

@@ -1,12 +1,13 @@
 // What the caller asked for.
 import ./filters { Filter }
-import ./geometry { Grid, Rect, is_in }
+import ./geometry { Grid, Length, Rect, is_in }
 import ./selection { Selection }
 
 pub type Stack = List<Filter> where it.size > 0, "needs at least one filter"
 pub type Workers = Int where 1 <= it <= 256
 
-// `view` is the part of the canvas that's on screen, and `memory_limit` is in bytes.
+// `view` is the part of the canvas that's on screen, and `memory_limit` is in bytes. The survey may
+// give the grid one of `larger_tile_sizes`, which start with the largest.
 pub data Job {
   grid: Grid,
   stack: Stack,
@@ -14,6 +15,7 @@ pub data Job {
   view: Rect?,
   memory_limit: Int,
   workers: Workers,
+  larger_tile_sizes: List<Length> = [],
 }
 
 // True of the pixels that the job has to filter.

@@ -7,6 +7,7 @@ import server/scenarios {
   CommandResult, becomes_true, main_host, check_all_or_nothing, check_concurrent, read_file_bytes,
   run_command, set_disk_fault, start_command, wait, write_file,
 }
+import ./filters { Filter }
 import ./geometry { Rect }
 import ./model { AnyFilter, AnyImage, AnyRect, AnySelection, AnyStack, Image, Side, noise }
 
@@ -86,6 +87,33 @@ test "visible tiles are finished and previewed before the others" with scenarios
       "progress 100%",
       "applied",
     ]
+  })
+}
+
+test "a given tile size is obeyed, and with no radius over 256 the size is 256" with scenarios {
+  (row, options, area, pixel) = each(
+    (List<u16>.filled(1, 65) + [90], "blur:3000 --tile 1", "1,0,1,1", u16(78)),
+    (List<u16>.filled(256, 65) + [122], "blur:256", "256,0,1,1", u16(65)),
+  )
+
+  with_canvas(Image { rows: [row], white: 255 }, () => {
+    expect run_command("apply c.pgm {options} --view {area}").stdout.lines() == [
+      "preview {area} {codec.base64(Image { rows: [[pixel]], white: 255 }.pgm())}",
+      "progress 50%",
+      "progress 100%",
+      "applied",
+    ]
+  })
+}
+
+test "a wide job chooses larger tiles, which plan shows, and gets the same pixels" with scenarios {
+  stack: List<Filter> = [:invert, each(Filter.blur(257), Filter.sharpen(600, 50))]
+  image = noise(520, 1, 255)
+  with_canvas(image, () => {
+    job = "c.pgm {stack[0]} {stack[1]} --view 0,0,1,1 --workers 1"
+    expect run_command("plan {job}").stdout.lines()[1] == "  {stack[1]}: 1 tile in 0,0,520,1"
+    expect run_command("apply {job}") == previewed(image.filtered(stack))
+    expect canvas_is(image.filtered(stack))
   })
 }
 

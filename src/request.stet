@@ -11,6 +11,12 @@ import ./pgm { Layout }
 import ./plan { TooLittleMemory }
 import ./selection { Mask, Selection }
 
+const usual_tile_size = 256
+
+// A tile reads the whole of its border, so a wide border is better shared by more pixels. These
+// stop where a tile still takes a fraction of a second, since a cancel has to wait for it.
+const wide_tile_sizes: List<Length> = [2000, 1000, 500]
+
 pub data ByteCount { bytes: Int }
 
 pub ByteCount is Shown, FromText {
@@ -33,7 +39,7 @@ pub data Options {
   select: List<Rect>,  // select this rectangle, and not the whole canvas
   mask: cli.File?,  // select the pixels that aren't black in this PGM file
   view: Rect?,  // do the tiles under this rectangle first, and print a preview of each
-  tile: Length = 256,  // the width and height of a tile
+  tile: Length?,  // the width and height of a tile (default: 256, or more for a radius over 256)
   memory: ByteCount = ByteCount { bytes: 256 << 20 },  // the most memory that the job may use
   workers: Workers?,  // the most tiles to make at once (default: one for each core)
 }
@@ -95,13 +101,17 @@ fn read_mask(path: Path, job: Job) -> Mask {
 }
 
 pub fn Options.job(self, take stack: Stack, layout: Layout) -> Job {
-  grid = Grid { width: layout.width, height: layout.height, tile_size: @tile }
+  grid = Grid { width: layout.width, height: layout.height, tile_size: @tile else usual_tile_size }
   selects_all = @select.is_empty() and @mask is none
   selection = Selection { rectangles: if selects_all { [grid.bounds()] } else { @select } }
   workers = min(@workers else cores.count(), cores.count())
   var job = Job { grid, stack, selection, view: @view, memory_limit: @memory.bytes, workers }
   if @mask is some(file) { job.selection.mask = read_mask(file.path(), job) }
   if job.selection.bounds_in(grid.bounds()) is none { fail Problem.nothing_selected }
+
+  if @tile is none and job.stack.any(filter => filter.border() > usual_tile_size) {
+    job.larger_tile_sizes = wide_tile_sizes
+  }
 
   job.workers = min(workers, memory.most_workers(job))
   job

@@ -3,8 +3,8 @@ import cores
 import io
 import ./cancel
 import ./estimate { Estimate }
-import ./geometry { Rect, is_in }
-import ./job { Job }
+import ./geometry { Grid, Length, Rect, is_in }
+import ./job { Job, Workers }
 import ./memory
 import ./outcome { Outcome }
 import ./patch { Patch }
@@ -32,10 +32,9 @@ fn fit(edit job: Job) -> Estimate {
   }
 }
 
-// Plans the whole job without running it, and returns how many tiles it will finish. It leaves the
-// job with the workers that fit, or with fewer if they'd be quicker: the room that they free can
-// save many passes, each of which would work out its borders again.
-pub fn survey(edit job: Job) -> Int {
+// Leaves the job with the workers that fit, or with fewer if they'd be quicker: the room that they
+// free can save many passes, each of which would work out its borders again.
+fn choose_workers(edit job: Job) -> Estimate {
   claim identical(job, Job { ..old job, workers: job.workers }) and job.workers <= old job.workers
 
   var best = fit(edit job), best_workers = job.workers
@@ -48,7 +47,36 @@ pub fn survey(edit job: Job) -> Int {
   }
 
   job.workers = best_workers
-  best.tiles
+  best
+}
+
+data Choice { tile_size: Length, workers: Workers, needs: Estimate }
+
+// Plans the whole job without running it, and returns how many tiles it will finish. It leaves the
+// job with the tile size and the workers that should be quickest.
+pub fn survey(edit job: Job) -> Int {
+  claim identical(job, Job { ..old job, grid: job.grid, workers: job.workers })
+  claim job.grid.bounds() == old job.grid.bounds() and job.workers <= old job.workers
+  claim job.grid == old job.grid or job.larger_tile_sizes.has(job.grid.tile_size)
+
+  allowed_workers = job.workers
+  var best: Choice? = none, figures = List<Int>()
+  for tile_size in job.larger_tile_sizes + [job.grid.tile_size] {
+    (job.grid.tile_size, job.workers) = (tile_size, allowed_workers)
+    needs = choose_workers(edit job) catch TooLittleMemory(e) {
+      figures.push(e.needed_bytes)
+      continue
+    }
+
+    // Just planning a smaller size can take longer than running this one.
+    if best is some(larger) and larger.needs.time < needs.time { break }
+    best = Choice { tile_size, workers: job.workers, needs }
+  }
+
+  chosen = best
+    else fail TooLittleMemory { needed_bytes: figures.min() else panic("a size was refused") }
+  (job.grid.tile_size, job.workers) = (chosen.tile_size, chosen.workers)
+  chosen.needs.tiles
 }
 
 // True if the canvas has been read as the outcome's original, and the outcome is right for the job.

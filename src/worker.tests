@@ -126,6 +126,18 @@ test "a refusal's figure is enough, and is exact if the plan could be counted" (
   expect figure_for(single, least - 1) == least and figure_for(single, least) is none
 }
 
+test "a job that chooses its tile size is accepted with its figure, or any larger limit" (
+  size: (Side, Side),
+  radii: [SmallRadius; 2],
+  limit: u16,
+  spare_bytes: u32,
+) {
+  stack: List<Filter> = [:blur(257 + 500 * radii[0]), :blur(200 * radii[1])]
+  job = requested(250 * size.0, 250 * size.1, stack, limited_to(0))
+  figure = figure_for(job, each(Int(limit), memory.workers_bytes(1))) else panic("it can't fit")
+  expect figure_for(job, figure) is none and figure_for(job, figure + spare_bytes) is none
+}
+
 test "a figure is enough even if a larger batch would fit in less" {
   grid = Grid { width: 7, height: 42, tile_size: 14 }
   selection = Selection { rectangles: [Rect.of_size(7, 28)] }
@@ -164,7 +176,14 @@ test "a wide Gaussian blur is no more work for each of four workers than for one
 }
 
 fn limited_to(bytes: Int) -> Options {
-  Options { select: [], mask: none, view: none, memory: ByteCount { bytes }, workers: none }
+  Options {
+    select: [],
+    mask: none,
+    view: none,
+    tile: none,
+    memory: ByteCount { bytes },
+    workers: none,
+  }
 }
 
 // Returns the job that these options make of an 8-bit canvas, on a machine with four cores.

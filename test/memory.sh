@@ -54,6 +54,12 @@ within_least large.pgm blur:300
 within_least large.pgm blur:50 --mask mask.pgm
 within_least large.pgm invert
 
+# A wide job chooses larger tiles as its limit makes room for them.
+for kilobytes in 16384 40960 131072; do
+  within "$kilobytes" large.pgm blur:300
+done
+within 262144 large.pgm blur:3000
+
 # The allocator rounds up these tiles' rows, and their window's, by the most.
 within_least large.pgm blur:2816 --tile 513 --select 3591,2565,513,513
 
