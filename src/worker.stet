@@ -3,7 +3,7 @@ import cores
 import io
 import ./cancel
 import ./estimate { Estimate }
-import ./geometry { Grid, Length, Rect, is_in }
+import ./geometry { Length, Rect, is_in }
 import ./job { Job, Workers }
 import ./memory
 import ./outcome { Outcome }
