@@ -2,25 +2,34 @@
 
 ## Open questions
 
-- **Should there be color, or feathering?** The owner has left both for a later ticket. A canvas has one gray channel, and a pixel is either selected or not.
+- **Should there be feathering?** The owner has left it for a later ticket. A pixel is either selected or not.
+- **How strict should a PAM header be about blanks?** The ticket doesn't say. Today a line ends at LF, and may have spaces, tabs or a CR around its words, or before a comment's `#`. A comment after a value on the same line is refused.
 
 ## Rules that must always hold
 
-1. My finished pixels are exactly those of filtering the whole image in one pass, whatever the tile size, the view, the memory limit and the number of cores.
-2. Pixels outside my selection never change.
+1. In every format, my finished pixels are exactly those of filtering the whole image in one pass, whatever the tile size, the view, the memory limit and the number of cores.
+2. No channel of a pixel outside my selection ever changes.
 3. If my job is canceled or fails, my canvas is exactly as it was.
 4. A finished job is one change, and one undo gives me back the exact file that I had.
-5. My job stays within its memory limit, or is refused before it starts.
+5. My job stays within its memory limit, with all of its channels, or is refused before it starts.
 6. The tiles that I can see are finished first, and their previews show the final pixels.
 7. Damage to an old undo record never stops a new job, or the undo of that job.
 8. When a refusal names a memory limit, the same job is never refused for memory with that limit or a larger one.
 9. Whatever tile size my job chooses, it gives the same pixels and stays within my memory limit.
+10. Color hidden under clear pixels never shows. If two canvases differ only in the colors of clear pixels, so do their results from the same job.
+11. With `--lock-alpha`, or with no blur in the stack, no pixel's alpha changes.
 
 ## Other rules
 
 - At the canvas's edge, a filter sees only the pixels that exist, so a blur there averages a smaller square.
 - At the selection's edge, a filter sees the whole image. Every filter of the stack runs as if there were no selection, and the selection then chooses which results are kept. So unselected pixels bleed in.
 - A mean rounds a half up. Sharpening rounds its adjustment toward zero, and stops at black and white.
+- Clear pixels are filtered like any others, so a job can change their hidden colors.
+- Each filter sees the whole-number pixels that the one before made. So a pixel whose alpha a blur rounds to 0 is clear for the next filter.
+- A canvas's format is known by its contents, and not by its name. A mask has to be a PGM, so even a gray PAM is refused.
+- A selection takes whole pixels. Tiles, progress and `plan` don't count once for each channel, and all channels are one change and one undo.
+- A cancel takes effect well within a second, for wide blurs too.
+- On 8000x6000, with four times the memory, an RGB_ALPHA job takes at most about six times as long as the same gray job.
 - A rectangle may reach outside the canvas. A job with no selected pixel on the canvas is refused.
 - A side, a radius or a percentage can be at most 1,000,000,000, so that the arithmetic fits.
 - The memory limit covers the job's tiles, scratch space, plan, mask and workers. The program itself takes up to 3 MB more. A worker's own memory counts, so no job fits in 4M, and a limit under about 20M runs fewer than four workers.
@@ -31,7 +40,7 @@
 - Runs on one canvas take turns. A job or an undo fails if another program changed the canvas meanwhile, or its permissions, owner, attributes or hard links. It rereads the whole file just before it replaces it, so only an edit during that last read, or after it, can be lost.
 - The canvas is replaced by a new file with the same header, trailing bytes and permissions. So a job needs disk space for a copy, and other hard links keep the old pixels.
 - A run is refused if the canvas or CANVAS.tilejob is a symbolic link.
-- A pixel above the file's maximum value fails the job that reads it.
+- Any channel above the file's maximum value fails the job that reads it, even under a clear pixel.
 - Undo is refused if another program has edited the canvas since the change. There is no redo.
 - If another program puts back the exact file from before the latest change, that looks just like a crash. So the next run drops that change's record, and undo takes back the change before it.
 - A record that's damaged, or can't be read at all, is left as it is. An undo that reaches it is refused, names it, changes nothing and never skips it. Damage that only alters a checksum in its head can look like another program's edit, or like a crash if its job changed no pixel.
