@@ -4,4 +4,4 @@ stet 55 sha384:26ddffcae810c9e652173bd82c143449b901fbec22662ef3d37be99e9c436ea6b
 limits src/main.stet
   // A canvas may be anywhere, and a limit can't name the folder CANVAS.tilejob beside it.
   may edit anything
-  only src/canvas, src/history, src/pgm may use files except files.read
+  only src/canvas, src/history, src/netpbm may use files except files.read

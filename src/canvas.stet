@@ -6,7 +6,7 @@ import system { FileTime }
 import unix { Metadata }
 import xxh
 import ./cancel
-import ./pgm { Layout }
+import ./netpbm { Layout }
 import ./writes { has_written, writes_agree_with, writes_turn }
 
 const chunk_size = 256 * 1024
@@ -62,7 +62,7 @@ fn check_replaceable(path: Path) {
   claim never uses files except [files.read, io.open_to_write]
 
   if io.stat_no_follow(path) is some(stat) and stat.kind is not :file { fail Refusal.not_a_file }
-  _ = pgm.read_layout(io.open_to_write(path, create: false))
+  _ = netpbm.read_layout(io.open_to_write(path, create: false))
 }
 
 // A link is refused, since a run would delete and add files wherever it led.
@@ -101,7 +101,7 @@ pub fn open(path: Path) -> Canvas {
   file = io.open(path)
   opened_as = stamp_of(file_details.metadata_of(file))
   sum = checksum(file)  // This comes first, so that it vouches for every other read.
-  layout = pgm.read_layout(file)
+  layout = netpbm.read_layout(file)
   Canvas { file, layout, checksum: sum, opened_as, lock }
 }
 

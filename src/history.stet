@@ -6,7 +6,7 @@ import bytes { Bytes }
 import io
 import ./canvas { Canvas, checksum, copy_bytes, have_same_bytes, is_checksum, work_folder }
 import ./geometry { Rect, is_in, max_length }
-import ./pgm { Layout }
+import ./netpbm { Layout }
 import ./writes { has_written, writes_agree_with, writes_turn }
 
 // A record's file has this in its first `head_size` bytes, and then the area's old pixels.

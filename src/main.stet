@@ -7,7 +7,7 @@ import ./canvas { Canvas }
 import ./history
 import ./job { Job, Stack }
 import ./outcome { Outcome }
-import ./pgm
+import ./netpbm
 import ./plan
 import ./report
 import ./request { Options }
@@ -174,7 +174,7 @@ fn after_change(finish: fn() fails io.Error) -> u8 {
 fn show_plan(path: Path, take stack: Stack, options: Options) -> u8 {
   claim never uses files except [files.read]
 
-  var job = options.job(stack, pgm.read_layout(io.open(path)))
+  var job = options.job(stack, netpbm.read_layout(io.open(path)))
   _ = worker.survey(edit job)
   plan.each_pass(job, pass => report.planned_pass(job, pass))
   0

@@ -3,7 +3,7 @@ import ./geometry { Rect, is_in }
 import ./job { Job }
 import ./one_pass { are_stages }
 import ./patch { Patch }
-import ./pgm { Layout }
+import ./netpbm { Layout }
 
 // The bytes of the file before and after, and the whole image before the stack and after each of
 // its filters.

@@ -4,7 +4,7 @@ import io
 import ./geometry { Rect }
 import ./job { Job }
 import ./patch { Patch }
-import ./pgm { Layout }
+import ./netpbm { Layout }
 import ./plan { Pass }
 
 // A long preview is printed in pieces of about this size. A large block can't reuse the memory that

@@ -7,7 +7,7 @@ import ./cancel
 import ./geometry { Grid, Length, Rect, is_in }
 import ./job { Job, Stack, Workers }
 import ./memory
-import ./pgm { Layout }
+import ./netpbm { Layout }
 import ./plan { TooLittleMemory }
 import ./selection { Mask, Selection }
 
@@ -63,7 +63,7 @@ fn read_mask(path: Path, job: Job) -> Mask {
   claim never uses files except [files.read]
   claim every contents: List<u8>, x: Int, y: Int {
     if succeeds and io.holds(path.display(), contents) {
-      any pgm.read_layout(_) returned layout {
+      any netpbm.read_layout(_) returned layout {
         result.selects(x, y)
           == (is_in(job.grid.bounds(), x, y) and layout.pixel_in(contents, x, y) != 0)
       }
@@ -72,7 +72,7 @@ fn read_mask(path: Path, job: Job) -> Mask {
 
   grid = job.grid
   file = io.open(path)
-  layout = pgm.read_layout(file)
+  layout = netpbm.read_layout(file)
   if layout.bounds() != grid.bounds() { fail Problem.mask_size }
 
   mask_bytes = memory.mask_bytes(grid)

@@ -8,7 +8,7 @@ import ./job { Job, Workers }
 import ./memory
 import ./outcome { Outcome }
 import ./patch { Patch }
-import ./pgm { Layout }
+import ./netpbm { Layout }
 import ./plan { Pass, Planner, TooLittleMemory }
 import ./report
 import ./schedule { Step }

@@ -2,7 +2,7 @@ import system { FakeDisk, FakeStdout }
 import ./filters { Filter }
 import ./geometry { Grid }
 import ./model { AnyImage, AnyRect, AnySelection, AnyStack, Image, Side, SmallRadius }
-import ./pgm
+import ./netpbm
 import ./request { ByteCount, Options }
 import ./selection { Selection }
 
@@ -17,7 +17,7 @@ fn run_on(image: Image, job: Job) -> List<u8> {
   io.save("draft", image.pgm())
   canvas = io.open("canvas")
   draft = io.open_to_write("draft")
-  run(job, Files { layout: pgm.read_layout(canvas), canvas, draft }, _ => {})
+  run(job, Files { layout: netpbm.read_layout(canvas), canvas, draft }, _ => {})
   draft.read_all()
 }
 
