@@ -2,6 +2,7 @@
 import ./geometry { Radius, Rect, is_in, max_length }
 import ./one_pass { area_sum, column_sum, filtered }
 import ./patch { Patch }
+import ./picture { Picture }
 
 pub type Percent = Int where 0 <= it <= max_length
 
@@ -56,23 +57,39 @@ fn Filter.shade(self, pixel: u16, mean: u16, white: u16) -> u16 {
   u16(value.clamp(0, white))  // Sharpening overshoots at an edge.
 }
 
-// Filters an area of `window`, as if the window were the whole image. The sums slide down and
-// across, so the time that it takes depends on the window's size, and not on the square's.
-pub fn Filter.apply(self, window: Patch, area: Rect, white: u16) -> Patch {
+// Filters an area of `window`, as if the window were the whole image.
+pub fn Filter.apply(self, window: Picture, area: Rect, white: u16) -> Picture {
   require window.area.covers(area)
+  claim result.area == area and result.channels.size == window.channels.size
+  claim every channel: Int, x: Int, y: Int {
+    if 0 <= channel < window.channels.size and is_in(area, x, y) {
+      result.sample(channel, x, y) == filtered(window, self, white, channel, x, y)
+    }
+  }
+
+  depth = window.channels.size
+  Picture(area, List.filled_by(depth, channel => @apply_to_channel(window, channel, area, white)))
+}
+
+// The sums slide down and across, so the time that it takes depends on the window's size, and not
+// on the square's.
+fn Filter.apply_to_channel(self, window: Picture, channel: Size, area: Rect, white: u16) -> Patch {
+  require window.area.covers(area), channel < window.channels.size
   claim result.area == area
   claim every x: Int, y: Int {
-    if is_in(area, x, y) { result.pixel(x, y) == filtered(window, self, white, x, y) }
+    if is_in(area, x, y) {
+      result.pixel(x, y) == filtered(window, self, white, channel, x, y)
+    }
   }
 
   radius = @border()
-  var band = Band(window), rows = List<List<u16>>()
+  var band = Band(window, channel), rows = List<List<u16>>()
   rows.reserve(area.height())
   for y in area.top..area.bottom {
-    invariant band.is_of(window) and rows.size == y - area.top
+    invariant band.is_of(window) and band.channel == channel and rows.size == y - area.top
     invariant every j in 0..rows.size {
       rows[j].size == area.right - area.left and every i in 0..rows[j].size {
-        rows[j][i] == filtered(window, self, white, area.left + i, area.top + j)
+        rows[j][i] == filtered(window, self, white, channel, area.left + i, area.top + j)
       }
     }
 
@@ -86,7 +103,7 @@ pub fn Filter.apply(self, window: Patch, area: Rect, white: u16) -> Patch {
 // Filters row `y` of the area, given the band of the rows that its squares reach.
 fn Filter.apply_to_row(
   self,
-  window: Patch,
+  window: Picture,
   band: Band,
   area: Rect,
   y: Int,
@@ -96,17 +113,19 @@ fn Filter.apply_to_row(
   proved require band.top == max(y - @border(), window.area.top)
   proved require band.bottom == min(y + @border() + 1, window.area.bottom)
   claim result.size == area.right - area.left
-  claim every i in 0..result.size { result[i] == filtered(window, self, white, area.left + i, y) }
+  claim every i in 0..result.size {
+    result[i] == filtered(window, self, white, band.channel, area.left + i, y)
+  }
 
   (radius, bounds) = (@border(), window.area)
-  pixels = window.rows[y - bounds.top]
+  pixels = window.channels[band.channel].rows[y - bounds.top]
   var row = List.filled(area.width(), u16(0)), sum = 0, left = bounds.left, right = bounds.left
   for x in area.left..area.right {
     invariant bounds.left <= left <= right <= bounds.right
     invariant left <= max(x - radius, bounds.left) and right <= x + radius
 
     // The sum covers the square of the pixel before, and the two loops slide it to this one's.
-    invariant sum == area_sum(window, left, right, band.top, band.bottom)
+    invariant sum == area_sum(window, band.channel, left, right, band.top, band.bottom)
 
     while right <= x + radius and right < bounds.right {
       sum += band.columns[right - bounds.left]
@@ -114,9 +133,9 @@ fn Filter.apply_to_row(
     }
 
     while left < x - radius {
-      invariant sum == area_sum(window, left, right, band.top, band.bottom)
+      invariant sum == area_sum(window, band.channel, left, right, band.top, band.bottom)
 
-      proof one_pass.without_left(window, left, right, band.top, band.bottom)
+      proof one_pass.without_left(window, band.channel, left, right, band.top, band.bottom)
       sum -= band.columns[left - bounds.left]
       left += 1
     }
@@ -129,19 +148,21 @@ fn Filter.apply_to_row(
   row
 }
 
-// The sum of each of a window's columns, over the rows in top..bottom.
-type Band { top: Int, bottom: Int, columns: List<Int> }
+// The sum of each of a window's columns in one channel, over the rows in top..bottom.
+type Band { channel: Size, top: Int, bottom: Int, columns: List<Int> }
 
-spec fn Band.is_of(self, window: Patch) -> Bool {
-  window.area.top <= @top <= @bottom <= window.area.bottom
+spec fn Band.is_of(self, window: Picture) -> Bool {
+  @channel < window.channels.size
+    and window.area.top <= @top <= @bottom <= window.area.bottom
     and @columns.size == window.area.right - window.area.left
     and every i in 0..@columns.size {
-      @columns[i] == column_sum(window, window.area.left + i, @top, @bottom)
+      @columns[i] == column_sum(window, @channel, window.area.left + i, @top, @bottom)
     }
 }
 
-fn Band.new(window: Patch) -> Band {
+fn Band.new(window: Picture, channel: Size) -> Band {
   Band {
+    channel,
     top: window.area.top,
     bottom: window.area.top,
     columns: List.filled(window.area.width(), 0),
@@ -149,17 +170,18 @@ fn Band.new(window: Patch) -> Band {
 }
 
 // Moves the band down the window.
-fn Band.slide(edit self, window: Patch, top: Int, bottom: Int) {
+fn Band.slide(edit self, window: Picture, top: Int, bottom: Int) {
   proved require @is_of(window) and @top <= top < bottom and @bottom <= bottom <= window.area.bottom
-  claim @is_of(window) and @top == top and @bottom == bottom
+  claim @is_of(window) and @channel == old @channel and @top == top and @bottom == bottom
 
+  rows = window.channels[@channel].rows
   while @bottom < bottom {
-    add_row(edit @columns, window.rows[@bottom - window.area.top])
+    add_row(edit @columns, rows[@bottom - window.area.top])
     @bottom += 1
   }
 
   while @top < top {
-    subtract_row(edit @columns, window.rows[@top - window.area.top])
+    subtract_row(edit @columns, rows[@top - window.area.top])
     @top += 1
   }
 }

@@ -4,7 +4,7 @@ import ./model { AnyFilter, AnyImage }
 fn filter_whole(text: Str, take rows: List<List<u16>>, white: u16 = 255) -> List<List<u16>> {
   filter = Filter.read(text) else panic("not a filter")
   bounds = Rect.of_size(rows[0].size, rows.size)
-  filter.apply(Patch(bounds, rows), bounds, white).rows
+  filter.apply(Picture.of_rows(bounds, [rows]), bounds, white).channels[0].rows
 }
 
 test "a blur averages the pixels that exist, and rounds a half up" {
@@ -49,5 +49,5 @@ test "an area and its border give the pixels that the whole image does" (
   window.paste(Patch(bounds, image.rows), needed)
 
   expected = image.filtered([filter]).rows[area.top..area.bottom].map(row => copy row[left..right])
-  expect filter.apply(window, area, image.white).rows == expected
+  expect filter.apply(Picture(needed, [window]), area, image.white).channels[0].rows == expected
 }

@@ -1,7 +1,7 @@
 // Binary PGM files (P5), read and written a rectangle at a time.
 import io
 import ./geometry { Length, Rect, is_in, max_length }
-import ./patch { Patch }
+import ./picture { ChannelCount, Picture }
 import ./writes { has_written, writes_agree_with }
 
 pub table Problem | message: LogLine {
@@ -18,30 +18,42 @@ pub Damaged is Shown {
   fn text(self) -> LogLine { "{@name}: {@problem.message}" }
 }
 
-// Where a file keeps its pixels. `white` is the value that PGM calls maxval.
-pub data Layout { width: Length, height: Length, white: u16, header_size: Size }
+// Where a file keeps its pixels. `white` is the value that the formats call maxval, and `depth` is
+// how many channels a pixel has.
+pub data Layout {
+  width: Length,
+  height: Length,
+  white: u16,
+  header_size: Size,
+  depth: ChannelCount = 1,
+}
 
 pub fn Layout.bounds(self) -> Rect { Rect.of_size(@width, @height) }
 
-pub fn Layout.pixel_size(self) -> Int {
+// A sample is one channel of one pixel.
+fn Layout.sample_size(self) -> Int {
   if @white < 256 { 1 } else { 2 }
 }
+
+pub fn Layout.pixel_size(self) -> Int { @depth * @sample_size() }
 
 pub fn Layout.offset(self, x: Int, y: Int) -> Int {
   @header_size + (y * @width + x) * @pixel_size()
 }
 
-// The pixel at a position in a file's bytes, or -1 if the file is too short for it.
-pub spec fn Layout.pixel_in(self, contents: [u8], x: Int, y: Int) -> Int {
-  @pixel_at(contents, @position(x, y))
+// A pixel's channel in a file's bytes, or -1 if the file is too short for it.
+pub spec fn Layout.sample_in(self, contents: [u8], channel: Int, x: Int, y: Int) -> Int {
+  @sample_at(contents, @position(x, y) + if @white <= 255 { channel } else { 2 * channel })
 }
 
-// Rows follow the header with no gaps. A pixel takes one byte, or two with the high one first.
+// Rows follow the header with no gaps, and a pixel's channels are together.
 pub spec fn Layout.position(self, x: Int, y: Int) -> Int {
-  if @white <= 255 { @header_size + y * @width + x } else { @header_size + 2 * (y * @width + x) }
+  samples = (y * @width + x) * @depth
+  if @white <= 255 { @header_size + samples } else { @header_size + 2 * samples }
 }
 
-spec fn Layout.pixel_at(self, bytes: [u8], at: Int) -> Int {
+// A sample takes one byte, or two with the high one first.
+spec fn Layout.sample_at(self, bytes: [u8], at: Int) -> Int {
   if @white <= 255 {
     if 0 <= at < bytes.size { bytes[at] } else { -1 }
   } else {
@@ -49,10 +61,14 @@ spec fn Layout.pixel_at(self, bytes: [u8], at: Int) -> Int {
   }
 }
 
-// True if a file with these bytes has the patch's pixels, in the patch's place.
-pub spec fn Layout.shows(self, contents: [u8], patch: Patch) -> Bool {
-  every y in patch.area.top..patch.area.bottom {
-    every x in patch.area.left..patch.area.right { @pixel_in(contents, x, y) == patch.pixel(x, y) }
+// True if a file with these bytes has the picture's pixels, in the picture's place.
+pub spec fn Layout.shows(self, contents: [u8], picture: Picture) -> Bool {
+  picture.channels.size == @depth and every channel in 0..@depth {
+    every y in picture.area.top..picture.area.bottom {
+      every x in picture.area.left..picture.area.right {
+        @sample_in(contents, channel, x, y) == picture.sample(channel, x, y)
+      }
+    }
   }
 }
 
@@ -122,44 +138,82 @@ pub fn read_layout(file: io.File) -> Layout {
   layout
 }
 
-fn Layout.decode_row(self, bytes: [u8]) -> List<u16> {
-  claim result.size == bytes.size / @pixel_size()
-  claim every x in 0..result.size { result[x] == @pixel_at(bytes, x * @pixel_size()) }
+fn Layout.decode_samples(self, bytes: [u8]) -> List<u16> {
+  claim result.size == bytes.size / @sample_size()
+  claim every i in 0..result.size { result[i] == @sample_at(bytes, i * @sample_size()) }
 
-  if @pixel_size() == 1 { return bytes.map(byte => u16(byte)) }
-  List.filled_by(bytes.size / 2, x => u16(bytes[2 * x]) * 256 + bytes[2 * x + 1])
+  if @sample_size() == 1 { return bytes.map(byte => u16(byte)) }
+  List.filled_by(bytes.size / 2, i => u16(bytes[2 * i]) * 256 + bytes[2 * i + 1])
 }
 
-pub fn Layout.encode_row(self, row: [u16]) -> List<u8> {
-  claim result.size == row.size * @pixel_size()
-  claim every x in 0..row.size { row[x] == @pixel_at(result, x * @pixel_size()) }
+fn Layout.encode_samples(self, samples: [u16]) -> List<u8> {
+  claim result.size == samples.size * @sample_size()
+  claim every i in 0..samples.size { samples[i] == @sample_at(result, i * @sample_size()) }
 
-  if @pixel_size() == 1 { return row.map(pixel => u8(pixel)) }
-  var bytes = List.filled(2 * row.size, u8(0))
-  for x, pixel in row {
-    (bytes[2 * x], bytes[2 * x + 1]) = (u8(pixel / 256), u8(pixel % 256))
+  if @sample_size() == 1 { return samples.map(sample => u8(sample)) }
+  var bytes = List.filled(2 * samples.size, u8(0))
+  for i, sample in samples {
+    (bytes[2 * i], bytes[2 * i + 1]) = (u8(sample / 256), u8(sample % 256))
   }
 
   bytes
 }
 
-pub fn Layout.read_area(self, file: io.File, area: Rect) -> Patch {
+// Adds a row of a file's samples to each channel's rows.
+fn deal_row(edit planes: [List<List<u16>>], take samples: List<u16>) {
+  depth = planes.size
+  if depth == 1 { return planes[0].push(samples) }
+  for channel in 0..depth {
+    planes[channel].push(List.filled_by(samples.size / depth, i => samples[i * depth + channel]))
+  }
+}
+
+// True if these bytes are all the samples of a picture's row, pixel by pixel.
+spec fn Layout.is_row(self, bytes: [u8], picture: Picture, y: Int) -> Bool {
+  count = (picture.area.right - picture.area.left) * @depth
+  bytes.size == count * @sample_size() and every i in 0..count {
+    @sample_at(bytes, i * @sample_size())
+      == picture.sample(i % @depth, picture.area.left + i / @depth, y)
+  }
+}
+
+pub fn Layout.encode_row(self, picture: Picture, y: Int) -> List<u8> {
+  require picture.channels.size == @depth, picture.area.top <= y < picture.area.bottom
+  claim @is_row(result, picture, y)
+
+  j = y - picture.area.top
+  if @depth == 1 { return @encode_samples(picture.channels[0].rows[j]) }
+
+  var samples = List.filled(picture.area.width() * @depth, u16(0))
+  for channel, patch in picture.channels {
+    for i, sample in patch.rows[j] { samples[i * @depth + channel] = sample }
+  }
+
+  @encode_samples(samples)
+}
+
+pub fn Layout.read_area(self, file: io.File, area: Rect) -> Picture {
   require @bounds().covers(area)
   claim never uses files except [files.read]
   claim if succeeds { result.area == area and @bounds().covers(area) }
+  claim if succeeds { result.channels.size == @depth }
   claim every contents: List<u8> {
     if succeeds and io.holds(file.name, contents) { @shows(contents, result) }
   }
 
-  var rows = List<List<u16>>(), bytes = List.filled(area.width() * @pixel_size(), u8(0))
-  rows.reserve(area.height())
+  var planes = List.filled(@depth, List<List<u16>>())
+  var bytes = List.filled(area.width() * @pixel_size(), u8(0))
+  for edit rows in planes { rows.reserve(area.height()) }
   for y in area.top..area.bottom {
-    invariant rows.size == y - area.top and bytes.size == (area.right - area.left) * @pixel_size()
+    invariant planes.size == @depth and every rows in planes { rows.size == y - area.top }
+    invariant bytes.size == (area.right - area.left) * @pixel_size()
     invariant every contents: List<u8> {
       if io.holds(file.name, contents) {
-        every j in 0..rows.size {
-          every i in 0..rows[j].size {
-            rows[j][i] == @pixel_in(contents, area.left + i, area.top + j)
+        every channel, rows in planes {
+          every j in 0..rows.size {
+            every i in 0..rows[j].size {
+              rows[j][i] == @sample_in(contents, channel, area.left + i, area.top + j)
+            }
           }
         }
       }
@@ -169,43 +223,43 @@ pub fn Layout.read_area(self, file: io.File, area: Rect) -> Patch {
       fail damaged(file, :cut_short)
     }
 
-    row = @decode_row(bytes)
-    if row.count(pixel => pixel > @white) > 0 { fail damaged(file, :too_bright) }
-    rows.push(row)
+    samples = @decode_samples(bytes)
+    if samples.count(sample => sample > @white) > 0 { fail damaged(file, :too_bright) }
+    deal_row(edit planes, samples)
   }
 
-  Patch(area, rows)
+  Picture.of_rows(area, planes)
 }
 
-pub fn Layout.write_patch(self, file: io.File, patch: Patch) {
-  require @bounds().covers(patch.area)
+pub fn Layout.write_picture(self, file: io.File, picture: Picture) {
+  require @bounds().covers(picture.area)
 
-  // It writes to no other file, and to no byte but those of the patch's own pixels.
+  // It writes to no other file, and to no byte but those of the picture's own pixels.
   claim before io.File.write_at(to, at, bytes) {
-    to.name == file.name and any y in patch.area.top..patch.area.bottom {
-      at == @position(patch.area.left, y) and at + bytes.size == @position(patch.area.right, y)
+    to.name == file.name and any y in picture.area.top..picture.area.bottom {
+      at == @position(picture.area.left, y) and at + bytes.size == @position(picture.area.right, y)
     }
   }
 
-  // It writes all of those, and they then show the patch.
+  // It writes all of those, and they then show the picture.
   claim every x: Int, y: Int {
-    if succeeds and is_in(patch.area, x, y) { @has_written_pixel(x, y) }
+    if succeeds and is_in(picture.area, x, y) { @has_written_pixel(x, y) }
   }
 
   claim every contents: List<u8> {
-    if succeeds and @shows(contents, patch) { writes_agree_with(file.name, contents) }
+    if succeeds and @shows(contents, picture) { writes_agree_with(file.name, contents) }
   }
 
-  for y, row in patch.rows {
+  for y in picture.area.top..picture.area.bottom {
     invariant every i: Int, j: Int {
-      if is_in(patch.area, i, j) and j < patch.area.top + y { @has_written_pixel(i, j) }
+      if is_in(picture.area, i, j) and j < y { @has_written_pixel(i, j) }
     }
 
-    (at, bytes) = (@offset(patch.area.left, patch.area.top + y), @encode_row(row))
+    (at, bytes) = (@offset(picture.area.left, y), @encode_row(picture, y))
     prove every contents: List<u8> {
-      if @shows(contents, patch) { appears_at(contents, bytes, at) }
+      if @shows(contents, picture) { appears_at(contents, bytes, at) }
     } by {
-      row_appears(self, contents, patch, patch.area.top + y, bytes)
+      row_appears(self, contents, picture, y, bytes)
     }
 
     file.write_at(at, bytes)
@@ -213,20 +267,17 @@ pub fn Layout.write_patch(self, file: io.File, patch: Patch) {
 }
 
 // There's only one way to write a row's pixels.
-proof fn row_appears(layout: Layout, contents: [u8], patch: Patch, y: Int, bytes: [u8]) {
-  spec row = patch.rows[y - patch.area.top]
-  spec size = layout.pixel_size()
+proof fn row_appears(layout: Layout, contents: [u8], picture: Picture, y: Int, bytes: [u8]) {
+  require picture.area.top <= y < picture.area.bottom, layout.shows(contents, picture)
+  require layout.is_row(bytes, picture, y)
 
-  require patch.area.top <= y < patch.area.bottom, layout.shows(contents, patch)
-  require bytes.size == row.size * size
-  require every x in 0..row.size { row[x] == layout.pixel_at(bytes, x * size) }
+  claim appears_at(contents, bytes, layout.position(picture.area.left, y))
 
-  claim appears_at(contents, bytes, layout.position(patch.area.left, y))
-
-  at = layout.position(patch.area.left, y)
+  at = layout.position(picture.area.left, y)
   prove every k in 0..bytes.size { contents.get(at + k) == bytes[k] } by {
-    x = if layout.white <= 255 { k } else { k / 2 }
-    prove layout.pixel_in(contents, patch.area.left + x, y) == patch.pixel(patch.area.left + x, y)
+    i = if layout.white <= 255 { k } else { k / 2 }
+    (channel, x) = (i % layout.depth, picture.area.left + i / layout.depth)
+    prove layout.sample_in(contents, channel, x, y) == picture.sample(channel, x, y)
   }
 }
 

@@ -1,5 +1,6 @@
 import system { FakeDisk }
 import ./model { AnyImage, AnyRect }
+import ./patch { Patch }
 
 with Fs, Disk, FileInfo, FileControl = FakeDisk.new()
 
@@ -7,7 +8,7 @@ fn read_whole(bytes: [u8]) -> List<List<u16>> {
   io.save("image", bytes)
   file = io.open("image")
   layout = read_layout(file)
-  layout.read_area(file, layout.bounds()).rows
+  layout.read_area(file, layout.bounds()).channels[0].rows
 }
 
 test "a header may have comments and any blanks, but only one after its last number" {
@@ -63,7 +64,19 @@ test "writing a patch changes just its own pixels" (sample: AnyImage, any_area: 
     }
   }
 
-  layout.write_patch(file, patch)
+  layout.write_picture(file, Picture(area, [patch]))
   expect file.read_all() == expected.pgm()
-  expect layout.read_area(file, area).rows == patch.rows
+  expect layout.read_area(file, area).channels == [patch]
+}
+
+test "a pixel's channels are together in the file, and apart in a picture" {
+  io.save("image", "-abcdefghijkl")
+  file = io.open_to_write("image")
+  layout = Layout { width: 2, height: 2, white: 255, header_size: 1, depth: 3 }
+  right = layout.read_area(file, Rect { left: 1, top: 0, right: 2, bottom: 2 })
+  expect right.channels.map(patch => patch.rows) == [[[100], [106]], [[101], [107]], [[102], [108]]]
+
+  top = Picture.of_rows(Rect.of_size(2, 1), [[[65, 68]], [[66, 69]], [[67, 70]]])
+  layout.write_picture(file, top)
+  expect file.read_all() == "-ABCDEFghijkl".bytes
 }

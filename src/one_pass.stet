@@ -1,42 +1,58 @@
 // What it means to filter a whole image in one pass. This is only for claims, and is never run.
 import ./filters { Filter }
 import ./geometry { Rect, is_in }
-import ./patch { Patch }
+import ./picture { Picture }
 
-pub spec fn column_sum(image: Patch, x: Int, top: Int, bottom: Int) -> Int {
+pub spec fn column_sum(image: Picture, channel: Int, x: Int, top: Int, bottom: Int) -> Int {
   decreases bottom - top
 
   if bottom <= top {
     0
   } else {
-    column_sum(image, x, top, bottom - 1) + image.pixel(x, bottom - 1)
+    column_sum(image, channel, x, top, bottom - 1) + image.sample(channel, x, bottom - 1)
   }
 }
 
-pub spec fn area_sum(image: Patch, left: Int, right: Int, top: Int, bottom: Int) -> Int {
+pub spec fn area_sum(
+  image: Picture,
+  channel: Int,
+  left: Int,
+  right: Int,
+  top: Int,
+  bottom: Int,
+) -> Int {
   decreases right - left
 
   if right <= left { return 0 }
-  area_sum(image, left, right - 1, top, bottom) + column_sum(image, right - 1, top, bottom)
+  area_sum(image, channel, left, right - 1, top, bottom)
+    + column_sum(image, channel, right - 1, top, bottom)
 }
 
 // The mean of the image's pixels that are at most `radius` away on both axes. A half rounds up.
-pub spec fn mean(image: Patch, radius: Int, x: Int, y: Int) -> Int {
+pub spec fn mean(image: Picture, channel: Int, radius: Int, x: Int, y: Int) -> Int {
   (left, right) = (max(x - radius, image.area.left), min(x + radius + 1, image.area.right))
   (top, bottom) = (max(y - radius, image.area.top), min(y + radius + 1, image.area.bottom))
   count = (right - left) * (bottom - top)
   if count <= 0 {
     0
   } else {
-    (area_sum(image, left, right, top, bottom) + count / 2) / count
+    (area_sum(image, channel, left, right, top, bottom) + count / 2) / count
   }
 }
 
-pub spec fn filtered(image: Patch, filter: Filter, white: Int, x: Int, y: Int) -> Int {
-  pixel = image.pixel(x, y)
+pub spec fn filtered(
+  image: Picture,
+  filter: Filter,
+  white: Int,
+  channel: Int,
+  x: Int,
+  y: Int,
+) -> Int {
+  pixel = image.sample(channel, x, y)
   value = match filter {
-    :blur(radius) => mean(image, radius, x, y)
-    :sharpen(radius, strength) => pixel + (pixel - mean(image, radius, x, y)) * strength / 100
+    :blur(radius) => mean(image, channel, radius, x, y)
+    :sharpen(radius, strength) =>
+      pixel + (pixel - mean(image, channel, radius, x, y)) * strength / 100
     :threshold(level) => if pixel >= level { white } else { 0 }
     :invert => white - pixel
   }
@@ -45,35 +61,62 @@ pub spec fn filtered(image: Patch, filter: Filter, white: Int, x: Int, y: Int) -
 }
 
 // True if `after` is all of `before`, filtered in one pass.
-pub spec fn is_filtered(after: Patch, before: Patch, filter: Filter, white: Int) -> Bool {
-  every x: Int, y: Int {
-    if is_in(before.area, x, y) { after.pixel(x, y) == filtered(before, filter, white, x, y) }
+pub spec fn is_filtered(after: Picture, before: Picture, filter: Filter, white: Int) -> Bool {
+  every channel: Int, x: Int, y: Int {
+    if 0 <= channel < before.channels.size and is_in(before.area, x, y) {
+      after.sample(channel, x, y) == filtered(before, filter, white, channel, x, y)
+    }
   }
 }
 
 // True if each image after the first is the one before it, with the stack's next filter applied.
-pub spec fn are_stages(images: [Patch], bounds: Rect, stack: [Filter], white: Int) -> Bool {
+pub spec fn are_stages(
+  images: [Picture],
+  bounds: Rect,
+  depth: Int,
+  stack: [Filter],
+  white: Int,
+) -> Bool {
   images.size == stack.size + 1
-    and (every image in images { image.area == bounds })
+    and (every image in images { image.area == bounds and image.channels.size == depth })
     and every k in 0..stack.size { is_filtered(images[k + 1], images[k], stack[k], white) }
 }
 
-pub proof fn without_left(image: Patch, left: Int, right: Int, top: Int, bottom: Int) {
+pub proof fn without_left(
+  image: Picture,
+  channel: Int,
+  left: Int,
+  right: Int,
+  top: Int,
+  bottom: Int,
+) {
   require left < right
   decreases right - left
-  claim area_sum(image, left + 1, right, top, bottom)
-    == area_sum(image, left, right, top, bottom) - column_sum(image, left, top, bottom)
+  claim area_sum(image, channel, left + 1, right, top, bottom)
+    == area_sum(image, channel, left, right, top, bottom)
+      - column_sum(image, channel, left, top, bottom)
 
-  if left + 1 < right { without_left(image, left, right - 1, top, bottom) }
+  if left + 1 < right { without_left(image, channel, left, right - 1, top, bottom) }
 }
 
-proof fn same_area_sum(window: Patch, image: Patch, left: Int, right: Int, top: Int, bottom: Int) {
+proof fn same_area_sum(
+  window: Picture,
+  image: Picture,
+  channel: Int,
+  left: Int,
+  right: Int,
+  top: Int,
+  bottom: Int,
+) {
   require window.is_part_of(image), window.area.left <= left, right <= window.area.right
   require window.area.top <= top, bottom <= window.area.bottom
   decreases right - left
-  claim area_sum(window, left, right, top, bottom) == area_sum(image, left, right, top, bottom)
+  claim area_sum(window, channel, left, right, top, bottom)
+    == area_sum(image, channel, left, right, top, bottom)
 
-  if left < right { same_area_sum(window, image, left, right - 1, top, bottom) }
+  if left < right {
+    same_area_sum(window, image, channel, left, right - 1, top, bottom)
+  }
 }
 
 // True if `window` is `area` with a border of this radius, as far as the image reaches.
@@ -86,20 +129,22 @@ pub spec fn is_window(window: Rect, area: Rect, radius: Int, image: Rect) -> Boo
 
 // An area and its filter's border are all that it takes to get the whole image's pixels.
 pub proof fn border_is_enough(
-  window: Patch,
-  image: Patch,
+  window: Picture,
+  image: Picture,
   area: Rect,
   filter: Filter,
   white: Int,
+  channel: Int,
   x: Int,
   y: Int,
 ) {
   require window.is_part_of(image), is_window(window.area, area, filter.border(), image.area)
   require is_in(area, x, y), is_in(image.area, x, y)
-  claim filtered(window, filter, white, x, y) == filtered(image, filter, white, x, y)
+  claim filtered(window, filter, white, channel, x, y)
+    == filtered(image, filter, white, channel, x, y)
 
   radius = filter.border()
   (left, right) = (max(x - radius, image.area.left), min(x + radius + 1, image.area.right))
   (top, bottom) = (max(y - radius, image.area.top), min(y + radius + 1, image.area.bottom))
-  same_area_sum(window, image, left, right, top, bottom)
+  same_area_sum(window, image, channel, left, right, top, bottom)
 }

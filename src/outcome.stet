@@ -2,31 +2,35 @@
 import ./geometry { Rect, is_in }
 import ./job { Job }
 import ./one_pass { are_stages }
-import ./patch { Patch }
+import ./picture { Picture }
 import ./netpbm { Layout }
 
 // The bytes of the file before and after, and the whole image before the stack and after each of
 // its filters.
-pub data Outcome { original: List<u8>, stages: List<Patch>, finished: List<u8> }
+pub data Outcome { original: List<u8>, stages: List<Picture>, finished: List<u8> }
 
 // A selected pixel is that of filtering the whole image, and any other is as it was.
-pub spec fn Outcome.final_pixel(self, job: Job, x: Int, y: Int) -> Int {
+pub spec fn Outcome.final_sample(self, job: Job, channel: Int, x: Int, y: Int) -> Int {
   if @stages.size <= job.stack.size { return 0 }
   if job.selection.selects(x, y) {
-    @stages[job.stack.size].pixel(x, y)
+    @stages[job.stack.size].sample(channel, x, y)
   } else {
-    @stages[0].pixel(x, y)
+    @stages[0].sample(channel, x, y)
   }
 }
 
-pub spec fn Outcome.is_final(self, job: Job, tile: Patch) -> Bool {
-  every x: Int, y: Int {
-    if is_in(tile.area, x, y) { tile.pixel(x, y) == @final_pixel(job, x, y) }
-  }
+pub spec fn Outcome.is_final(self, job: Job, tile: Picture) -> Bool {
+  @stages.size > 0
+    and tile.channels.size == @stages[0].channels.size
+    and every channel: Int, x: Int, y: Int {
+      if is_in(tile.area, x, y) {
+        tile.sample(channel, x, y) == @final_sample(job, channel, x, y)
+      }
+    }
 }
 
 // True if a tile has the pixels that it should have at this stage.
-pub spec fn Outcome.has_tile(self, job: Job, stage: Size, tile: Patch) -> Bool {
+pub spec fn Outcome.has_tile(self, job: Job, stage: Size, tile: Picture) -> Bool {
   if stage >= job.stack.size { return @is_final(job, tile) }
   stage < @stages.size and tile.is_part_of(@stages[stage])
 }
@@ -46,15 +50,19 @@ pub spec fn Outcome.is_right(self, job: Job, layout: Layout) -> Bool {
 
   claim if result { @keeps_the_rest(job, layout) }
   claim if result {
-    are_stages(@stages, job.grid.bounds(), job.stack, layout.white)
+    are_stages(@stages, job.grid.bounds(), layout.depth, job.stack, layout.white)
   }
 
   job.grid.bounds() == layout.bounds()
-    and are_stages(@stages, job.grid.bounds(), job.stack, layout.white)
+    and are_stages(@stages, job.grid.bounds(), layout.depth, job.stack, layout.white)
     and layout.shows(@original, @stages[0])
     and @keeps_the_rest(job, layout)
-    and every y in 0..layout.height {
-      every x in 0..layout.width { layout.pixel_in(@finished, x, y) == @final_pixel(job, x, y) }
+    and every channel in 0..layout.depth {
+      every y in 0..layout.height {
+        every x in 0..layout.width {
+          layout.sample_in(@finished, channel, x, y) == @final_sample(job, channel, x, y)
+        }
+      }
     }
 }
 
@@ -66,10 +74,11 @@ pub proof fn a_right_outcome(outcome: Outcome, job: Job, layout: Layout) {
   require job.selection.rectangles == [Rect { left: 1, top: 0, right: 9, bottom: 9 }]
   require not job.selection.mask.selects(0, 0)
   require outcome.original == [7, 0, 0, 90, 8], outcome.finished == [7, 0, 70, 55, 8]
-  require outcome.stages.size == 3, every image in outcome.stages { image.area == layout.bounds() }
-  require outcome.stages[0].rows == [[0, 0, 90]]
-  require outcome.stages[1].rows == [[0, 30, 45]]
-  require outcome.stages[2].rows == [[100, 70, 55]]
+  require outcome.stages.size == 3,
+    every image in outcome.stages { image.area == layout.bounds() and image.channels.size == 1 }
+  require outcome.stages[0].channels[0].rows == [[0, 0, 90]]
+  require outcome.stages[1].channels[0].rows == [[0, 30, 45]]
+  require outcome.stages[2].channels[0].rows == [[100, 70, 55]]
   claim outcome.is_right(job, layout)
 
   prove job.selects(1, 0)
@@ -77,10 +86,10 @@ pub proof fn a_right_outcome(outcome: Outcome, job: Job, layout: Layout) {
     and layout.is_byte_of(2, 1, 0)
     and layout.is_byte_of(3, 2, 0)
   prove every x in 0..3 {
-    one_pass.column_sum(outcome.stages[0], x, 0, 1) == outcome.stages[0].pixel(x, 0)
+    one_pass.column_sum(outcome.stages[0], 0, x, 0, 1) == outcome.stages[0].sample(0, x, 0)
   }
 
-  prove one_pass.mean(outcome.stages[0], 1, 0, 0) == 0
-  prove one_pass.mean(outcome.stages[0], 1, 1, 0) == 30
-  prove one_pass.mean(outcome.stages[0], 1, 2, 0) == 45
+  prove one_pass.mean(outcome.stages[0], 0, 1, 0, 0) == 0
+  prove one_pass.mean(outcome.stages[0], 0, 1, 1, 0) == 30
+  prove one_pass.mean(outcome.stages[0], 0, 1, 2, 0) == 45
 }

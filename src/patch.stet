@@ -1,4 +1,4 @@
-// A rectangle of pixels that knows where on the canvas it belongs.
+// One channel of a rectangle of pixels, which knows where on the canvas it belongs.
 import ./geometry { Rect, is_in }
 
 pub type Patch { pub readonly area: Rect, pub readonly rows: List<List<u16>> }

@@ -3,7 +3,7 @@ import codec
 import io
 import ./geometry { Rect }
 import ./job { Job }
-import ./patch { Patch }
+import ./picture { Picture }
 import ./netpbm { Layout }
 import ./plan { Pass }
 
@@ -13,10 +13,10 @@ const piece_size = 32 * 1024
 
 // Prints "preview X,Y,W,H DATA", where DATA is a PGM file in base64. It waits for a slow reader, so
 // that previews never pile up in memory.
-pub fn preview(layout: Layout, tile: Patch) {
+pub fn preview(layout: Layout, tile: Picture) {
   var start = "preview {tile.area} ", unsent = layout.header_for(tile.area).into_bytes()
-  for row in tile.rows {
-    unsent.extend(layout.encode_row(row))
+  for y in tile.area.top..tile.area.bottom {
+    unsent.extend(layout.encode_row(tile, y))
     if unsent.size >= piece_size {
       sent_size = unsent.size - unsent.size % 3  // Anything else would be padded.
       io.write_stdout(start + codec.base64(unsent[..sent_size]))

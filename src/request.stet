@@ -65,7 +65,7 @@ fn read_mask(path: Path, job: Job) -> Mask {
     if succeeds and io.holds(path.display(), contents) {
       any netpbm.read_layout(_) returned layout {
         result.selects(x, y)
-          == (is_in(job.grid.bounds(), x, y) and layout.pixel_in(contents, x, y) != 0)
+          == (is_in(job.grid.bounds(), x, y) and layout.sample_in(contents, 0, x, y) != 0)
       }
     }
   }
@@ -89,12 +89,13 @@ fn read_mask(path: Path, job: Job) -> Mask {
     invariant every contents: List<u8>, i: Int, j: Int {
       if io.holds(path.display(), contents) {
         mask.selects(i, j)
-          == (is_in(grid.bounds(), i, j) and j < y and layout.pixel_in(contents, i, j) != 0)
+          == (is_in(grid.bounds(), i, j) and j < y and layout.sample_in(contents, 0, i, j) != 0)
       }
     }
 
     cancel.check()
-    mask.add_row(layout.read_area(file, Rect { ..grid.bounds(), top: y, bottom: y + 1 }).rows[0])
+    strip = layout.read_area(file, Rect { ..grid.bounds(), top: y, bottom: y + 1 })
+    mask.add_row(strip.channels[0].rows[0])
   }
 
   mask

@@ -7,7 +7,7 @@ import ./geometry { Length, Rect, is_in }
 import ./job { Job, Workers }
 import ./memory
 import ./outcome { Outcome }
-import ./patch { Patch }
+import ./picture { Picture }
 import ./netpbm { Layout }
 import ./plan { Pass, Planner, TooLittleMemory }
 import ./report
@@ -85,7 +85,7 @@ pub spec fn Files.lead_to(self, job: Job, outcome: Outcome) -> Bool {
 }
 
 // Makes a tile of the last stage, and writes its selected pixels to the draft.
-fn finish_tile(job: Job, files: Files, workspace: Workspace, area: Rect) -> Patch {
+fn finish_tile(job: Job, files: Files, workspace: Workspace, area: Rect) -> Picture {
   claim if succeeds { result.area == area }
   claim every x: Int, y: Int {
     if succeeds and is_in(area, x, y) { files.layout.has_written_pixel(x, y) }
@@ -98,19 +98,19 @@ fn finish_tile(job: Job, files: Files, workspace: Workspace, area: Rect) -> Patc
   }
 
   var tile = files.layout.read_area(files.canvas, area)
-  job.selection.paint(edit tile, workspace.make_tile(job.stack.size, area))
+  tile.paint(workspace.make_tile(job.stack.size, area), job.selection)
   prove every outcome: Outcome {
     if files.lead_to(job, outcome) and workspace.follows(outcome.stages) {
       outcome.is_final(job, tile)
     }
   }
 
-  files.layout.write_patch(files.draft, tile)
+  files.layout.write_picture(files.draft, tile)
   tile
 }
 
 // Makes a step's tiles, all at once.
-fn make_tiles(job: Job, files: Files, workspace: Workspace, step: Step) -> List<Patch> {
+fn make_tiles(job: Job, files: Files, workspace: Workspace, step: Step) -> List<Picture> {
   claim if succeeds { result.size == step.tiles.size }
   claim if succeeds {
     every i in 0..result.size { result[i].area == step.tiles[i] }
@@ -150,7 +150,7 @@ pub spec fn is_previewed(x: Int, y: Int) -> Bool {
   any report.preview(_, tile) returned _ { is_in(tile.area, x, y) }
 }
 
-fn show(layout: Layout, tiles: [Patch]) {
+fn show(layout: Layout, tiles: [Picture]) {
   claim every x: Int, y: Int {
     if succeeds and any tile in tiles { is_in(tile.area, x, y) } { is_previewed(x, y) }
   }
@@ -180,7 +180,7 @@ fn run_pass<E>(job: Job, files: Files, pass: Pass, on_finished: fn(Size) fails E
     if succeeds and pass.is_visible and pass.finishes(job, x, y) { is_previewed(x, y) }
   }
 
-  var workspace = Workspace(job.grid, job.stack, files.layout.white)
+  var workspace = Workspace(job.grid, files.layout.depth, job.stack, files.layout.white)
   for done, step in pass.steps {
     invariant every x: Int, y: Int {
       if any i in 0..done { pass.steps[i].makes(job.stack.size, x, y) } {
