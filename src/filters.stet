@@ -82,6 +82,10 @@ fn Filter.apply_to_channel(self, window: Picture, channel: Size, area: Rect, whi
     }
   }
 
+  if self is :threshold(level) and window.channels.size >= 3 {
+    return threshold_colors(window, area, level, white)
+  }
+
   radius = @border()
   var band = Band(window, channel), rows = List<List<u16>>()
   rows.reserve(area.height())
@@ -100,6 +104,25 @@ fn Filter.apply_to_channel(self, window: Picture, channel: Size, area: Rect, whi
   Patch(area, rows)
 }
 
+// Returns what a threshold makes of each of red, green and blue, which go by their joint
+// brightness.
+fn threshold_colors(window: Picture, area: Rect, level: u16, white: u16) -> Patch {
+  require window.area.covers(area), window.channels.size >= 3
+  claim result.area == area
+  claim every x: Int, y: Int {
+    if is_in(area, x, y) {
+      result.pixel(x, y) == if one_pass.reaches(window, level, x, y) { white } else { 0 }
+    }
+  }
+
+  (red, green, blue) = (window.channels[0], window.channels[1], window.channels[2])
+  Patch(area, List.filled_by(area.height(), j => List.filled_by(area.width(), i => {
+    (x, y) = (area.left + i, area.top + j)
+    brightness: Int = 299 * red.at(x, y) + 587 * green.at(x, y) + 114 * blue.at(x, y)
+    if brightness >= 1000 * Int(level) { white } else { 0 }
+  })))
+}
+
 // Filters row `y` of the area, given the band of the rows that its squares reach.
 fn Filter.apply_to_row(
   self,
@@ -110,6 +133,7 @@ fn Filter.apply_to_row(
   white: u16,
 ) -> List<u16> {
   proved require window.area.covers(area) and area.top <= y < area.bottom and band.is_of(window)
+  proved require self is not :threshold(_) or window.channels.size < 3
   proved require band.top == max(y - @border(), window.area.top)
   proved require band.bottom == min(y + @border() + 1, window.area.bottom)
   claim result.size == area.right - area.left

@@ -45,9 +45,6 @@ test "an area and its border give the pixels that the whole image does" (
   area = Rect { left, top, right, bottom: top + 1 + Sim.below(sample.height - top) }
 
   needed = area.with_border(filter.border(), bounds)
-  var window = Patch.black(needed)
-  window.paste(Patch(bounds, image.rows), needed)
-
-  expected = image.filtered([filter]).rows[area.top..area.bottom].map(row => copy row[left..right])
-  expect filter.apply(Picture(needed, [window]), area, image.white).channels[0].rows == expected
+  expect filter.apply(image.picture(needed), area, image.white)
+    == image.filtered([filter]).picture(area)
 }

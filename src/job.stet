@@ -1,15 +1,18 @@
 // What the caller asked for.
 import ./filters { Filter }
 import ./geometry { Grid, Length, Rect, is_in }
+import ./picture { ChannelCount }
 import ./selection { Selection }
 
 pub type Stack = List<Filter> where it.size > 0, "needs at least one filter"
 pub type Workers = Int where 1 <= it <= 256
 
-// `view` is the part of the canvas that's on screen, and `memory_limit` is in bytes. The survey may
-// give the grid one of `larger_tile_sizes`, which start with the largest.
+// `depth` is how many channels the canvas has, `view` is the part of it that's on screen, and
+// `memory_limit` is in bytes. The survey may give the grid one of `larger_tile_sizes`, which start
+// with the largest.
 pub data Job {
   grid: Grid,
+  depth: ChannelCount = 1,
   stack: Stack,
   selection: Selection,
   view: Rect?,

@@ -13,7 +13,7 @@ import ./report
 import ./request { Options }
 import ./worker
 
-// Filters a PGM canvas tile by tile, within a memory limit. The filters are blur:RADIUS,
+// Filters a PGM or PPM canvas tile by tile, within a memory limit. The filters are blur:RADIUS,
 // sharpen:RADIUS[:PERCENT], threshold:LEVEL and invert.
 type Command =
   | apply(canvas: cli.File, filters: Stack, Options)  // run the filters in order, as one change

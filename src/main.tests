@@ -9,16 +9,16 @@ import server/scenarios {
 }
 import ./filters { Filter }
 import ./geometry { Rect }
-import ./model { AnyFilter, AnyImage, AnyRect, AnySelection, AnyStack, Image, Side, noise }
+import ./model { AnyFilter, AnyImage, AnyRect, AnySelection, AnyStack, Image, Kind, Side, noise }
 
 fn with_canvas(image: Image, scene: fn()) {
   scenarios.run(main, autostart: false, () => {
-    write_file("c.pgm", image.pgm())
+    write_file("c.pgm", image.file())
     scene()
   })
 }
 
-fn canvas_is(image: Image) -> Bool { read_file_bytes("c.pgm") == image.pgm() }
+fn canvas_is(image: Image) -> Bool { read_file_bytes("c.pgm") == image.file() }
 
 fn refused(message: Str) -> CommandResult {
   CommandResult { exit_code: 1, stderr: "tilejob: {message}\n" }
@@ -47,7 +47,7 @@ test "the canvas matches the whole image filtered in one pass" (
 
 test "a mask selects the pixels that aren't black, along with any rectangles" with scenarios {
   with_canvas(Image { rows: [[1, 2, 3], [4, 5, 6]], white: 9 }, () => {
-    write_file("mask.pgm", Image { rows: [[0, 1, 0], [300, 0, 0]], white: 300 }.pgm())
+    write_file("mask.pgm", Image { rows: [[0, 1, 0], [300, 0, 0]], white: 300 }.file())
     expect run_command("apply c.pgm invert --mask mask.pgm --tile 2").exit_code == 0
     expect canvas_is(Image { rows: [[1, 7, 3], [5, 5, 6]], white: 9 })
     expect run_command("apply c.pgm threshold:1 --mask mask.pgm --select 2,1,1,1").exit_code == 0
@@ -60,8 +60,8 @@ test "a mask selects the pixels that aren't black, along with any rectangles" wi
 test "a mask that's empty, the wrong size or over the memory limit is refused" with scenarios {
   image = noise(2, 1, 255)
   with_canvas(image, () => {
-    write_file("black.pgm", Image { rows: [[0, 0]], white: 1 }.pgm())
-    write_file("tall.pgm", Image { rows: [[1], [1]], white: 1 }.pgm())
+    write_file("black.pgm", Image { rows: [[0, 0]], white: 1 }.file())
+    write_file("tall.pgm", Image { rows: [[1], [1]], white: 1 }.file())
     expect run_command("apply c.pgm invert --mask black.pgm")
       == refused("no pixel of the canvas is selected")
     expect run_command("apply c.pgm invert --mask tall.pgm")
@@ -72,7 +72,7 @@ test "a mask that's empty, the wrong size or over the memory limit is refused" w
   })
 }
 
-// Returns the area and the PGM file of a line that's a preview.
+// Returns the area and the file of a line that's a preview.
 fn preview_in(line: Str) -> (Rect, List<u8>)? {
   ["preview", area, encoded] = line.split(' ').list() else return none
   (try Rect.read(area), try codec.from_base64(encoded))
@@ -81,7 +81,7 @@ fn preview_in(line: Str) -> (Rect, List<u8>)? {
 test "visible tiles are finished and previewed before the others" with scenarios {
   with_canvas(Image { rows: [[0, 0, 90, 0, 0, 0, 0, 9]], white: 100 }, () => {
     expect run_command("apply c.pgm blur:1 --tile 2 --view 3,0,1,1").stdout.lines() == [
-      "preview 2,0,2,1 {codec.base64(Image { rows: [[30, 30]], white: 100 }.pgm())}",
+      "preview 2,0,2,1 {codec.base64(Image { rows: [[30, 30]], white: 100 }.file())}",
       "progress 25%",
       "progress 50%",
       "progress 100%",
@@ -98,7 +98,7 @@ test "a given tile size is obeyed, and with no radius over 256 the size is 256" 
 
   with_canvas(Image { rows: [row], white: 255 }, () => {
     expect run_command("apply c.pgm {options} --view {area}").stdout.lines() == [
-      "preview {area} {codec.base64(Image { rows: [[pixel]], white: 255 }.pgm())}",
+      "preview {area} {codec.base64(Image { rows: [[pixel]], white: 255 }.file())}",
       "progress 50%",
       "progress 100%",
       "applied",
@@ -118,10 +118,10 @@ test "a wide job chooses larger tiles, which plan shows, and gets the same pixel
 }
 
 test "a preview that's printed in pieces is still one line and one file" with scenarios {
-  image = noise(each(199, 200, 201), 170, 65535)
+  image = noise(each(199, 200, 201), 170, 65535, kind: each(Kind.pgm, Kind.ppm))
   with_canvas(image, () => {
     expect run_command("apply c.pgm invert --view 0,0,1,1").stdout.lines() == [
-      "preview 0,0,{image.rows[0].size},170 {codec.base64(image.filtered([:invert]).pgm())}",
+      "preview 0,0,{image.width()},170 {codec.base64(image.filtered([:invert]).file())}",
       "progress 100%",
       "applied",
     ]
@@ -144,10 +144,7 @@ test "previews show the final pixels of all that's selected and in view" (
     expect canvas_is(expected)
 
     previews = result.stdout.lines().filter_map(preview_in)
-    for (area, file) in previews {
-      rows = expected.rows[area.top..area.bottom].map(row => copy row[area.left..area.right])
-      expect file == Image { rows, white: expected.white }.pgm()
-    }
+    for (area, file) in previews { expect file == expected.part(area).file() }
 
     for y, row in chosen {
       for x, is_chosen in row {
@@ -178,12 +175,44 @@ test "the header and anything after the pixels are kept" with scenarios {
   })
 }
 
+// Runs a job with one tile, and expects this preview of it.
+fn expect_preview(job: Str, area: Str, encoded: Str) {
+  expect run_command("apply {job} --view {area}")
+    == CommandResult { stdout: "preview {area} {encoded}\nprogress 100%\napplied\n" }
+}
+
+test "each color of a PPM is filtered, and a threshold goes by their brightness" with scenarios {
+  scenarios.run(main, autostart: false, () => {
+    write_file("c.ppm", "P6\n3 1\n255\nAZxB0!z1d")
+    expect_preview("c.ppm blur:1 invert", "0,0,3,1", "UDYKMyAxCjI1NQq9urKrwauhzrw=")
+
+    pixels: List<u8> = [100, 0, 0, 0, 100, 0, 59, 59, 59, 59, 59, 58, 0, 100, 3]
+    write_file("c.ppm", concat(["P6\n5 1\n100\n", pixels]))
+    expect_preview("c.ppm threshold:59", "0,0,5,1", "UDYKNSAxCjEwMAoAAAAAAABkZGQAAABkZGQ=")
+  })
+}
+
+test "a mask has to be a PGM, whatever the canvas is" with scenarios {
+  image = noise(2, 1, 255, kind: :ppm)
+  with_canvas(image, () => {
+    write_file("m.ppm", noise(2, 1, 255, kind: each(Kind.all[1..])).file())
+    expect run_command("apply c.pgm invert --mask m.ppm")
+      == refused("\"m.ppm\": not a binary PGM file (P5)")
+    expect canvas_is(image)
+
+    write_file("m.ppm", Image { rows: [[0, 1]], white: 1 }.file())
+    expect run_command("apply c.pgm invert --mask m.ppm").exit_code == 0
+    expect canvas_is(image.filtered_inside([:invert], [[false, true]]))
+  })
+}
+
 test "a job that can't run is refused, and says why" with scenarios {
   image = noise(40, 40, 255)
   with_canvas(image, () => {
     write_file("text", "hello")
     expect run_command("apply none invert") == refused("\"none\": no such file or folder")
-    expect run_command("apply text invert") == refused("\"text\": not a binary PGM file (P5)")
+    expect run_command("apply text invert")
+      == refused("\"text\": not a binary PGM file (P5) or PPM file (P6)")
     expect run_command("apply . invert")
       == refused("the canvas has to be a regular file, and not a link")
     expect run_command("apply c.pgm invert --select 40,0,5,5")
@@ -226,7 +255,7 @@ test "no command is refused with the limit that it named, or a larger one" (
   tile = if tile_size is some(size) { "--tile {size}" } else { "" }
   job = "c.pgm {words} {mask} {tile} --view 0,0,1,1 --memory"
   with_canvas(sample.image(), () => {
-    write_file("mask.pgm", sample.image().filtered([:threshold(0)]).pgm())
+    write_file("mask.pgm", noise(sample.width, sample.height, 1).filtered([:threshold(0)]).file())
     refusal = run_command("apply {job} {limit}")
     expect run_command("plan {job} {limit}") == refusal
     expect run_command("plan {job} {figure_in(refusal) + spare_kilobytes}K").exit_code == 0
@@ -319,7 +348,7 @@ test "undo doesn't discard another program's edit" with scenarios {
   edited = noise(3, 2, 255, seed: 7)
   with_canvas(noise(3, 2, 255), () => {
     expect run_command("apply c.pgm invert").exit_code == 0
-    write_file("c.pgm", edited.pgm())
+    write_file("c.pgm", edited.file())
     expect run_command("apply c.pgm blur:1").exit_code == 0
     expect run_command("undo c.pgm").exit_code == 0
     expect run_command("undo c.pgm")
@@ -353,8 +382,8 @@ fn damaged(record: Str) -> CommandResult {
 
 // What a job prints if it has one tile, which is in view and ends as this image.
 fn previewed(image: Image) -> CommandResult {
-  area = Rect.of_size(image.rows[0].size, image.rows.size)
-  CommandResult { stdout: "preview {area} {codec.base64(image.pgm())}\nprogress 100%\napplied\n" }
+  area = Rect.of_size(image.width(), image.rows.size)
+  CommandResult { stdout: "preview {area} {codec.base64(image.file())}\nprogress 100%\napplied\n" }
 }
 
 test "a job succeeds after a record that's junk or empty, and is undone as far as that"
@@ -467,10 +496,10 @@ test "undo gets past a crash's record that the next job couldn't read" with scen
   original = noise(3, 2, 255)
   with_history(() => {
     expect run_command(Change.blur.command).exit_code == 0
-    write_file("c.pgm", original.filtered([:invert]).pgm())
+    write_file("c.pgm", original.filtered([:invert]).file())
     file_details.chmod("c.pgm.tilejob/undo-2", 0)
     expect run_command(Change.threshold.command).exit_code == 0
-    write_file("c.pgm", original.filtered([:invert]).pgm())
+    write_file("c.pgm", original.filtered([:invert]).file())
     file_details.chmod("c.pgm.tilejob/undo-2", 0o644)
 
     expect run_command("undo c.pgm").exit_code == 0 and canvas_is(original)
@@ -550,7 +579,7 @@ test "a job doesn't overwrite what another program saves meanwhile" with scenari
     set_disk_fault(:slow(1s))
     process = start_command(Change.blur.command)
     expect becomes_true(1m, () => process.stdout().contains("progress 100%"))
-    write_file("c.pgm", edited.pgm())
+    write_file("c.pgm", edited.file())
 
     expect process.wait_for_exit(1m) == 1
     expect process.stderr()

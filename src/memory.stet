@@ -4,7 +4,7 @@ import ./job { Job, Workers }
 import ./schedule { Step, window_of }
 
 // What a tile costs in the schedule's lists and maps, and in the map of live tiles.
-const bytes_per_scheduled_tile = 512
+fn scheduled_tile_bytes(job: Job) -> Int { 512 + 96 * (job.depth - 1) }
 
 // What a filter or a rectangle costs, from the command line to the job.
 const bytes_per_argument = 512
@@ -23,7 +23,10 @@ const list_header_bytes = 48
 // A list has a header, and its items' space is rounded up, by 29% for the worst size measured.
 fn list_bytes(items: Int, item_size: Int) -> Int { list_header_bytes + items * item_size * 11 / 8 }
 
-fn patch_bytes(area: Rect) -> Int { area.height() * list_bytes(area.width(), 2) }
+// Each channel has its own lists.
+fn row_bytes(job: Job, area: Rect) -> Int { job.depth * list_bytes(area.width(), 2) }
+
+fn picture_bytes(job: Job, area: Rect) -> Int { area.height() * row_bytes(job, area) }
 
 // Includes the row of pixels that's being read.
 pub fn mask_bytes(grid: Grid) -> Int {
@@ -51,41 +54,46 @@ pub fn fixed_bytes(job: Job, region: Rect) -> Int {
     tiles += job.grid.cells_under(area).size()
   }
 
-  tiles * bytes_per_scheduled_tile + request_bytes(job)
+  tiles * scheduled_tile_bytes(job) + request_bytes(job)
 }
 
-fn file_row_bytes(tile: Rect) -> Int { list_bytes(tile.width(), 2) }
+// A row is held as bytes, and if it has several channels, also as samples in the file's order.
+fn file_row_bytes(job: Job, tile: Rect) -> Int { min(job.depth, 2) * row_bytes(job, tile) }
 
-fn filtering_bytes(window: Rect) -> Int { patch_bytes(window) + list_bytes(window.width(), 8) }
+fn filtering_bytes(job: Job, window: Rect) -> Int {
+  picture_bytes(job, window) + list_bytes(window.width(), 8)
+}
 
 // The last stage also reads the old pixels, to keep those that aren't selected.
-fn finishing_bytes(tile: Rect) -> Int { patch_bytes(tile) + file_row_bytes(tile) }
+fn finishing_bytes(job: Job, tile: Rect) -> Int {
+  picture_bytes(job, tile) + file_row_bytes(job, tile)
+}
 
 // Returns what a worker needs to make a tile, apart from the tile itself.
 fn scratch_bytes(job: Job, stage: Size, tile: Rect) -> Int {
-  if stage == 0 { return file_row_bytes(tile) }
+  if stage == 0 { return file_row_bytes(job, tile) }
 
-  filtering_bytes(window_of(job.grid, job.stack[stage - 1], tile))
-    + if stage == job.stack.size { finishing_bytes(tile) } else { 0 }
+  filtering_bytes(job, window_of(job.grid, job.stack[stage - 1], tile))
+    + if stage == job.stack.size { finishing_bytes(job, tile) } else { 0 }
 }
 
 // A preview's row is held as bytes, in a buffer that doubles, as base64 and as output.
-fn preview_bytes(tile: Rect) -> Int { 8 * list_bytes(tile.width(), 2) }
+fn preview_bytes(job: Job, tile: Rect) -> Int { 8 * row_bytes(job, tile) }
 
 // Returns the most that the steps' tiles and the workers' scratch space take at once.
 pub fn tile_bytes(job: Job, steps: [Step]) -> Int {
   var live = 0, peak = 0
   for step in steps {
-    made = step.tiles.sum(patch_bytes)
+    made = step.tiles.sum(tile => picture_bytes(job, tile))
     scratch = step.tiles.map(tile => scratch_bytes(job, step.stage, tile)).sorted()
     peak = max(peak, live + made + scratch.last_items(job.workers).sum())
     if step.stage == job.stack.size and job.view is not none {
-      for tile in step.tiles { peak = max(peak, live + made + preview_bytes(tile)) }
+      for tile in step.tiles { peak = max(peak, live + made + preview_bytes(job, tile)) }
     }
 
     // Finished tiles go to the disk, so they aren't kept.
     if step.stage < job.stack.size { live += made }
-    live -= step.freed.sum(patch_bytes)
+    live -= step.freed.sum(tile => picture_bytes(job, tile))
   }
 
   peak
@@ -93,11 +101,11 @@ pub fn tile_bytes(job: Job, steps: [Step]) -> Int {
 
 // Returns the most that a stage takes to hold and schedule an area of this size, however the grid's
 // lines cut it.
-fn stage_bytes(grid: Grid, area: Rect) -> Int {
-  columns = area.width().ceil_div(grid.tile_size) + 1
-  rows = area.height().ceil_div(grid.tile_size) + 1
-  patch_bytes(area)
-    + columns * (area.height() * list_header_bytes + rows * bytes_per_scheduled_tile)
+fn stage_bytes(job: Job, area: Rect) -> Int {
+  columns = area.width().ceil_div(job.grid.tile_size) + 1
+  rows = area.height().ceil_div(job.grid.tile_size) + 1
+  picture_bytes(job, area)
+    + columns * (job.depth * area.height() * list_header_bytes + rows * scheduled_tile_bytes(job))
 }
 
 // Returns a limit in which one worker can finish any tile of an area, without building a schedule.
@@ -105,16 +113,16 @@ fn stage_bytes(grid: Grid, area: Rect) -> Int {
 pub fn enough_for_any_tile(job: Job, area: Rect) -> Int {
   grid = job.grid
   tile = Rect.of_size(min(grid.tile_size, area.width()), min(grid.tile_size, area.height()))
-  var window = tile, stages = stage_bytes(grid, tile)
+  var window = tile, stages = stage_bytes(job, tile)
   for filter in reverse job.stack {
     window = Rect.of_size(
       min(window.width() + 2 * filter.border(), grid.width),
       min(window.height() + 2 * filter.border(), grid.height),
     )
 
-    stages += stage_bytes(grid, window)
+    stages += stage_bytes(job, window)
   }
 
-  scratch = filtering_bytes(window) + finishing_bytes(tile) + preview_bytes(tile)
+  scratch = filtering_bytes(job, window) + finishing_bytes(job, tile) + preview_bytes(job, tile)
   workers_bytes(1) + request_bytes(job) + stages + scratch
 }

@@ -3,6 +3,7 @@
 import random
 import ./filters { Filter }
 import ./geometry { Rect }
+import ./picture { Picture }
 import ./selection { Mask, Selection }
 
 pub type Side = Int where 1 <= it <= 12
@@ -15,22 +16,50 @@ pub table Depth | white: u16 {
   sixteen_bits  | 65535
 }
 
-pub data Image { rows: List<List<u16>>, white: u16 }
+pub table Kind | channels: Int {
+  pgm          | 1
+  ppm          | 3
+}
+
+// A row has its pixels' channels together, as a file does.
+pub data Image { rows: List<List<u16>>, white: u16, kind: Kind = :pgm }
+
+pub fn Image.width(self) -> Int { @rows[0].size / @kind.channels }
+
+pub fn Image.pixel(self, x: Int, y: Int) -> [u16] {
+  @rows[y][x * @kind.channels..(x + 1) * @kind.channels]
+}
+
+pub fn Image.set(edit self, x: Int, y: Int, pixel: [u16]) {
+  for channel, value in pixel { @rows[y][x * @kind.channels + channel] = value }
+}
+
+pub fn Image.part(self, area: Rect) -> Image {
+  (start, end) = (area.left * @kind.channels, area.right * @kind.channels)
+  Image { ..self, rows: @rows[area.top..area.bottom].map(row => copy row[start..end]) }
+}
+
+// Returns an area as the program holds it.
+pub fn Image.picture(self, area: Rect) -> Picture {
+  Picture.of_rows(area, List.filled_by(@kind.channels, channel => {
+    @part(area).rows.map(row => row.chunks(@kind.channels).map(pixel => pixel[channel]))
+  }))
+}
 
 // Describes an image of noise.
-pub data AnyImage { width: Side, height: Side, depth: Depth, seed: u8 }
+pub data AnyImage { width: Side, height: Side, depth: Depth, seed: u8, kind: Kind }
 
-pub fn AnyImage.image(self) -> Image { noise(@width, @height, @depth.white, @seed) }
+pub fn AnyImage.image(self) -> Image { noise(@width, @height, @depth.white, @seed, @kind) }
 
-pub fn noise(width: Int, height: Int, white: u16, seed: u8 = 1) -> Image {
+pub fn noise(width: Int, height: Int, white: u16, seed: u8 = 1, kind: Kind = :pgm) -> Image {
   var rng = random.new(seed), rows = List<List<u16>>()
   for _ in 0..height {
     var row = List<u16>()
-    for _ in 0..width { row.push(u16(rng.below(Int(white) + 1))) }
+    for _ in 0..width * kind.channels { row.push(u16(rng.below(Int(white) + 1))) }
     rows.push(row)
   }
 
-  Image { rows, white }
+  Image { rows, white, kind }
 }
 
 // Most radii are small beside the image, so that a tile's border matters.
@@ -47,35 +76,45 @@ pub fn AnyFilter.filter(self) -> Filter {
 }
 
 // The mean of the pixels that are at most `radius` away on both axes. A half rounds up.
-fn Image.mean(self, x: Int, y: Int, radius: Int) -> Int {
+fn Image.mean(self, channel: Int, x: Int, y: Int, radius: Int) -> Int {
   var sum = 0, count = 0
-  for other_y, row in @rows {
+  for other_y in 0..@rows.size {
     if (other_y - y).abs() > radius { continue }
-    for other_x, pixel in row {
-      if (other_x - x).abs() <= radius { (sum, count) = (sum + pixel, count + 1) }
+    for other_x in 0..@width() {
+      if (other_x - x).abs() > radius { continue }
+      (sum, count) = (sum + @pixel(other_x, other_y)[channel], count + 1)
     }
   }
 
   (2 * sum + count) / (2 * count)
 }
 
+fn Image.filtered_pixel(self, filter: Filter, x: Int, y: Int) -> List<u16> {
+  before = @pixel(x, y).map(value => Int(value))
+  List.filled_by(before.size, channel => match filter {
+    :blur(radius) => u16(@mean(channel, x, y, radius))
+    :sharpen(radius, strength) => {
+      detail = before[channel] - @mean(channel, x, y, radius)
+      u16(min(max(before[channel] + detail * strength / 100, 0), Int(@white)))
+    }
+    :threshold(level) => {
+      is_dark = match before {
+        [red, green, blue, ..] => 299 * red + 587 * green + 114 * blue < 1000 * Int(level)
+        else => before[0] < level
+      }
+
+      if is_dark { 0 } else { @white }
+    }
+    :invert => u16(@white - before[channel])
+  })
+}
+
 pub fn Image.filtered(self, stack: [Filter]) -> Image {
   var image = copy self
   for filter in stack {
     before = copy image
-    for y, row in before.rows {
-      for x, value in row {
-        pixel = Int(value)
-        image.rows[y][x] = match filter {
-          :blur(radius) => u16(before.mean(x, y, radius))
-          :sharpen(radius, strength) => {
-            detail = pixel - before.mean(x, y, radius)
-            u16(min(max(pixel + detail * strength / 100, 0), Int(@white)))
-          }
-          :threshold(level) => if value < level { 0 } else { @white }
-          :invert => @white - value
-        }
-      }
+    for y in 0..@rows.size {
+      for x in 0..@width() { image.set(x, y, before.filtered_pixel(filter, x, y)) }
     }
   }
 
@@ -120,16 +159,23 @@ pub fn Image.filtered_inside(self, stack: [Filter], chosen: [List<Bool>]) -> Ima
   var image = @filtered(stack)
   for y, row in chosen {
     for x, is_chosen in row {
-      if not is_chosen { image.rows[y][x] = @rows[y][x] }
+      if not is_chosen { image.set(x, y, @pixel(x, y)) }
     }
   }
 
   image
 }
 
-// Returns the bytes of the image's PGM file.
-pub fn Image.pgm(self) -> List<u8> {
-  var bytes = copy "P5\n{@rows[0].size} {@rows.size}\n{@white}\n".bytes
+pub fn Image.header(self) -> Text {
+  match @kind {
+    :pgm => "P5\n{@width()} {@rows.size}\n{@white}\n"
+    :ppm => "P6\n{@width()} {@rows.size}\n{@white}\n"
+  }
+}
+
+// Returns the bytes of the image's file.
+pub fn Image.file(self) -> List<u8> {
+  var bytes = @header().into_bytes()
   for pixel in @rows.flatten() {
     if @white > 255 { bytes.put_be16(pixel) } else { bytes.push(u8(pixel)) }
   }

@@ -1,4 +1,4 @@
-// Binary PGM files (P5), read and written a rectangle at a time.
+// Binary PGM (P5) and PPM (P6) files, read and written a rectangle at a time.
 import io
 import ./geometry { Length, Rect, is_in, max_length }
 import ./picture { ChannelCount, Picture }
@@ -6,6 +6,8 @@ import ./writes { has_written, writes_agree_with }
 
 pub table Problem | message: LogLine {
   not_pgm         | "not a binary PGM file (P5)"
+  not_ppm         | "not a binary PPM file (P6)"
+  not_canvas      | "not a binary PGM file (P5) or PPM file (P6)"
   bad_size        | "the width and the height must be from 1 to 1,000,000,000"
   bad_white       | "the maximum value must be from 1 to 65,535"
   cut_short       | "the file ends too soon"
@@ -18,6 +20,12 @@ pub Damaged is Shown {
   fn text(self) -> LogLine { "{@name}: {@problem.message}" }
 }
 
+// `malformed` is the problem with a file that doesn't look like one of this format.
+pub table Format | digit: u8 | malformed: Problem {
+  pgm            | '5'       | :not_pgm
+  ppm            | '6'       | :not_ppm
+}
+
 // Where a file keeps its pixels. `white` is the value that the formats call maxval, and `depth` is
 // how many channels a pixel has.
 pub data Layout {
@@ -25,6 +33,7 @@ pub data Layout {
   height: Length,
   white: u16,
   header_size: Size,
+  format: Format = :pgm,
   depth: ChannelCount = 1,
 }
 
@@ -82,7 +91,12 @@ pub spec fn Layout.has_written_pixel(self, x: Int, y: Int) -> Bool {
 }
 
 // Reads a header in pieces, since its comments may be of any length.
-type HeaderReader { position: Size = 0, chunk: List<u8> = [], chunk_start: Size = 0 }
+type HeaderReader {
+  format: Format = :pgm,
+  position: Size = 0,
+  chunk: List<u8> = [],
+  chunk_start: Size = 0,
+}
 
 fn HeaderReader.next(edit self, file: io.File) -> u8 {
   if @position == @chunk_start + @chunk.size {
@@ -115,26 +129,39 @@ fn HeaderReader.number(edit self, file: io.File, most: Length, out_of_range: Pro
     byte = @next_outside_comments(file)
   }
 
-  if not byte.is_space() { fail damaged(file, :not_pgm) }
+  if not byte.is_space() { fail damaged(file, @format.malformed) }
   Length.of(number) else fail damaged(file, out_of_range)
 }
 
 fn damaged(file: io.File, problem: Problem) -> Damaged { Damaged { name: file.name, problem } }
 
-// Reads a file's header, and checks that the file is long enough for all of its pixels.
-pub fn read_layout(file: io.File) -> Layout {
+// Reads the rest of a PGM or PPM header, after its first two bytes.
+fn HeaderReader.plain_layout(edit self, file: io.File, depth: ChannelCount) -> Layout {
+  if not @next_outside_comments(file).is_space() { fail damaged(file, @format.malformed) }
+
+  width = @number(file, max_length, :bad_size)
+  height = @number(file, max_length, :bad_size)
+  white = u16(@number(file, 65535, :bad_white))
+  Layout { width, height, white, header_size: @position, format: @format, depth }
+}
+
+// Reads the header of a file in any format, or in `only` that one, and checks that the file is long
+// enough for all of its pixels.
+pub fn read_layout(file: io.File, only: Format? = none) -> Layout {
+  unknown = damaged(file, only?.malformed else :not_canvas)
   var header = HeaderReader {}
-  if header.next(file) != 'P'
-      or header.next(file) != '5'
-      or not header.next_outside_comments(file).is_space() {
-    fail damaged(file, :not_pgm)
+  if header.next(file) != 'P' { fail unknown }
+
+  digit = header.next(file)
+  header.format = Format.all.first_where(format => format.digit == digit) else fail unknown
+  if only is some(format) and format != header.format { fail unknown }
+
+  layout = match header.format {
+    :pgm => header.plain_layout(file, 1)
+    :ppm => header.plain_layout(file, 3)
   }
 
-  width = header.number(file, max_length, :bad_size)
-  height = header.number(file, max_length, :bad_size)
-  white = u16(header.number(file, 65535, :bad_white))
-  layout = Layout { width, height, white, header_size: header.position }
-  if file.size() < layout.offset(0, height) { fail damaged(file, :cut_short) }
+  if file.size() < layout.offset(0, layout.height) { fail damaged(file, :cut_short) }
   layout
 }
 
@@ -281,7 +308,7 @@ proof fn row_appears(layout: Layout, contents: [u8], picture: Picture, y: Int, b
   }
 }
 
-// Returns the header that an area would have as a PGM file of its own.
+// Returns the header that an area would have as a file of its own, in the same format.
 pub fn Layout.header_for(self, area: Rect) -> Text {
-  "P5\n{area.width()} {area.height()}\n{@white}\n"
+  "P{Char(@format.digit)}\n{area.width()} {area.height()}\n{@white}\n"
 }

@@ -1,14 +1,18 @@
 import system { FakeDisk }
 import ./model { AnyImage, AnyRect }
-import ./patch { Patch }
 
 with Fs, Disk, FileInfo, FileControl = FakeDisk.new()
 
-fn read_whole(bytes: [u8]) -> List<List<u16>> {
+fn read_picture(bytes: [u8], only: Format? = none) -> Picture {
   io.save("image", bytes)
   file = io.open("image")
-  layout = read_layout(file)
-  layout.read_area(file, layout.bounds()).channels[0].rows
+  layout = read_layout(file, only)
+  layout.read_area(file, layout.bounds())
+}
+
+// Returns the rows of each channel in turn.
+fn read_whole(bytes: [u8], only: Format? = none) -> List<List<u16>> {
+  read_picture(bytes, only).channels.flat_map(patch => patch.rows)
 }
 
 test "a header may have comments and any blanks, but only one after its last number" {
@@ -24,7 +28,8 @@ test "a pixel of 16 bits has its high byte first" {
 
 test "a damaged file is refused" {
   expect read_whole(
-    each("P2 1 1 255\n0", "P51 1 255\na", "P5 -1 1 255\na", "P5 1x1 255\na")
+    each("P2 1 1 255\n0", "P51 1 255\na", "P5 -1 1 255\na", "P5 1x1 255\na"),
+    only: :pgm,
   ) fails Damaged { problem: :not_pgm, .. }
   expect read_whole(each("P5 0 1 255\n", "P5 1 99999999999999999999 255\n")) fails Damaged {
     problem: :bad_size,
@@ -42,31 +47,51 @@ test "a damaged file is refused" {
   expect read_whole("P5 1 1 96\na") fails Damaged { problem: :too_bright, .. }
 }
 
+test "a PPM has a header like a PGM's, and is refused for the same faults" {
+  expect read_whole("P6 # mine\n2 1\t255\nabcdef tail") == [[97, 100], [98, 101], [99, 102]]
+
+  (bytes, problem) = each(
+    ("P3 1 1 255\n0 0 0", Problem.not_canvas),
+    ("P61 1 255\nabc", Problem.not_ppm),
+    ("P6 1x1 255\nabc", Problem.not_ppm),
+    ("P6 1 1 255\nab", Problem.cut_short),
+    ("P6 1 1 256\nabcde", Problem.cut_short),
+    ("P6 1000000000 1000000000 65535\n", Problem.cut_short),
+    ("P6 1 1 98\nabc", Problem.too_bright),
+  )
+
+  expect problem_in(bytes) == problem
+}
+
+fn problem_in(bytes: [u8]) -> Problem? {
+  _ = read_whole(bytes) catch Damaged(e) { return e.problem }
+  none
+}
+
 test "no damage makes the reader panic" (sample: AnyImage, position: u8, new_byte: u8?) {
-  var bytes = sample.image().pgm()
-  at = position % min(bytes.size, 16)
+  var bytes = sample.image().file()
+  at = position % min(bytes.size, max(sample.image().header().size, 16))
   if new_byte is some(byte) { bytes[at] = byte } else { bytes.truncate(at) }
   _ = read_whole(bytes) catch Damaged(_) { [] }
 }
 
-test "writing a patch changes just its own pixels" (sample: AnyImage, any_area: AnyRect) {
+test "writing a picture changes just its own pixels" (sample: AnyImage, any_area: AnyRect) {
   image = sample.image()
-  expect read_whole(image.pgm()) == image.rows
+  expect read_picture(image.file()) == image.picture(Rect.of_size(sample.width, sample.height))
 
   file = io.open_to_write("image")
   layout = read_layout(file)
   area = any_area.rect().overlap(layout.bounds()) else return
-  var patch = Patch.black(area), expected = copy image
+  var expected = copy image
   for y in area.top..area.bottom {
     for x in area.left..area.right {
-      expected.rows[y][x] = image.white - image.rows[y][x]
-      patch.set(x, y, expected.rows[y][x])
+      expected.set(x, y, image.pixel(x, y).map(value => image.white - value))
     }
   }
 
-  layout.write_picture(file, Picture(area, [patch]))
-  expect file.read_all() == expected.pgm()
-  expect layout.read_area(file, area).channels == [patch]
+  layout.write_picture(file, expected.picture(area))
+  expect file.read_all() == expected.file()
+  expect layout.read_area(file, area) == expected.picture(area)
 }
 
 test "a pixel's channels are together in the file, and apart in a picture" {

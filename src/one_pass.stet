@@ -40,6 +40,13 @@ pub spec fn mean(image: Picture, channel: Int, radius: Int, x: Int, y: Int) -> I
   }
 }
 
+// True if a pixel is at least as bright as a threshold's level.
+pub spec fn reaches(image: Picture, level: Int, x: Int, y: Int) -> Bool {
+  if image.channels.size < 3 { return image.sample(0, x, y) >= level }
+  299 * image.sample(0, x, y) + 587 * image.sample(1, x, y) + 114 * image.sample(2, x, y)
+    >= 1000 * level
+}
+
 pub spec fn filtered(
   image: Picture,
   filter: Filter,
@@ -53,7 +60,7 @@ pub spec fn filtered(
     :blur(radius) => mean(image, channel, radius, x, y)
     :sharpen(radius, strength) =>
       pixel + (pixel - mean(image, channel, radius, x, y)) * strength / 100
-    :threshold(level) => if pixel >= level { white } else { 0 }
+    :threshold(level) => if reaches(image, level, x, y) { white } else { 0 }
     :invert => white - pixel
   }
 

@@ -11,8 +11,8 @@ import ./plan { Pass }
 // tiles have freed, so a whole preview would come on top of the job's peak.
 const piece_size = 32 * 1024
 
-// Prints "preview X,Y,W,H DATA", where DATA is a PGM file in base64. It waits for a slow reader, so
-// that previews never pile up in memory.
+// Prints "preview X,Y,W,H DATA", where DATA is a file of the canvas's format, in base64. It waits
+// for a slow reader, so that previews never pile up in memory.
 pub fn preview(layout: Layout, tile: Picture) {
   var start = "preview {tile.area} ", unsent = layout.header_for(tile.area).into_bytes()
   for y in tile.area.top..tile.area.bottom {

@@ -63,7 +63,7 @@ fn read_mask(path: Path, job: Job) -> Mask {
   claim never uses files except [files.read]
   claim every contents: List<u8>, x: Int, y: Int {
     if succeeds and io.holds(path.display(), contents) {
-      any netpbm.read_layout(_) returned layout {
+      any netpbm.read_layout(_, _) returned layout {
         result.selects(x, y)
           == (is_in(job.grid.bounds(), x, y) and layout.sample_in(contents, 0, x, y) != 0)
       }
@@ -72,7 +72,7 @@ fn read_mask(path: Path, job: Job) -> Mask {
 
   grid = job.grid
   file = io.open(path)
-  layout = netpbm.read_layout(file)
+  layout = netpbm.read_layout(file, only: :pgm)
   if layout.bounds() != grid.bounds() { fail Problem.mask_size }
 
   mask_bytes = memory.mask_bytes(grid)
@@ -106,7 +106,16 @@ pub fn Options.job(self, take stack: Stack, layout: Layout) -> Job {
   selects_all = @select.is_empty() and @mask is none
   selection = Selection { rectangles: if selects_all { [grid.bounds()] } else { @select } }
   workers = min(@workers else cores.count(), cores.count())
-  var job = Job { grid, stack, selection, view: @view, memory_limit: @memory.bytes, workers }
+  var job = Job {
+    grid,
+    depth: layout.depth,
+    stack,
+    selection,
+    view: @view,
+    memory_limit: @memory.bytes,
+    workers,
+  }
+
   if @mask is some(file) { job.selection.mask = read_mask(file.path(), job) }
   if job.selection.bounds_in(grid.bounds()) is none { fail Problem.nothing_selected }
 

@@ -3,6 +3,7 @@ import ./filters { Filter }
 import ./geometry { Grid }
 import ./model { AnyImage, AnyRect, AnySelection, AnyStack, Image, Side, SmallRadius }
 import ./netpbm
+import ./picture { ChannelCount }
 import ./request { ByteCount, Options }
 import ./selection { Selection }
 
@@ -13,8 +14,8 @@ type FewWorkers = Int where 1 <= it <= 3
 
 // Returns the draft that the job leaves.
 fn run_on(image: Image, job: Job) -> List<u8> {
-  io.save("canvas", image.pgm())
-  io.save("draft", image.pgm())
+  io.save("canvas", image.file())
+  io.save("draft", image.file())
   canvas = io.open("canvas")
   draft = io.open_to_write("draft")
   run(job, Files { layout: netpbm.read_layout(canvas), canvas, draft }, _ => {})
@@ -44,6 +45,7 @@ test "the draft matches the whole image, whatever the tile size, view, memory an
   (image, stack) = (sample.image(), any_stack.map(filter => filter.filter()))
   job = with_enough_memory(Job {
     grid: Grid { width: sample.width, height: sample.height, tile_size },
+    depth: sample.kind.channels,
     stack,
     selection: any_selection.selection(sample.width, sample.height),
     view: view?.rect(),
@@ -53,7 +55,7 @@ test "the draft matches the whole image, whatever the tile size, view, memory an
 
   plan.each_pass(job, pass => { expect pass.peak_bytes <= job.memory_limit })
   chosen = any_selection.chosen(sample.width, sample.height)
-  expect run_on(image, job) == image.filtered_inside(stack, chosen).pgm()
+  expect run_on(image, job) == image.filtered_inside(stack, chosen).file()
 }
 
 test "a job gives up workers before it's refused" {
@@ -91,6 +93,7 @@ fn scaled(area: Rect, scale: Int) -> Rect {
 
 test "a refusal's figure is enough, and is exact if the plan could be counted" (
   size: (Side, Side, Side),
+  depth: ChannelCount,
   radii: [SmallRadius; 3],
   selected: List<AnyRect>,
   view: AnyRect?,
@@ -103,6 +106,7 @@ test "a refusal's figure is enough, and is exact if the plan could be counted" (
   corner = Rect { ..grid.bounds(), left: grid.width - 1, top: grid.height - 1 }
   job = Job {
     grid,
+    depth,
     stack: radii.map(radius => :blur(radius * scale / 2)),
     selection: Selection {
       rectangles: selected.map(area => scaled(area.rect(), scale)) + [corner],
