@@ -13,8 +13,8 @@ import ./report
 import ./request { Options }
 import ./worker
 
-// Filters a PGM or PPM canvas tile by tile, within a memory limit. The filters are blur:RADIUS,
-// sharpen:RADIUS[:PERCENT], threshold:LEVEL and invert.
+// Filters a PGM, PPM or PAM canvas tile by tile, within a memory limit. The filters are
+// blur:RADIUS, sharpen:RADIUS[:PERCENT], threshold:LEVEL and invert.
 type Command =
   | apply(canvas: cli.File, filters: Stack, Options)  // run the filters in order, as one change
   // show the tiles and memory that apply would use

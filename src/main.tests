@@ -192,6 +192,28 @@ test "each color of a PPM is filtered, and a threshold goes by their brightness"
   })
 }
 
+test "a PAM of another tuple type is refused" with scenarios {
+  scenarios.run(main, autostart: false, () => {
+    write_file("c.pam", "P7\nWIDTH 1\nHEIGHT 1\nDEPTH 4\nMAXVAL 255\nTUPLTYPE CMYK\nENDHDR\nabcd")
+    allowed = "GRAYSCALE, GRAYSCALE_ALPHA, RGB or RGB_ALPHA"
+    expect run_command(each("apply c.pam invert", "plan c.pam invert", "undo c.pam"))
+      == refused("\"c.pam\": TUPLTYPE must be {allowed}, and not CMYK")
+  })
+}
+
+test "a color canvas keeps its header and anything after the pixels" with scenarios {
+  header = each(
+    "P6 # mine\n1 1 130\n",
+    "P7\n# mine\nMAXVAL 130\n\nTUPLTYPE RGB\nDEPTH 3\nWIDTH 1\nHEIGHT 1\nENDHDR\n",
+  )
+
+  scenarios.run(main, autostart: false, () => {
+    write_file("c", "{header}ABCtail")
+    expect run_command("apply c invert").exit_code == 0
+    expect read_file_bytes("c") == "{header}A@?tail".bytes
+  })
+}
+
 test "a mask has to be a PGM, whatever the canvas is" with scenarios {
   image = noise(2, 1, 255, kind: :ppm)
   with_canvas(image, () => {
@@ -212,7 +234,7 @@ test "a job that can't run is refused, and says why" with scenarios {
     write_file("text", "hello")
     expect run_command("apply none invert") == refused("\"none\": no such file or folder")
     expect run_command("apply text invert")
-      == refused("\"text\": not a binary PGM file (P5) or PPM file (P6)")
+      == refused("\"text\": not a binary PGM file (P5), PPM file (P6) or PAM file (P7)")
     expect run_command("apply . invert")
       == refused("the canvas has to be a regular file, and not a link")
     expect run_command("apply c.pgm invert --select 40,0,5,5")

@@ -16,9 +16,11 @@ pub table Depth | white: u16 {
   sixteen_bits  | 65535
 }
 
-pub table Kind | channels: Int {
-  pgm          | 1
-  ppm          | 3
+pub table Kind | channels: Int | tuple_type: Str {
+  pgm          | 1             | ""
+  ppm          | 3             | ""
+  gray         | 1             | "GRAYSCALE"
+  rgb          | 3             | "RGB"
 }
 
 // A row has its pixels' channels together, as a file does.
@@ -170,6 +172,8 @@ pub fn Image.header(self) -> Text {
   match @kind {
     :pgm => "P5\n{@width()} {@rows.size}\n{@white}\n"
     :ppm => "P6\n{@width()} {@rows.size}\n{@white}\n"
+    else => "P7\nWIDTH {@width()}\nHEIGHT {@rows.size}\nDEPTH {@kind.channels}\n"
+      + "MAXVAL {@white}\nTUPLTYPE {@kind.tuple_type}\nENDHDR\n"
   }
 }
 

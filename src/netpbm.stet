@@ -1,29 +1,58 @@
-// Binary PGM (P5) and PPM (P6) files, read and written a rectangle at a time.
+// Binary PGM (P5), PPM (P6) and PAM (P7) files, read and written a rectangle at a time.
+part pam
+
 import io
 import ./geometry { Length, Rect, is_in, max_length }
 import ./picture { ChannelCount, Picture }
 import ./writes { has_written, writes_agree_with }
 
-pub table Problem | message: LogLine {
-  not_pgm         | "not a binary PGM file (P5)"
-  not_ppm         | "not a binary PPM file (P6)"
-  not_canvas      | "not a binary PGM file (P5) or PPM file (P6)"
-  bad_size        | "the width and the height must be from 1 to 1,000,000,000"
-  bad_white       | "the maximum value must be from 1 to 65,535"
-  cut_short       | "the file ends too soon"
-  too_bright      | "a pixel is above the file's maximum value"
+pub type Problem =
+  | not_pgm
+  | not_ppm
+  | not_pam
+  | not_canvas
+  | bad_size
+  | bad_white
+  | cut_short
+  | too_bright
+  | bad_tuple_type(word: Text)
+  | wrong_depth
+  | unknown_line(word: Text)
+  | repeated_line(keyword: Text)
+  | missing_line(keyword: Text)
+  | overfull_line(keyword: Text)
+
+fn Problem.message(self) -> LogLine {
+  match self {
+    :not_pgm => "not a binary PGM file (P5)"
+    :not_ppm => "not a binary PPM file (P6)"
+    :not_pam => "the first line of a PAM file must be just P7"
+    :not_canvas => "not a binary PGM file (P5), PPM file (P6) or PAM file (P7)"
+    :bad_size => "the width and the height must be from 1 to 1,000,000,000"
+    :bad_white => "the maximum value must be from 1 to 65,535"
+    :cut_short => "the file ends too soon"
+    :too_bright => "a pixel is above the file's maximum value"
+    :bad_tuple_type(word) =>
+      "TUPLTYPE must be GRAYSCALE, GRAYSCALE_ALPHA, RGB or RGB_ALPHA, and not {word}"
+    :wrong_depth => "DEPTH must be 1, 2, 3 or 4, to match TUPLTYPE"
+    :unknown_line(word) => "the header has an unknown line before ENDHDR, which starts {word}"
+    :repeated_line(keyword) => "the header has more than one {keyword} line"
+    :missing_line(keyword) => "the header has no {keyword} line"
+    :overfull_line(keyword) => "the header's {keyword} line has something extra at its end"
+  }
 }
 
 pub data Damaged { name: Text, problem: Problem }
 
 pub Damaged is Shown {
-  fn text(self) -> LogLine { "{@name}: {@problem.message}" }
+  fn text(self) -> LogLine { "{@name}: {@problem.message()}" }
 }
 
 // `malformed` is the problem with a file that doesn't look like one of this format.
 pub table Format | digit: u8 | malformed: Problem {
   pgm            | '5'       | :not_pgm
   ppm            | '6'       | :not_ppm
+  pam            | '7'       | :not_pam
 }
 
 // Where a file keeps its pixels. `white` is the value that the formats call maxval, and `depth` is
@@ -159,6 +188,7 @@ pub fn read_layout(file: io.File, only: Format? = none) -> Layout {
   layout = match header.format {
     :pgm => header.plain_layout(file, 1)
     :ppm => header.plain_layout(file, 3)
+    :pam => header.pam_layout(file)
   }
 
   if file.size() < layout.offset(0, layout.height) { fail damaged(file, :cut_short) }
@@ -310,5 +340,6 @@ proof fn row_appears(layout: Layout, contents: [u8], picture: Picture, y: Int, b
 
 // Returns the header that an area would have as a file of its own, in the same format.
 pub fn Layout.header_for(self, area: Rect) -> Text {
+  if @format is :pam { return @pam_header_for(area) }
   "P{Char(@format.digit)}\n{area.width()} {area.height()}\n{@white}\n"
 }

@@ -1,3 +1,4 @@
+import random
 import system { FakeDisk }
 import ./model { AnyImage, AnyRect }
 
@@ -61,6 +62,57 @@ test "a PPM has a header like a PGM's, and is refused for the same faults" {
   )
 
   expect problem_in(bytes) == problem
+}
+
+const pam_lines: List<Text> = ["WIDTH 2", "HEIGHT 1", "DEPTH 3", "MAXVAL 255", "TUPLTYPE RGB"]
+
+// Its pixels look like more of the header.
+fn pam_with(lines: [Text]) -> Text { "P7\n{lines.join("\n")}\nENDHDR\n\n# a\nbtail" }
+
+test "a PAM's lines come in any order, with blank lines and comments between" (seed: u8) {
+  var rng = random.new(seed)
+  var lines = pam_lines + ["", " \t", "#", "# WIDTH 7", "#\rENDHDR", "#".repeat(9000)]
+  rng.shuffle(edit lines)
+  expect read_whole(pam_with(lines)) == [[10, 97], [35, 10], [32, 98]]
+}
+
+test "a PAM's words may have blanks around them, and its numbers leading zeros" {
+  lines = " WIDTH\t{"0".repeat(99)}1 \r\nHEIGHT  1\n # a\nDEPTH 1\nMAXVAL 99\nTUPLTYPE GRAYSCALE"
+  expect read_whole("P7\r\n{lines}\r\nENDHDR\r\na") == [[97]]
+}
+
+test "a PAM needs each of its lines, once" {
+  at = each(0..5)
+  keyword = pam_lines[at].cut(' ').0
+  expect problem_in(pam_with(pam_lines + [pam_lines[at]])) == :repeated_line(keyword)
+  expect problem_in(pam_with(pam_lines[..at] + pam_lines[at + 1..])) == :missing_line(keyword)
+}
+
+test "any other PAM is refused, and says what's wrong" {
+  (right, wrong, problem) = each(
+    ("P7\n", "P7 ", Problem.not_pam),
+    ("P7\n", "P7 332\n", Problem.not_pam),
+    ("WIDTH 2", "WIDTH 0", Problem.bad_size),
+    ("WIDTH 2", "WIDTH +2", Problem.bad_size),
+    ("WIDTH 2", "WIDTH\n2", Problem.bad_size),
+    ("HEIGHT 1", "HEIGHT 99999999999999999999", Problem.bad_size),
+    ("HEIGHT 1", "HEIGHT 1000000000", Problem.cut_short),
+    ("MAXVAL 255", "MAXVAL 65536", Problem.bad_white),
+    ("MAXVAL 255", "MAXVAL 97", Problem.too_bright),
+    ("DEPTH 3", "DEPTH 4", Problem.wrong_depth),
+    ("DEPTH 3", "DEPTH 5", Problem.wrong_depth),
+    ("RGB", "GRAYSCALE", Problem.wrong_depth),
+    ("RGB", "rgb", Problem.bad_tuple_type("rgb")),
+    ("RGB", "RGB ALPHA", Problem.overfull_line("TUPLTYPE")),
+    ("WIDTH 2", "WIDTH 2x", Problem.overfull_line("WIDTH")),
+    ("WIDTH 2", "WIDTH 2 # two", Problem.overfull_line("WIDTH")),
+    ("ENDHDR", "ENDHDR 1", Problem.overfull_line("ENDHDR")),
+    ("WIDTH 2", "WIDTH2", Problem.unknown_line("WIDTH2")),
+    ("ENDHDR", "GAMMA 2\nENDHDR", Problem.unknown_line("GAMMA")),
+    ("ENDHDR", "", Problem.missing_line("ENDHDR")),
+  )
+
+  expect problem_in(pam_with(pam_lines).replace(right, wrong)) == problem
 }
 
 fn problem_in(bytes: [u8]) -> Problem? {
