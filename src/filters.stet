@@ -82,12 +82,19 @@ fn Filter.apply_to_channel(self, window: Picture, channel: Size, area: Rect, whi
     }
   }
 
+  if window.alpha() == channel and self is not :blur(_) {
+    var kept = Patch.black(area)
+    kept.paste(window.channels[channel], area)
+    return kept
+  }
+
   if self is :threshold(level) and window.channels.size >= 3 {
     return threshold_colors(window, area, level, white)
   }
 
   radius = @border()
   var band = Band(window, channel), rows = List<List<u16>>()
+  var weights = window.weight_of(channel).map(alpha => Band(window, alpha))
   rows.reserve(area.height())
   for y in area.top..area.bottom {
     invariant band.is_of(window) and band.channel == channel and rows.size == y - area.top
@@ -97,8 +104,14 @@ fn Filter.apply_to_channel(self, window: Picture, channel: Size, area: Rect, whi
       }
     }
 
-    band.slide(window, max(y - radius, window.area.top), min(y + radius + 1, window.area.bottom))
-    rows.push(@apply_to_row(window, band, area, y, white))
+    (top, bottom) = (max(y - radius, window.area.top), min(y + radius + 1, window.area.bottom))
+    band.slide(window, top, bottom)
+    if edit weights is some(alpha) {
+      alpha.slide(window, top, bottom)
+      rows.push(@apply_to_weighted_row(window, band, alpha, area, y, white))
+    } else {
+      rows.push(@apply_to_row(window, band, area, y, white))
+    }
   }
 
   Patch(area, rows)
@@ -134,6 +147,7 @@ fn Filter.apply_to_row(
 ) -> List<u16> {
   proved require window.area.covers(area) and area.top <= y < area.bottom and band.is_of(window)
   proved require self is not :threshold(_) or window.channels.size < 3
+  proved require window.weight_of(band.channel) is none
   proved require band.top == max(y - @border(), window.area.top)
   proved require band.bottom == min(y + @border() + 1, window.area.bottom)
   claim result.size == area.right - area.left
@@ -172,7 +186,63 @@ fn Filter.apply_to_row(
   row
 }
 
-// The sum of each of a window's columns in one channel, over the rows in top..bottom.
+// The same for a color that's weighted by alpha, given alpha's band of the same rows.
+fn Filter.apply_to_weighted_row(
+  self,
+  window: Picture,
+  band: Band,
+  alpha: Band,
+  area: Rect,
+  y: Int,
+  white: u16,
+) -> List<u16> {
+  proved require window.area.covers(area) and area.top <= y < area.bottom and band.is_of(window)
+  proved require self is not :threshold(_) or window.channels.size < 3
+  proved require window.weight_of(band.channel) == alpha.channel and alpha.is_of(window)
+  proved require band.top == alpha.top == max(y - @border(), window.area.top)
+  proved require band.bottom == alpha.bottom == min(y + @border() + 1, window.area.bottom)
+  claim result.size == area.right - area.left
+  claim every i in 0..result.size {
+    result[i] == filtered(window, self, white, band.channel, area.left + i, y)
+  }
+
+  (radius, bounds) = (@border(), window.area)
+  pixels = window.channels[band.channel].rows[y - bounds.top]
+  var row = List.filled(area.width(), u16(0)), left = bounds.left, right = bounds.left
+  var sum: i128 = 0, weight = 0  // At 16 bits, a square of 46,342 pixels a side overflows an Int.
+  for x in area.left..area.right {
+    invariant bounds.left <= left <= right <= bounds.right
+    invariant left <= max(x - radius, bounds.left) and right <= x + radius
+    invariant sum == area_sum(window, band.channel, left, right, band.top, band.bottom)
+    invariant weight == area_sum(window, alpha.channel, left, right, band.top, band.bottom)
+
+    while right <= x + radius and right < bounds.right {
+      sum += band.columns[right - bounds.left]
+      weight += alpha.columns[right - bounds.left]
+      right += 1
+    }
+
+    while left < x - radius {
+      invariant sum == area_sum(window, band.channel, left, right, band.top, band.bottom)
+      invariant weight == area_sum(window, alpha.channel, left, right, band.top, band.bottom)
+
+      proof one_pass.without_left(window, band.channel, left, right, band.top, band.bottom)
+      proof one_pass.without_left(window, alpha.channel, left, right, band.top, band.bottom)
+      sum -= band.columns[left - bounds.left]
+      weight -= alpha.columns[left - bounds.left]
+      left += 1
+    }
+
+    pixel = pixels[x - bounds.left]
+    mean = if weight == 0 { pixel } else { u16((sum + weight / 2) / weight) }
+    row[x - area.left] = @shade(pixel, mean, white)
+  }
+
+  row
+}
+
+// The sum of each of a window's columns in one channel, over the rows in top..bottom. A color is
+// multiplied by any alpha.
 type Band { channel: Size, top: Int, bottom: Int, columns: List<Int> }
 
 spec fn Band.is_of(self, window: Picture) -> Bool {
@@ -199,13 +269,24 @@ fn Band.slide(edit self, window: Picture, top: Int, bottom: Int) {
   claim @is_of(window) and @channel == old @channel and @top == top and @bottom == bottom
 
   rows = window.channels[@channel].rows
+  weights = window.weight_of(@channel)
   while @bottom < bottom {
-    add_row(edit @columns, rows[@bottom - window.area.top])
+    j = @bottom - window.area.top
+    match weights {
+      some(alpha) => add_products(edit @columns, rows[j], window.channels[alpha].rows[j])
+      none => add_row(edit @columns, rows[j])
+    }
+
     @bottom += 1
   }
 
   while @top < top {
-    subtract_row(edit @columns, rows[@top - window.area.top])
+    j = @top - window.area.top
+    match weights {
+      some(alpha) => subtract_products(edit @columns, rows[j], window.channels[alpha].rows[j])
+      none => subtract_row(edit @columns, rows[j])
+    }
+
     @top += 1
   }
 }
@@ -222,4 +303,18 @@ fn subtract_row(edit sums: [Int], row: [u16]) {
   claim every x in 0..sums.size { sums[x] == (old sums)[x] - row[x] }
 
   for x in 0..sums.size { sums[x] -= row[x] }
+}
+
+fn add_products(edit sums: [Int], row: [u16], weights: [u16]) {
+  require sums.size == row.size, sums.size == weights.size
+  claim every x in 0..sums.size { sums[x] == (old sums)[x] + row[x] * weights[x] }
+
+  for x in 0..sums.size { sums[x] += Int(row[x]) * weights[x] }
+}
+
+fn subtract_products(edit sums: [Int], row: [u16], weights: [u16]) {
+  require sums.size == row.size, sums.size == weights.size
+  claim every x in 0..sums.size { sums[x] == (old sums)[x] - row[x] * weights[x] }
+
+  for x in 0..sums.size { sums[x] -= Int(row[x]) * weights[x] }
 }

@@ -1,5 +1,5 @@
 import sim
-import ./model { AnyFilter, AnyImage }
+import ./model { AnyFilter, AnyImage, Image }
 
 fn filter_whole(text: Str, take rows: List<List<u16>>, white: u16 = 255) -> List<List<u16>> {
   filter = Filter.read(text) else panic("not a filter")
@@ -23,6 +23,30 @@ test "sharpening pushes an edge apart, as far as black and white" {
 test "threshold and invert use the canvas's own white" {
   expect filter_whole("threshold:5", [[4, 5, 6]], white: 9) == [[0, 9, 9]]
   expect filter_whole("invert", [[0, 2, 9]], white: 9) == [[9, 7, 0]]
+}
+
+// Takes a row of gray and alpha, in pairs.
+fn expect_layer(filter: Filter, before: List<u16>, after: List<u16>, white: u16 = 255) {
+  bounds = Rect.of_size(before.size / 2, 1)
+  layer = Image { rows: [before], white, kind: :gray_alpha }
+  expect filter.apply(layer.picture(bounds), bounds, white)
+    == Image { ..layer, rows: [after] }.picture(bounds)
+}
+
+test "a white stroke on a clear layer gets no halo, and a clear square keeps its color" {
+  expect_layer(:blur(1), [255, 255, 0, 0, 7, 0], [255, 128, 255, 85, 7, 0])
+  expect_layer(:sharpen(1, 100), [200, 255, 0, 0, 7, 0], [200, 255, 0, 0, 7, 0])
+}
+
+test "a weighted mean rounds a half up, and can have the largest products" {
+  expect_layer(:blur(1), [0, 3, 2, 1], [1, 2, 1, 2])
+  expect_layer(:blur(1), [0, 4, 2, 1], [0, 3, 0, 3])
+  expect_layer(:blur(9), List.filled(8, 65535), List.filled(8, 65535), white: 65535)
+}
+
+test "threshold and invert change clear pixels too, and no alpha" {
+  expect_layer(:threshold(9), [8, 200, 9, 0], [0, 200, 255, 0])
+  expect_layer(:invert, [8, 200, 9, 0], [247, 200, 246, 0])
 }
 
 test "a filter reads back from its text" (filter: Filter) {

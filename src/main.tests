@@ -192,6 +192,95 @@ test "each color of a PPM is filtered, and a threshold goes by their brightness"
   })
 }
 
+// Red, half-clear blue, and then three clear pixels that hide green, green and dark gray.
+const layer = Image {
+  rows: [[100, 0, 0, 100, 0, 0, 100, 50, 0, 100, 0, 0, 0, 100, 0, 0, 7, 8, 9, 0]],
+  white: 100,
+  kind: :rgb_alpha,
+}
+
+test "a layer's colors are weighted by alpha, and one undo takes back every channel"
+    with scenarios {
+  with_canvas(layer, () => {
+    expect_preview(
+      "c.pgm blur:1 --select 1,0,4,1",
+      "1,0,4,1",
+      "UDcKV0lEVEggNApIRUlHSFQgMQpERVBUSCA0Ck1BWFZBTCAxMDAKVFVQTFRZUEUgUkdCX0FMUEhBCkVOREhEUgpD"
+        + "ACEyAABkEQBkAAAHCAkA",
+    )
+
+    expect run_command("undo c.pgm") == CommandResult { stdout: "undone\n" } and canvas_is(layer)
+  })
+}
+
+test "a gray layer of 16 bits is sharpened, and its preview has the plain header" with scenarios {
+  header = "P7\n# a layer\nTUPLTYPE GRAYSCALE_ALPHA\nMAXVAL 30000\n\nDEPTH 2\nHEIGHT 1\nWIDTH 3\n"
+  scenarios.run(main, autostart: false, () => {
+    write_file("c.pam", concat([header, "ENDHDR\nAAu0  '", [16, 112, 0, 0, 0]]))
+    expect_preview(
+      "c.pam sharpen:1:50 invert",
+      "0,0,3,1",
+      "UDcKV0lEVEggMwpIRUlHSFQgMQpERVBUSCAyCk1BWFZBTCAzMDAwMApUVVBMVFlQRSBHUkFZU0NBTEVfQUxQSEEK"
+        + "RU5ESERSCi/LdTBhfCcQAAAAAA==",
+    )
+  })
+}
+
+// Returns the image with other colors under its clear pixels.
+fn Image.hiding(self, colors: Image) -> Image {
+  var image = copy self
+  for y in 0..@rows.size {
+    for x in 0..@width() {
+      if @alpha(x, y) == 0 { image.set(x, y, colors.pixel(x, y)[..@kind.colors]) }
+    }
+  }
+
+  image
+}
+
+// Returns what a job makes of an 8-bit image.
+fn result_of(image: Image, job: Str) -> Image {
+  write_file("c.pgm", image.file())
+  expect run_command("apply c.pgm {job}").exit_code == 0
+  file = read_file_bytes("c.pgm") else panic("no canvas")
+  rows = file[image.header().size..].chunks(image.rows[0].size)
+  Image { ..image, rows: rows.map(row => row.map(byte => u16(byte))) }
+}
+
+test "color under clear pixels never shows" (
+  size: (Side, Side),
+  seed: u8,
+  any_stack: AnyStack,
+  selected: AnyRect,
+) with scenarios {
+  kind = each(Kind.gray_alpha, Kind.rgb_alpha)
+  (image, other) = (noise(size.0, size.1, 255, seed, kind), noise(12, 12, 255, seed +% 1, kind))
+  words = any_stack.map(filter => filter.filter().text()).join(" ")
+  job = "{words} --select 0,0,1,1 --select={selected.rect()} --tile 5"
+  scenarios.run(main, autostart: false, () => {
+    expect result_of(image, job).hiding(other) == result_of(image.hiding(other), job).hiding(other)
+  })
+}
+
+test "any channel above the maximum fails the job, even under a clear pixel" with scenarios {
+  var image = layer
+  image.rows[0][each(16..20)] = 101
+  with_canvas(image, () => {
+    expect run_command("apply c.pgm invert")
+      == refused("\"c.pgm\": a pixel is above the file's maximum value")
+    expect canvas_is(image)
+  })
+}
+
+test "tiles and progress aren't counted once for each channel" with scenarios {
+  with_canvas(noise(8, 1, 255, kind: each(Kind.all)), () => {
+    expect run_command("plan c.pgm blur:1 --tile 2").stdout.lines()[1..]
+      == ["  blur:1: 4 tiles in 0,0,8,1", "  read: 4 tiles in 0,0,8,1"]
+    expect run_command("apply c.pgm blur:1 --tile 1 --workers 1").stdout
+      == "progress 50%\nprogress 100%\napplied\n"
+  })
+}
+
 test "a PAM of another tuple type is refused" with scenarios {
   scenarios.run(main, autostart: false, () => {
     write_file("c.pam", "P7\nWIDTH 1\nHEIGHT 1\nDEPTH 4\nMAXVAL 255\nTUPLTYPE CMYK\nENDHDR\nabcd")

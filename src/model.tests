@@ -16,11 +16,13 @@ pub table Depth | white: u16 {
   sixteen_bits  | 65535
 }
 
-pub table Kind | channels: Int | tuple_type: Str {
-  pgm          | 1             | ""
-  ppm          | 3             | ""
-  gray         | 1             | "GRAYSCALE"
-  rgb          | 3             | "RGB"
+pub table Kind | channels: Int | colors: Int | tuple_type: Str {
+  pgm          | 1             | 1           | ""
+  ppm          | 3             | 3           | ""
+  gray         | 1             | 1           | "GRAYSCALE"
+  gray_alpha   | 2             | 1           | "GRAYSCALE_ALPHA"
+  rgb          | 3             | 3           | "RGB"
+  rgb_alpha    | 4             | 3           | "RGB_ALPHA"
 }
 
 // A row has its pixels' channels together, as a file does.
@@ -31,6 +33,8 @@ pub fn Image.width(self) -> Int { @rows[0].size / @kind.channels }
 pub fn Image.pixel(self, x: Int, y: Int) -> [u16] {
   @rows[y][x * @kind.channels..(x + 1) * @kind.channels]
 }
+
+pub fn Image.alpha(self, x: Int, y: Int) -> u16? { @pixel(x, y).get(@kind.colors) }
 
 pub fn Image.set(edit self, x: Int, y: Int, pixel: [u16]) {
   for channel, value in pixel { @rows[y][x * @kind.channels + channel] = value }
@@ -53,11 +57,19 @@ pub data AnyImage { width: Side, height: Side, depth: Depth, seed: u8, kind: Kin
 
 pub fn AnyImage.image(self) -> Image { noise(@width, @height, @depth.white, @seed, @kind) }
 
+// Any alpha is often clear or nearly so, and some seeds make it clear almost everywhere.
 pub fn noise(width: Int, height: Int, white: u16, seed: u8 = 1, kind: Kind = :pgm) -> Image {
   var rng = random.new(seed), rows = List<List<u16>>()
   for _ in 0..height {
     var row = List<u16>()
-    for _ in 0..width * kind.channels { row.push(u16(rng.below(Int(white) + 1))) }
+    for _ in 0..width {
+      for _ in 0..kind.colors { row.push(u16(rng.below(Int(white) + 1))) }
+      if kind.channels > kind.colors {
+        alphas = [u16(rng.below(Int(white) + 1)), white, 1]
+        row.push(alphas.get(rng.below(4 + seed % 3 * 20)) else 0)
+      }
+    }
+
     rows.push(row)
   }
 
@@ -77,24 +89,27 @@ pub fn AnyFilter.filter(self) -> Filter {
   }
 }
 
-// The mean of the pixels that are at most `radius` away on both axes. A half rounds up.
+// The mean of the pixels that are at most `radius` away on both axes. A half rounds up. Each
+// pixel's color counts as many times as its alpha.
 fn Image.mean(self, channel: Int, x: Int, y: Int, radius: Int) -> Int {
   var sum = 0, count = 0
   for other_y in 0..@rows.size {
     if (other_y - y).abs() > radius { continue }
     for other_x in 0..@width() {
       if (other_x - x).abs() > radius { continue }
-      (sum, count) = (sum + @pixel(other_x, other_y)[channel], count + 1)
+      times = if channel < @kind.colors { Int(@alpha(other_x, other_y) else 1) } else { 1 }
+      (sum, count) = (sum + times * @pixel(other_x, other_y)[channel], count + times)
     }
   }
 
-  (2 * sum + count) / (2 * count)
+  if count == 0 { @pixel(x, y)[channel] } else { (2 * sum + count) / (2 * count) }
 }
 
 fn Image.filtered_pixel(self, filter: Filter, x: Int, y: Int) -> List<u16> {
   before = @pixel(x, y).map(value => Int(value))
   List.filled_by(before.size, channel => match filter {
     :blur(radius) => u16(@mean(channel, x, y, radius))
+    _ if channel == @kind.colors => u16(before[channel])
     :sharpen(radius, strength) => {
       detail = before[channel] - @mean(channel, x, y, radius)
       u16(min(max(before[channel] + detail * strength / 100, 0), Int(@white)))

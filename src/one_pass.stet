@@ -3,13 +3,28 @@ import ./filters { Filter }
 import ./geometry { Rect, is_in }
 import ./picture { Picture }
 
+pub spec fn is_alpha(depth: Int, channel: Int) -> Bool {
+  (depth == 2 and channel == 1) or (depth == 4 and channel == 3)
+}
+
+// True of a color channel that has an alpha channel after it.
+pub spec fn is_weighted(depth: Int, channel: Int) -> Bool {
+  (depth == 2 or depth == 4) and channel != depth - 1
+}
+
+// What a pixel adds to a channel's sums: its color times its alpha, or else just its value.
+pub spec fn term(image: Picture, channel: Int, x: Int, y: Int) -> Int {
+  (depth, value) = (image.channels.size, image.sample(channel, x, y))
+  if is_weighted(depth, channel) { value * image.sample(depth - 1, x, y) } else { value }
+}
+
 pub spec fn column_sum(image: Picture, channel: Int, x: Int, top: Int, bottom: Int) -> Int {
   decreases bottom - top
 
   if bottom <= top {
     0
   } else {
-    column_sum(image, channel, x, top, bottom - 1) + image.sample(channel, x, bottom - 1)
+    column_sum(image, channel, x, top, bottom - 1) + term(image, channel, x, bottom - 1)
   }
 }
 
@@ -29,15 +44,18 @@ pub spec fn area_sum(
 }
 
 // The mean of the image's pixels that are at most `radius` away on both axes. A half rounds up.
+// Colors are weighted by any alpha, and a pixel keeps its own if the whole square is clear.
 pub spec fn mean(image: Picture, channel: Int, radius: Int, x: Int, y: Int) -> Int {
   (left, right) = (max(x - radius, image.area.left), min(x + radius + 1, image.area.right))
   (top, bottom) = (max(y - radius, image.area.top), min(y + radius + 1, image.area.bottom))
-  count = (right - left) * (bottom - top)
-  if count <= 0 {
-    0
+  weight = if is_weighted(image.channels.size, channel) {
+    area_sum(image, image.channels.size - 1, left, right, top, bottom)
   } else {
-    (area_sum(image, channel, left, right, top, bottom) + count / 2) / count
+    (right - left) * (bottom - top)
   }
+
+  if weight <= 0 { return image.sample(channel, x, y) }
+  (area_sum(image, channel, left, right, top, bottom) + weight / 2) / weight
 }
 
 // True if a pixel is at least as bright as a threshold's level.
@@ -56,6 +74,8 @@ pub spec fn filtered(
   y: Int,
 ) -> Int {
   pixel = image.sample(channel, x, y)
+  if is_alpha(image.channels.size, channel) and filter is not :blur(_) { return pixel }
+
   value = match filter {
     :blur(radius) => mean(image, channel, radius, x, y)
     :sharpen(radius, strength) =>
@@ -154,4 +174,5 @@ pub proof fn border_is_enough(
   (left, right) = (max(x - radius, image.area.left), min(x + radius + 1, image.area.right))
   (top, bottom) = (max(y - radius, image.area.top), min(y + radius + 1, image.area.bottom))
   same_area_sum(window, image, channel, left, right, top, bottom)
+  same_area_sum(window, image, image.channels.size - 1, left, right, top, bottom)
 }

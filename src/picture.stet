@@ -27,6 +27,16 @@ pub fn Picture.of_rows(area: Rect, take planes: List<List<List<u16>>>) -> Pictur
   Picture(area, channels)
 }
 
+// Returns the channel that holds alpha, if there is one. It follows gray, or red, green and blue.
+pub fn Picture.alpha(self) -> Size? {
+  if @channels.size is 2 | 4 { @channels.size - 1 } else { none }
+}
+
+// Returns the channel that weights this one in a mean.
+pub fn Picture.weight_of(self, channel: Size) -> Size? {
+  if @alpha() == channel { none } else { @alpha() }
+}
+
 // One channel of the pixel at a position on the canvas, for claims. It's 0 if there isn't one.
 pub spec fn Picture.sample(self, channel: Int, x: Int, y: Int) -> Int {
   if 0 <= channel < @channels.size { @channels[channel].pixel(x, y) } else { 0 }
