@@ -37,6 +37,9 @@ pub Filter is Shown, FromText {
   }
 }
 
+// What all of a job's filters go by. `white` is the canvas's brightest value.
+pub data Shading { white: u16, locks_alpha: Bool = false }
+
 // Returns how many pixels the filter reads on each side of the one that it makes.
 pub fn Filter.border(self) -> Radius {
   match self {
@@ -45,7 +48,10 @@ pub fn Filter.border(self) -> Radius {
   }
 }
 
-// `white` is the canvas's brightest value.
+fn Filter.keeps_alpha(self, shading: Shading) -> Bool {
+  shading.locks_alpha or self is not :blur(_)
+}
+
 fn Filter.shade(self, pixel: u16, mean: u16, white: u16) -> u16 {
   value: Int = match self {
     :blur(_) => mean
@@ -58,38 +64,44 @@ fn Filter.shade(self, pixel: u16, mean: u16, white: u16) -> u16 {
 }
 
 // Filters an area of `window`, as if the window were the whole image.
-pub fn Filter.apply(self, window: Picture, area: Rect, white: u16) -> Picture {
+pub fn Filter.apply(self, window: Picture, area: Rect, shading: Shading) -> Picture {
   require window.area.covers(area)
   claim result.area == area and result.channels.size == window.channels.size
   claim every channel: Int, x: Int, y: Int {
     if 0 <= channel < window.channels.size and is_in(area, x, y) {
-      result.sample(channel, x, y) == filtered(window, self, white, channel, x, y)
+      result.sample(channel, x, y) == filtered(window, self, shading, channel, x, y)
     }
   }
 
   depth = window.channels.size
-  Picture(area, List.filled_by(depth, channel => @apply_to_channel(window, channel, area, white)))
+  Picture(area, List.filled_by(depth, channel => @apply_to_channel(window, channel, area, shading)))
 }
 
 // The sums slide down and across, so the time that it takes depends on the window's size, and not
 // on the square's.
-fn Filter.apply_to_channel(self, window: Picture, channel: Size, area: Rect, white: u16) -> Patch {
+fn Filter.apply_to_channel(
+  self,
+  window: Picture,
+  channel: Size,
+  area: Rect,
+  shading: Shading,
+) -> Patch {
   require window.area.covers(area), channel < window.channels.size
   claim result.area == area
   claim every x: Int, y: Int {
     if is_in(area, x, y) {
-      result.pixel(x, y) == filtered(window, self, white, channel, x, y)
+      result.pixel(x, y) == filtered(window, self, shading, channel, x, y)
     }
   }
 
-  if window.alpha() == channel and self is not :blur(_) {
+  if window.alpha() == channel and @keeps_alpha(shading) {
     var kept = Patch.black(area)
     kept.paste(window.channels[channel], area)
     return kept
   }
 
   if self is :threshold(level) and window.channels.size >= 3 {
-    return threshold_colors(window, area, level, white)
+    return threshold_colors(window, area, level, shading.white)
   }
 
   radius = @border()
@@ -100,7 +112,7 @@ fn Filter.apply_to_channel(self, window: Picture, channel: Size, area: Rect, whi
     invariant band.is_of(window) and band.channel == channel and rows.size == y - area.top
     invariant every j in 0..rows.size {
       rows[j].size == area.right - area.left and every i in 0..rows[j].size {
-        rows[j][i] == filtered(window, self, white, channel, area.left + i, area.top + j)
+        rows[j][i] == filtered(window, self, shading, channel, area.left + i, area.top + j)
       }
     }
 
@@ -108,9 +120,9 @@ fn Filter.apply_to_channel(self, window: Picture, channel: Size, area: Rect, whi
     band.slide(window, top, bottom)
     if edit weights is some(alpha) {
       alpha.slide(window, top, bottom)
-      rows.push(@apply_to_weighted_row(window, band, alpha, area, y, white))
+      rows.push(@apply_to_weighted_row(window, band, alpha, area, y, shading))
     } else {
-      rows.push(@apply_to_row(window, band, area, y, white))
+      rows.push(@apply_to_row(window, band, area, y, shading))
     }
   }
 
@@ -143,16 +155,17 @@ fn Filter.apply_to_row(
   band: Band,
   area: Rect,
   y: Int,
-  white: u16,
+  shading: Shading,
 ) -> List<u16> {
   proved require window.area.covers(area) and area.top <= y < area.bottom and band.is_of(window)
   proved require self is not :threshold(_) or window.channels.size < 3
   proved require window.weight_of(band.channel) is none
+  proved require window.alpha() != band.channel or not @keeps_alpha(shading)
   proved require band.top == max(y - @border(), window.area.top)
   proved require band.bottom == min(y + @border() + 1, window.area.bottom)
   claim result.size == area.right - area.left
   claim every i in 0..result.size {
-    result[i] == filtered(window, self, white, band.channel, area.left + i, y)
+    result[i] == filtered(window, self, shading, band.channel, area.left + i, y)
   }
 
   (radius, bounds) = (@border(), window.area)
@@ -180,7 +193,7 @@ fn Filter.apply_to_row(
 
     count = (right - left) * (band.bottom - band.top)
     mean = u16((sum + count / 2) / count)
-    row[x - area.left] = @shade(pixels[x - bounds.left], mean, white)
+    row[x - area.left] = @shade(pixels[x - bounds.left], mean, shading.white)
   }
 
   row
@@ -194,7 +207,7 @@ fn Filter.apply_to_weighted_row(
   alpha: Band,
   area: Rect,
   y: Int,
-  white: u16,
+  shading: Shading,
 ) -> List<u16> {
   proved require window.area.covers(area) and area.top <= y < area.bottom and band.is_of(window)
   proved require self is not :threshold(_) or window.channels.size < 3
@@ -203,7 +216,7 @@ fn Filter.apply_to_weighted_row(
   proved require band.bottom == alpha.bottom == min(y + @border() + 1, window.area.bottom)
   claim result.size == area.right - area.left
   claim every i in 0..result.size {
-    result[i] == filtered(window, self, white, band.channel, area.left + i, y)
+    result[i] == filtered(window, self, shading, band.channel, area.left + i, y)
   }
 
   (radius, bounds) = (@border(), window.area)
@@ -235,7 +248,7 @@ fn Filter.apply_to_weighted_row(
 
     pixel = pixels[x - bounds.left]
     mean = if weight == 0 { pixel } else { u16((sum + weight / 2) / weight) }
-    row[x - area.left] = @shade(pixel, mean, white)
+    row[x - area.left] = @shade(pixel, mean, shading.white)
   }
 
   row

@@ -4,7 +4,7 @@ import ./model { AnyFilter, AnyImage, Image }
 fn filter_whole(text: Str, take rows: List<List<u16>>, white: u16 = 255) -> List<List<u16>> {
   filter = Filter.read(text) else panic("not a filter")
   bounds = Rect.of_size(rows[0].size, rows.size)
-  filter.apply(Picture.of_rows(bounds, [rows]), bounds, white).channels[0].rows
+  filter.apply(Picture.of_rows(bounds, [rows]), bounds, Shading { white }).channels[0].rows
 }
 
 test "a blur averages the pixels that exist, and rounds a half up" {
@@ -29,7 +29,7 @@ test "threshold and invert use the canvas's own white" {
 fn expect_layer(filter: Filter, before: List<u16>, after: List<u16>, white: u16 = 255) {
   bounds = Rect.of_size(before.size / 2, 1)
   layer = Image { rows: [before], white, kind: :gray_alpha }
-  expect filter.apply(layer.picture(bounds), bounds, white)
+  expect filter.apply(layer.picture(bounds), bounds, Shading { white })
     == Image { ..layer, rows: [after] }.picture(bounds)
 }
 
@@ -61,6 +61,7 @@ test "a misspelled filter is refused" {
 test "an area and its border give the pixels that the whole image does" (
   sample: AnyImage,
   any_filter: AnyFilter,
+  locks_alpha: Bool,
 ) {
   (image, filter) = (sample.image(), any_filter.filter())
   bounds = Rect.of_size(sample.width, sample.height)
@@ -69,6 +70,6 @@ test "an area and its border give the pixels that the whole image does" (
   area = Rect { left, top, right, bottom: top + 1 + Sim.below(sample.height - top) }
 
   needed = area.with_border(filter.border(), bounds)
-  expect filter.apply(image.picture(needed), area, image.white)
-    == image.filtered([filter]).picture(area)
+  expect filter.apply(image.picture(needed), area, Shading { white: image.white, locks_alpha })
+    == image.filtered([filter], locks_alpha).picture(area)
 }

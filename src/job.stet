@@ -14,6 +14,7 @@ pub data Job {
   grid: Grid,
   depth: ChannelCount = 1,
   stack: Stack,
+  locks_alpha: Bool = false,
   selection: Selection,
   view: Rect?,
   memory_limit: Int,

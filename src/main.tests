@@ -213,6 +213,25 @@ test "a layer's colors are weighted by alpha, and one undo takes back every chan
   })
 }
 
+test "--lock-alpha softens a shape's colors and keeps its outline" with scenarios {
+  with_canvas(layer, () => {
+    expect run_command("plan c.pgm blur:1 --lock-alpha") == run_command("plan c.pgm blur:1")
+    expect_preview(
+      "c.pgm blur:1 blur:1 --lock-alpha",
+      "0,0,5,1",
+      "UDcKV0lEVEggNQpIRUlHSFQgMQpERVBUSCA0Ck1BWFZBTCAxMDAKVFVQTFRZUEUgUkdCX0FMUEhBCkVOREhEUgpD"
+        + "ACFkQwAhMkMAIQAAZAAABwgJAA==",
+    )
+  })
+}
+
+test "--lock-alpha has no effect without an alpha channel" with scenarios {
+  image = noise(4, 3, 255, kind: each(Kind.pgm, Kind.ppm, Kind.gray, Kind.rgb))
+  with_canvas(image, () => {
+    expect result_of(image, "blur:1 --lock-alpha") == image.filtered([:blur(1)])
+  })
+}
+
 test "a gray layer of 16 bits is sharpened, and its preview has the plain header" with scenarios {
   header = "P7\n# a layer\nTUPLTYPE GRAYSCALE_ALPHA\nMAXVAL 30000\n\nDEPTH 2\nHEIGHT 1\nWIDTH 3\n"
   scenarios.run(main, autostart: false, () => {
@@ -256,9 +275,22 @@ test "color under clear pixels never shows" (
   kind = each(Kind.gray_alpha, Kind.rgb_alpha)
   (image, other) = (noise(size.0, size.1, 255, seed, kind), noise(12, 12, 255, seed +% 1, kind))
   words = any_stack.map(filter => filter.filter().text()).join(" ")
-  job = "{words} --select 0,0,1,1 --select={selected.rect()} --tile 5"
+  job = "{words} --select 0,0,1,1 --select={selected.rect()} --tile 5 {each("", "--lock-alpha")}"
   scenarios.run(main, autostart: false, () => {
     expect result_of(image, job).hiding(other) == result_of(image.hiding(other), job).hiding(other)
+  })
+}
+
+test "with --lock-alpha, or with no blur, no alpha changes" (seed: u8, any_stack: AnyStack)
+    with scenarios {
+  image = noise(7, 6, 255, seed, each(Kind.gray_alpha, Kind.rgb_alpha))
+  words = any_stack.map(filter => filter.filter().text()).join(" ")
+  job = each("{words} --lock-alpha", words.replace("blur", "sharpen"))
+  with_canvas(image, () => {
+    after = result_of(image, "{job} --tile 5")
+    for y in 0..6 {
+      for x in 0..7 { expect after.alpha(x, y) == image.alpha(x, y) }
+    }
   })
 }
 

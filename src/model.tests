@@ -126,12 +126,15 @@ fn Image.filtered_pixel(self, filter: Filter, x: Int, y: Int) -> List<u16> {
   })
 }
 
-pub fn Image.filtered(self, stack: [Filter]) -> Image {
+pub fn Image.filtered(self, stack: [Filter], lock_alpha: Bool = false) -> Image {
   var image = copy self
   for filter in stack {
     before = copy image
     for y in 0..@rows.size {
-      for x in 0..@width() { image.set(x, y, before.filtered_pixel(filter, x, y)) }
+      for x in 0..@width() {
+        pixel = before.filtered_pixel(filter, x, y)
+        image.set(x, y, if lock_alpha { pixel[..@kind.colors] } else { pixel })
+      }
     }
   }
 
@@ -172,8 +175,13 @@ pub fn AnySelection.selection(self, width: Int, height: Int) -> Selection {
 }
 
 // Filters the whole image, and keeps the results that are chosen.
-pub fn Image.filtered_inside(self, stack: [Filter], chosen: [List<Bool>]) -> Image {
-  var image = @filtered(stack)
+pub fn Image.filtered_inside(
+  self,
+  stack: [Filter],
+  chosen: [List<Bool>],
+  lock_alpha: Bool = false,
+) -> Image {
+  var image = @filtered(stack, lock_alpha)
   for y, row in chosen {
     for x, is_chosen in row {
       if not is_chosen { image.set(x, y, @pixel(x, y)) }

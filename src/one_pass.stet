@@ -1,5 +1,5 @@
 // What it means to filter a whole image in one pass. This is only for claims, and is never run.
-import ./filters { Filter }
+import ./filters { Filter, Shading }
 import ./geometry { Rect, is_in }
 import ./picture { Picture }
 
@@ -68,30 +68,32 @@ pub spec fn reaches(image: Picture, level: Int, x: Int, y: Int) -> Bool {
 pub spec fn filtered(
   image: Picture,
   filter: Filter,
-  white: Int,
+  shading: Shading,
   channel: Int,
   x: Int,
   y: Int,
 ) -> Int {
   pixel = image.sample(channel, x, y)
-  if is_alpha(image.channels.size, channel) and filter is not :blur(_) { return pixel }
+  if is_alpha(image.channels.size, channel) and (shading.locks_alpha or filter is not :blur(_)) {
+    return pixel
+  }
 
   value = match filter {
     :blur(radius) => mean(image, channel, radius, x, y)
     :sharpen(radius, strength) =>
       pixel + (pixel - mean(image, channel, radius, x, y)) * strength / 100
-    :threshold(level) => if reaches(image, level, x, y) { white } else { 0 }
-    :invert => white - pixel
+    :threshold(level) => if reaches(image, level, x, y) { shading.white } else { 0 }
+    :invert => shading.white - pixel
   }
 
-  min(max(value, 0), white)
+  min(max(value, 0), shading.white)
 }
 
 // True if `after` is all of `before`, filtered in one pass.
-pub spec fn is_filtered(after: Picture, before: Picture, filter: Filter, white: Int) -> Bool {
+pub spec fn is_filtered(after: Picture, before: Picture, filter: Filter, shading: Shading) -> Bool {
   every channel: Int, x: Int, y: Int {
     if 0 <= channel < before.channels.size and is_in(before.area, x, y) {
-      after.sample(channel, x, y) == filtered(before, filter, white, channel, x, y)
+      after.sample(channel, x, y) == filtered(before, filter, shading, channel, x, y)
     }
   }
 }
@@ -102,11 +104,11 @@ pub spec fn are_stages(
   bounds: Rect,
   depth: Int,
   stack: [Filter],
-  white: Int,
+  shading: Shading,
 ) -> Bool {
   images.size == stack.size + 1
     and (every image in images { image.area == bounds and image.channels.size == depth })
-    and every k in 0..stack.size { is_filtered(images[k + 1], images[k], stack[k], white) }
+    and every k in 0..stack.size { is_filtered(images[k + 1], images[k], stack[k], shading) }
 }
 
 pub proof fn without_left(
@@ -160,15 +162,15 @@ pub proof fn border_is_enough(
   image: Picture,
   area: Rect,
   filter: Filter,
-  white: Int,
+  shading: Shading,
   channel: Int,
   x: Int,
   y: Int,
 ) {
   require window.is_part_of(image), is_window(window.area, area, filter.border(), image.area)
   require is_in(area, x, y), is_in(image.area, x, y)
-  claim filtered(window, filter, white, channel, x, y)
-    == filtered(image, filter, white, channel, x, y)
+  claim filtered(window, filter, shading, channel, x, y)
+    == filtered(image, filter, shading, channel, x, y)
 
   radius = filter.border()
   (left, right) = (max(x - radius, image.area.left), min(x + radius + 1, image.area.right))

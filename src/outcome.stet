@@ -1,4 +1,5 @@
 // What a job has to make of a canvas's file. This is only for claims, and is never run.
+import ./filters { Shading }
 import ./geometry { Rect, is_in }
 import ./job { Job }
 import ./one_pass { are_stages }
@@ -44,17 +45,20 @@ pub spec fn Outcome.keeps_the_rest(self, job: Job, layout: Layout) -> Bool {
   }
 }
 
+pub spec fn Outcome.has_stages(self, job: Job, layout: Layout) -> Bool {
+  shading = Shading { white: layout.white, locks_alpha: job.locks_alpha }
+  are_stages(@stages, job.grid.bounds(), layout.depth, job.stack, shading)
+}
+
 // True if the stages start from the original's pixels, and the finished file has the final ones.
 pub spec fn Outcome.is_right(self, job: Job, layout: Layout) -> Bool {
   opaque
 
   claim if result { @keeps_the_rest(job, layout) }
-  claim if result {
-    are_stages(@stages, job.grid.bounds(), layout.depth, job.stack, layout.white)
-  }
+  claim if result { @has_stages(job, layout) }
 
   job.grid.bounds() == layout.bounds()
-    and are_stages(@stages, job.grid.bounds(), layout.depth, job.stack, layout.white)
+    and @has_stages(job, layout)
     and layout.shows(@original, @stages[0])
     and @keeps_the_rest(job, layout)
     and every channel in 0..layout.depth {

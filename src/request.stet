@@ -38,6 +38,7 @@ pub ByteCount is Shown, FromText {
 pub data Options {
   select: List<Rect>,  // select this rectangle, and not the whole canvas
   mask: cli.File?,  // select the pixels that aren't black in this PGM file
+  lock_alpha: Bool,  // let no blur change alpha, so that a shape keeps its outline
   view: Rect?,  // do the tiles under this rectangle first, and print a preview of each
   tile: Length?,  // the width and height of a tile (default: 256, or more for a radius over 256)
   memory: ByteCount = ByteCount { bytes: 256 << 20 },  // the most memory that the job may use
@@ -110,6 +111,7 @@ pub fn Options.job(self, take stack: Stack, layout: Layout) -> Job {
     grid,
     depth: layout.depth,
     stack,
+    locks_alpha: @lock_alpha,
     selection,
     view: @view,
     memory_limit: @memory.bytes,

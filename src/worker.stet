@@ -3,6 +3,7 @@ import cores
 import io
 import ./cancel
 import ./estimate { Estimate }
+import ./filters { Shading }
 import ./geometry { Length, Rect, is_in }
 import ./job { Job, Workers }
 import ./memory
@@ -180,7 +181,8 @@ fn run_pass<E>(job: Job, files: Files, pass: Pass, on_finished: fn(Size) fails E
     if succeeds and pass.is_visible and pass.finishes(job, x, y) { is_previewed(x, y) }
   }
 
-  var workspace = Workspace(job.grid, files.layout.depth, job.stack, files.layout.white)
+  shading = Shading { white: files.layout.white, locks_alpha: job.locks_alpha }
+  var workspace = Workspace(job.grid, files.layout.depth, job.stack, shading)
   for done, step in pass.steps {
     invariant every x: Int, y: Int {
       if any i in 0..done { pass.steps[i].makes(job.stack.size, x, y) } {

@@ -36,6 +36,7 @@ fn with_enough_memory(take job: Job) -> Job {
 test "the draft matches the whole image, whatever the tile size, view, memory and workers" (
   sample: AnyImage,
   any_stack: AnyStack,
+  locks_alpha: Bool,
   any_selection: AnySelection,
   tile_size: Side,
   view: AnyRect?,
@@ -47,6 +48,7 @@ test "the draft matches the whole image, whatever the tile size, view, memory an
     grid: Grid { width: sample.width, height: sample.height, tile_size },
     depth: sample.kind.channels,
     stack,
+    locks_alpha,
     selection: any_selection.selection(sample.width, sample.height),
     view: view?.rect(),
     memory_limit: memory.workers_bytes(workers) + spare_bytes,
@@ -55,7 +57,7 @@ test "the draft matches the whole image, whatever the tile size, view, memory an
 
   plan.each_pass(job, pass => { expect pass.peak_bytes <= job.memory_limit })
   chosen = any_selection.chosen(sample.width, sample.height)
-  expect run_on(image, job) == image.filtered_inside(stack, chosen).file()
+  expect run_on(image, job) == image.filtered_inside(stack, chosen, locks_alpha).file()
 }
 
 test "a job gives up workers before it's refused" {
@@ -183,6 +185,7 @@ fn limited_to(bytes: Int) -> Options {
   Options {
     select: [],
     mask: none,
+    lock_alpha: false,
     view: none,
     tile: none,
     memory: ByteCount { bytes },

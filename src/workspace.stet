@@ -1,5 +1,5 @@
 // The tiles that are alive partway through a pass, and how the next ones are made from them.
-import ./filters { Filter }
+import ./filters { Filter, Shading }
 import ./geometry { Cell, Grid, Rect, is_in }
 import ./one_pass { are_stages, filtered }
 import ./patch { Patch }
@@ -11,30 +11,33 @@ pub type Workspace {
   pub readonly grid: Grid,
   pub readonly depth: ChannelCount,
   pub readonly stack: List<Filter>,
-  pub readonly white: u16,
+  pub readonly shading: Shading,
   live: List<Map<Cell, Picture>>,
 }
   claim @live.size == @stack.size
   claim every method {
-    @grid == old @grid and @depth == old @depth and @stack == old @stack and @white == old @white
+    @grid == old @grid
+      and @depth == old @depth
+      and @stack == old @stack
+      and @shading == old @shading
   }
 
 pub fn Workspace.new(
   grid: Grid,
   depth: ChannelCount,
   take stack: List<Filter>,
-  white: u16,
+  shading: Shading,
 ) -> Workspace {
   claim result.grid == grid
     and result.depth == depth
     and result.stack == stack
-    and result.white == white
+    and result.shading == shading
   claim every stages: List<Picture> {
-    if are_stages(stages, grid.bounds(), depth, stack, white) { result.follows(stages) }
+    if are_stages(stages, grid.bounds(), depth, stack, shading) { result.follows(stages) }
   }
 
   live = List.filled(stack.size, Map<Cell, Picture>())
-  Workspace { grid, depth, stack, white, live }
+  Workspace { grid, depth, stack, shading, live }
 }
 
 // True if all of a stage's live tiles are parts of `image`, which is as large as the canvas.
@@ -47,7 +50,7 @@ pub spec fn Workspace.holds_parts_of(self, stage: Size, image: Picture) -> Bool 
 
 // True if these are the stages of filtering a whole image, and each live tile is part of its own.
 pub spec fn Workspace.follows(self, stages: [Picture]) -> Bool {
-  are_stages(stages, @grid.bounds(), @depth, @stack, @white)
+  are_stages(stages, @grid.bounds(), @depth, @stack, @shading)
     and every stage in 0..@stack.size { @holds_parts_of(stage, stages[stage]) }
 }
 
@@ -121,7 +124,7 @@ pub fn Workspace.make_tile(self, stage: Size, area: Rect) -> Picture {
   // Whatever the tile size, the tile has the pixels that filtering the whole image would give.
   claim every image: Picture, channel: Int, x: Int, y: Int {
     if @holds_parts_of(stage - 1, image) and 0 <= channel < @depth and is_in(area, x, y) {
-      result.sample(channel, x, y) == filtered(image, @stack[stage - 1], @white, channel, x, y)
+      result.sample(channel, x, y) == filtered(image, @stack[stage - 1], @shading, channel, x, y)
     }
   }
 
@@ -134,12 +137,12 @@ pub fn Workspace.make_tile(self, stage: Size, area: Rect) -> Picture {
   window = @gather(stage - 1, window_of(@grid, filter, area))
   prove every image: Picture, channel: Int, x: Int, y: Int {
     if @holds_parts_of(stage - 1, image) and 0 <= channel < @depth and is_in(area, x, y) {
-      filtered(window, filter, @white, channel, x, y)
-        == filtered(image, filter, @white, channel, x, y)
+      filtered(window, filter, @shading, channel, x, y)
+        == filtered(image, filter, @shading, channel, x, y)
     }
   } by {
-    one_pass.border_is_enough(window, image, area, filter, @white, channel, x, y)
+    one_pass.border_is_enough(window, image, area, filter, @shading, channel, x, y)
   }
 
-  filter.apply(window, area, @white)
+  filter.apply(window, area, @shading)
 }
