@@ -1,7 +1,6 @@
 // The filters. Each one makes a pixel from its old value and the mean of the square around it.
 import ./geometry { Radius, Rect, is_in, max_length }
-import ./one_pass { area_sum, column_sum, filtered }
-import ./patch { Patch }
+import ./one_pass { area_sum, column_sum, filtered, term }
 import ./picture { Picture }
 
 pub type Percent = Int where 0 <= it <= max_length
@@ -63,7 +62,8 @@ fn Filter.shade(self, pixel: u16, mean: u16, white: u16) -> u16 {
   u16(value.clamp(0, white))  // Sharpening overshoots at an edge.
 }
 
-// Filters an area of `window`, as if the window were the whole image.
+// Filters an area of `window`, as if the window were the whole image. The sums slide down and
+// across, so the time that it takes depends on the window's size, and not on the square's.
 pub fn Filter.apply(self, window: Picture, area: Rect, shading: Shading) -> Picture {
   require window.area.covers(area)
   claim result.area == area and result.channels.size == window.channels.size
@@ -73,261 +73,274 @@ pub fn Filter.apply(self, window: Picture, area: Rect, shading: Shading) -> Pict
     }
   }
 
-  depth = window.channels.size
-  Picture(area, List.filled_by(depth, channel => @apply_to_channel(window, channel, area, shading)))
-}
-
-// The sums slide down and across, so the time that it takes depends on the window's size, and not
-// on the square's.
-fn Filter.apply_to_channel(
-  self,
-  window: Picture,
-  channel: Size,
-  area: Rect,
-  shading: Shading,
-) -> Patch {
-  require window.area.covers(area), channel < window.channels.size
-  claim result.area == area
-  claim every x: Int, y: Int {
-    if is_in(area, x, y) {
-      result.pixel(x, y) == filtered(window, self, shading, channel, x, y)
-    }
-  }
-
-  if window.alpha() == channel and @keeps_alpha(shading) {
-    var kept = Patch.black(area)
-    kept.paste(window.channels[channel], area)
-    return kept
-  }
-
-  if self is :threshold(level) and window.channels.size >= 3 {
-    return threshold_colors(window, area, level, shading.white)
-  }
-
   radius = @border()
-  var band = Band(window, channel), rows = List<List<u16>>()
-  var weights = window.weight_of(channel).map(alpha => Band(window, alpha))
-  rows.reserve(area.height())
+  var band = Band(window), planes = List.filled(window.channels.size, List<List<u16>>())
+  for edit rows in planes { rows.reserve(area.height()) }
   for y in area.top..area.bottom {
-    invariant band.is_of(window) and band.channel == channel and rows.size == y - area.top
-    invariant every j in 0..rows.size {
-      rows[j].size == area.right - area.left and every i in 0..rows[j].size {
-        rows[j][i] == filtered(window, self, shading, channel, area.left + i, area.top + j)
-      }
+    invariant band.is_of(window) and planes.size == window.channels.size
+    invariant every channel, rows in planes {
+      rows.size == y - area.top
+        and every j, row in rows { @makes(row, window, shading, channel, area, area.top + j) }
     }
 
-    (top, bottom) = (max(y - radius, window.area.top), min(y + radius + 1, window.area.bottom))
-    band.slide(window, top, bottom)
-    if edit weights is some(alpha) {
-      alpha.slide(window, top, bottom)
-      rows.push(@apply_to_weighted_row(window, band, alpha, area, y, shading))
-    } else {
-      rows.push(@apply_to_row(window, band, area, y, shading))
+    band.slide(window, max(y - radius, window.area.top), min(y + radius + 1, window.area.bottom))
+    for channel in 0..planes.size {
+      planes[channel].push(@apply_to_row(window, band, channel, area, y, shading))
     }
   }
 
-  Patch(area, rows)
+  Picture.of_rows(area, planes)
 }
 
-// Returns what a threshold makes of each of red, green and blue, which go by their joint
-// brightness.
-fn threshold_colors(window: Picture, area: Rect, level: u16, white: u16) -> Patch {
-  require window.area.covers(area), window.channels.size >= 3
-  claim result.area == area
-  claim every x: Int, y: Int {
-    if is_in(area, x, y) {
-      result.pixel(x, y) == if one_pass.reaches(window, level, x, y) { white } else { 0 }
-    }
+// True if this is one channel of the area's row `y`, once it's filtered.
+spec fn Filter.makes(
+  self,
+  row: [u16],
+  window: Picture,
+  shading: Shading,
+  channel: Int,
+  area: Rect,
+  y: Int,
+) -> Bool {
+  row.size == area.right - area.left and every i in 0..row.size {
+    row[i] == filtered(window, self, shading, channel, area.left + i, y)
   }
-
-  (red, green, blue) = (window.channels[0], window.channels[1], window.channels[2])
-  Patch(area, List.filled_by(area.height(), j => List.filled_by(area.width(), i => {
-    (x, y) = (area.left + i, area.top + j)
-    brightness: Int = 299 * red.at(x, y) + 587 * green.at(x, y) + 114 * blue.at(x, y)
-    if brightness >= 1000 * Int(level) { white } else { 0 }
-  })))
 }
 
-// Filters row `y` of the area, given the band of the rows that its squares reach.
+// Filters one channel of the area's row `y`, given the band of the rows that its squares reach.
 fn Filter.apply_to_row(
   self,
   window: Picture,
   band: Band,
+  channel: Size,
   area: Rect,
   y: Int,
   shading: Shading,
 ) -> List<u16> {
-  proved require window.area.covers(area) and area.top <= y < area.bottom and band.is_of(window)
-  proved require self is not :threshold(_) or window.channels.size < 3
-  proved require window.weight_of(band.channel) is none
-  proved require window.alpha() != band.channel or not @keeps_alpha(shading)
-  proved require band.top == max(y - @border(), window.area.top)
-  proved require band.bottom == min(y + @border() + 1, window.area.bottom)
-  claim result.size == area.right - area.left
-  claim every i in 0..result.size {
-    result[i] == filtered(window, self, shading, band.channel, area.left + i, y)
+  proved require band.is_around(window, area, y, @border()) and channel < window.channels.size
+  claim @makes(result, window, shading, channel, area, y)
+
+  if window.alpha() == channel and @keeps_alpha(shading) {
+    return window.channels[channel].row_in(area, y)
   }
 
+  if self is :threshold(level) and window.channels.size >= 3 {
+    return threshold_colors(window, area, y, level, shading.white)
+  }
+
+  match window.weight_of(channel) {
+    some(alpha) => @shade_weighted_row(window, band, channel, alpha, area, y, shading.white)
+    none => @shade_row(window, band, channel, area, y, shading.white)
+  }
+}
+
+// Returns a row of red, green or blue, which all go by the three's brightness.
+fn threshold_colors(window: Picture, area: Rect, y: Int, level: u16, white: u16) -> List<u16> {
+  proved require window.area.covers(area) and area.top <= y < area.bottom
+  proved require window.channels.size >= 3
+  claim result.size == area.right - area.left and every i in 0..result.size {
+    result[i] == if one_pass.reaches(window, level, area.left + i, y) { white } else { 0 }
+  }
+
+  red = window.channels[0].row_in(area, y)
+  green = window.channels[1].row_in(area, y)
+  blue = window.channels[2].row_in(area, y)
+  List.filled_by(area.width(), i => {
+    brightness: Int = 299 * red[i] + 587 * green[i] + 114 * blue[i]
+    if brightness >= 1000 * Int(level) { white } else { 0 }
+  })
+}
+
+// True if each value is what `shade` makes of that pixel and its mean.
+spec fn Filter.shades(
+  self,
+  row: [u16],
+  window: Picture,
+  white: u16,
+  channel: Int,
+  area: Rect,
+  y: Int,
+) -> Bool {
+  row.size == area.right - area.left and every i in 0..row.size {
+    pixel = window.sample(channel, area.left + i, y)
+    mean = one_pass.mean(window, channel, @border(), area.left + i, y)
+    0 <= mean <= 65535 and row[i] == @shade(u16(pixel), u16(mean), white)
+  }
+}
+
+// Shades each pixel of a row against its plain mean.
+fn Filter.shade_row(
+  self,
+  window: Picture,
+  band: Band,
+  channel: Size,
+  area: Rect,
+  y: Int,
+  white: u16,
+) -> List<u16> {
+  proved require band.is_around(window, area, y, @border()) and channel < window.channels.size
+  proved require window.weight_of(channel) is none
+  claim @shades(result, window, white, channel, area, y)
+
   (radius, bounds) = (@border(), window.area)
-  pixels = window.channels[band.channel].rows[y - bounds.top]
+  pixels = window.channels[channel].rows[y - bounds.top]
+  columns = band.columns[channel]
   var row = List.filled(area.width(), u16(0)), sum = 0, left = bounds.left, right = bounds.left
   for x in area.left..area.right {
     invariant bounds.left <= left <= right <= bounds.right
     invariant left <= max(x - radius, bounds.left) and right <= x + radius
 
     // The sum covers the square of the pixel before, and the two loops slide it to this one's.
-    invariant sum == area_sum(window, band.channel, left, right, band.top, band.bottom)
+    invariant sum == area_sum(window, channel, left, right, band.top, band.bottom)
 
     while right <= x + radius and right < bounds.right {
-      sum += band.columns[right - bounds.left]
+      sum += columns[right - bounds.left]
       right += 1
     }
 
     while left < x - radius {
-      invariant sum == area_sum(window, band.channel, left, right, band.top, band.bottom)
+      invariant sum == area_sum(window, channel, left, right, band.top, band.bottom)
 
-      proof one_pass.without_left(window, band.channel, left, right, band.top, band.bottom)
-      sum -= band.columns[left - bounds.left]
+      proof one_pass.without_left(window, channel, left, right, band.top, band.bottom)
+      sum -= columns[left - bounds.left]
       left += 1
     }
 
     count = (right - left) * (band.bottom - band.top)
     mean = u16((sum + count / 2) / count)
-    row[x - area.left] = @shade(pixels[x - bounds.left], mean, shading.white)
+    row[x - area.left] = @shade(pixels[x - bounds.left], mean, white)
   }
 
   row
 }
 
-// The same for a color that's weighted by alpha, given alpha's band of the same rows.
-fn Filter.apply_to_weighted_row(
+// The same for a color, whose mean is weighted by the channel `alpha`.
+fn Filter.shade_weighted_row(
   self,
   window: Picture,
   band: Band,
-  alpha: Band,
+  channel: Size,
+  alpha: Size,
   area: Rect,
   y: Int,
-  shading: Shading,
+  white: u16,
 ) -> List<u16> {
-  proved require window.area.covers(area) and area.top <= y < area.bottom and band.is_of(window)
-  proved require self is not :threshold(_) or window.channels.size < 3
-  proved require window.weight_of(band.channel) == alpha.channel and alpha.is_of(window)
-  proved require band.top == alpha.top == max(y - @border(), window.area.top)
-  proved require band.bottom == alpha.bottom == min(y + @border() + 1, window.area.bottom)
-  claim result.size == area.right - area.left
-  claim every i in 0..result.size {
-    result[i] == filtered(window, self, shading, band.channel, area.left + i, y)
-  }
+  proved require band.is_around(window, area, y, @border()) and channel < window.channels.size
+  proved require window.weight_of(channel) == alpha
+  claim @shades(result, window, white, channel, area, y)
 
   (radius, bounds) = (@border(), window.area)
-  pixels = window.channels[band.channel].rows[y - bounds.top]
+  pixels = window.channels[channel].rows[y - bounds.top]
+  (columns, weights) = (band.columns[channel][..], band.columns[alpha][..])
   var row = List.filled(area.width(), u16(0)), left = bounds.left, right = bounds.left
   var sum: i128 = 0, weight = 0  // At 16 bits, a square of 46,342 pixels a side overflows an Int.
   for x in area.left..area.right {
     invariant bounds.left <= left <= right <= bounds.right
     invariant left <= max(x - radius, bounds.left) and right <= x + radius
-    invariant sum == area_sum(window, band.channel, left, right, band.top, band.bottom)
-    invariant weight == area_sum(window, alpha.channel, left, right, band.top, band.bottom)
+    invariant sum == area_sum(window, channel, left, right, band.top, band.bottom)
+    invariant weight == area_sum(window, alpha, left, right, band.top, band.bottom)
 
     while right <= x + radius and right < bounds.right {
-      sum += band.columns[right - bounds.left]
-      weight += alpha.columns[right - bounds.left]
+      sum += columns[right - bounds.left]
+      weight += weights[right - bounds.left]
       right += 1
     }
 
     while left < x - radius {
-      invariant sum == area_sum(window, band.channel, left, right, band.top, band.bottom)
-      invariant weight == area_sum(window, alpha.channel, left, right, band.top, band.bottom)
+      invariant sum == area_sum(window, channel, left, right, band.top, band.bottom)
+      invariant weight == area_sum(window, alpha, left, right, band.top, band.bottom)
 
-      proof one_pass.without_left(window, band.channel, left, right, band.top, band.bottom)
-      proof one_pass.without_left(window, alpha.channel, left, right, band.top, band.bottom)
-      sum -= band.columns[left - bounds.left]
-      weight -= alpha.columns[left - bounds.left]
+      proof one_pass.without_left(window, channel, left, right, band.top, band.bottom)
+      proof one_pass.without_left(window, alpha, left, right, band.top, band.bottom)
+      sum -= columns[left - bounds.left]
+      weight -= weights[left - bounds.left]
       left += 1
     }
 
     pixel = pixels[x - bounds.left]
     mean = if weight == 0 { pixel } else { u16((sum + weight / 2) / weight) }
-    row[x - area.left] = @shade(pixel, mean, shading.white)
+    row[x - area.left] = @shade(pixel, mean, white)
   }
 
   row
 }
 
-// The sum of each of a window's columns in one channel, over the rows in top..bottom. A color is
+// For each channel, the sum of each of a window's columns over the rows in top..bottom. A color is
 // multiplied by any alpha.
-type Band { channel: Size, top: Int, bottom: Int, columns: List<Int> }
+type Band { top: Int, bottom: Int, columns: List<List<Int>> }
 
-spec fn Band.is_of(self, window: Picture) -> Bool {
-  @channel < window.channels.size
-    and window.area.top <= @top <= @bottom <= window.area.bottom
-    and @columns.size == window.area.right - window.area.left
-    and every i in 0..@columns.size {
-      @columns[i] == column_sum(window, @channel, window.area.left + i, @top, @bottom)
-    }
+spec fn are_sums(sums: [Int], window: Picture, channel: Int, top: Int, bottom: Int) -> Bool {
+  sums.size == window.area.right - window.area.left and every i in 0..sums.size {
+    sums[i] == column_sum(window, channel, window.area.left + i, top, bottom)
+  }
 }
 
-fn Band.new(window: Picture, channel: Size) -> Band {
+spec fn Band.is_of(self, window: Picture) -> Bool {
+  window.area.top <= @top <= @bottom <= window.area.bottom
+    and @columns.size == window.channels.size
+    and every channel, sums in @columns { are_sums(sums, window, channel, @top, @bottom) }
+}
+
+// True if the band has the rows that are reached by the squares of an area's row `y`.
+spec fn Band.is_around(self, window: Picture, area: Rect, y: Int, radius: Int) -> Bool {
+  window.area.covers(area)
+    and area.top <= y < area.bottom
+    and @is_of(window)
+    and @top == max(y - radius, window.area.top)
+    and @bottom == min(y + radius + 1, window.area.bottom)
+}
+
+fn Band.new(window: Picture) -> Band {
   Band {
-    channel,
     top: window.area.top,
     bottom: window.area.top,
-    columns: List.filled(window.area.width(), 0),
+    columns: List.filled_by(window.channels.size, _ => List.filled(window.area.width(), 0)),
   }
 }
 
 // Moves the band down the window.
 fn Band.slide(edit self, window: Picture, top: Int, bottom: Int) {
   proved require @is_of(window) and @top <= top < bottom and @bottom <= bottom <= window.area.bottom
-  claim @is_of(window) and @channel == old @channel and @top == top and @bottom == bottom
+  claim @is_of(window) and @top == top and @bottom == bottom
 
-  rows = window.channels[@channel].rows
-  weights = window.weight_of(@channel)
   while @bottom < bottom {
-    j = @bottom - window.area.top
-    match weights {
-      some(alpha) => add_products(edit @columns, rows[j], window.channels[alpha].rows[j])
-      none => add_row(edit @columns, rows[j])
-    }
-
+    for channel in 0..@columns.size { add_terms(edit @columns[channel], window, channel, @bottom) }
     @bottom += 1
   }
 
   while @top < top {
-    j = @top - window.area.top
-    match weights {
-      some(alpha) => subtract_products(edit @columns, rows[j], window.channels[alpha].rows[j])
-      none => subtract_row(edit @columns, rows[j])
+    for channel in 0..@columns.size {
+      subtract_terms(edit @columns[channel], window, channel, @top)
     }
 
     @top += 1
   }
 }
 
-fn add_row(edit sums: [Int], row: [u16]) {
-  require sums.size == row.size
-  claim every x in 0..sums.size { sums[x] == (old sums)[x] + row[x] }
+fn add_terms(edit sums: [Int], window: Picture, channel: Size, y: Int) {
+  claim every i in 0..sums.size {
+    sums[i] == (old sums)[i] + term(window, channel, window.area.left + i, y)
+  }
 
-  for x in 0..sums.size { sums[x] += row[x] }
+  row = window.channels[channel].row_in(window.area, y)[..sums.size]
+  if window.weight_of(channel) is some(alpha) {
+    weights = window.channels[alpha].row_in(window.area, y)[..sums.size]
+    for i in 0..sums.size { sums[i] += Int(row[i]) * weights[i] }
+  } else {
+    for i in 0..sums.size { sums[i] += row[i] }
+  }
 }
 
-fn subtract_row(edit sums: [Int], row: [u16]) {
-  require sums.size == row.size
-  claim every x in 0..sums.size { sums[x] == (old sums)[x] - row[x] }
+fn subtract_terms(edit sums: [Int], window: Picture, channel: Size, y: Int) {
+  claim every i in 0..sums.size {
+    sums[i] == (old sums)[i] - term(window, channel, window.area.left + i, y)
+  }
 
-  for x in 0..sums.size { sums[x] -= row[x] }
-}
-
-fn add_products(edit sums: [Int], row: [u16], weights: [u16]) {
-  require sums.size == row.size, sums.size == weights.size
-  claim every x in 0..sums.size { sums[x] == (old sums)[x] + row[x] * weights[x] }
-
-  for x in 0..sums.size { sums[x] += Int(row[x]) * weights[x] }
-}
-
-fn subtract_products(edit sums: [Int], row: [u16], weights: [u16]) {
-  require sums.size == row.size, sums.size == weights.size
-  claim every x in 0..sums.size { sums[x] == (old sums)[x] - row[x] * weights[x] }
-
-  for x in 0..sums.size { sums[x] -= Int(row[x]) * weights[x] }
+  row = window.channels[channel].row_in(window.area, y)[..sums.size]
+  if window.weight_of(channel) is some(alpha) {
+    weights = window.channels[alpha].row_in(window.area, y)[..sums.size]
+    for i in 0..sums.size { sums[i] -= Int(row[i]) * weights[i] }
+  } else {
+    for i in 0..sums.size { sums[i] -= row[i] }
+  }
 }

@@ -60,9 +60,8 @@ pub fn fixed_bytes(job: Job, region: Rect) -> Int {
 // A row is held as bytes, and if it has several channels, also as samples in the file's order.
 fn file_row_bytes(job: Job, tile: Rect) -> Int { min(job.depth, 2) * row_bytes(job, tile) }
 
-// A color that's weighted needs alpha's column sums as well as its own.
 fn filtering_bytes(job: Job, window: Rect) -> Int {
-  picture_bytes(job, window) + min(job.depth, 2) * list_bytes(window.width(), 8)
+  picture_bytes(job, window) + job.depth * list_bytes(window.width(), 8)
 }
 
 // The last stage also reads the old pixels, to keep those that aren't selected.

@@ -32,6 +32,11 @@ pub spec fn Patch.is_part_of(self, image: Patch) -> Bool {
 // Returns the pixel at a position on the canvas.
 pub fn Patch.at(self, x: Int, y: Int) -> u16 { @rows[y - @area.top][x - @area.left] }
 
+// Returns the part of row `y` that's in the area's columns.
+pub fn Patch.row_in(self, area: Rect, y: Int) -> [u16] {
+  @rows[y - @area.top][area.left - @area.left..area.right - @area.left]
+}
+
 pub fn Patch.set(edit self, x: Int, y: Int, pixel: u16) {
   claim @area == old @area
   claim every other_x: Int, other_y: Int {
