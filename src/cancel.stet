@@ -10,3 +10,8 @@ pub Canceled is Shown {
 pub fn check() {
   if not tasks.yield_now() { fail Canceled {} }
 }
+
+// For a loop over a tile's rows. Checking at each one would slow down small tiles.
+pub fn check_at_row(y: Int) {
+  if y % 16 == 0 { check() }
+}

@@ -1,4 +1,5 @@
 // The filters. Each one makes a pixel from its old value and the mean of the square around it.
+import ./cancel
 import ./geometry { Radius, Rect, is_in, max_length }
 import ./one_pass { area_sum, column_sum, filtered, term }
 import ./picture { Picture }
@@ -66,9 +67,12 @@ fn Filter.shade(self, pixel: u16, mean: u16, white: u16) -> u16 {
 // across, so the time that it takes depends on the window's size, and not on the square's.
 pub fn Filter.apply(self, window: Picture, area: Rect, shading: Shading) -> Picture {
   require window.area.covers(area)
-  claim result.area == area and result.channels.size == window.channels.size
+  claim if succeeds {
+    result.area == area and result.channels.size == window.channels.size
+  }
+
   claim every channel: Int, x: Int, y: Int {
-    if 0 <= channel < window.channels.size and is_in(area, x, y) {
+    if succeeds and 0 <= channel < window.channels.size and is_in(area, x, y) {
       result.sample(channel, x, y) == filtered(window, self, shading, channel, x, y)
     }
   }
@@ -83,6 +87,7 @@ pub fn Filter.apply(self, window: Picture, area: Rect, shading: Shading) -> Pict
         and every j, row in rows { @makes(row, window, shading, channel, area, area.top + j) }
     }
 
+    cancel.check_at_row(y)
     band.slide(window, max(y - radius, window.area.top), min(y + radius + 1, window.area.bottom))
     for channel in 0..planes.size {
       planes[channel].push(@apply_to_row(window, band, channel, area, y, shading))
@@ -301,9 +306,10 @@ fn Band.new(window: Picture) -> Band {
 // Moves the band down the window.
 fn Band.slide(edit self, window: Picture, top: Int, bottom: Int) {
   proved require @is_of(window) and @top <= top < bottom and @bottom <= bottom <= window.area.bottom
-  claim @is_of(window) and @top == top and @bottom == bottom
+  claim if succeeds { @is_of(window) and @top == top and @bottom == bottom }
 
   while @bottom < bottom {
+    cancel.check_at_row(@bottom)  // The first slide can cover the whole window.
     for channel in 0..@columns.size { add_terms(edit @columns[channel], window, channel, @bottom) }
     @bottom += 1
   }

@@ -1,5 +1,6 @@
 import sim
-import ./model { AnyFilter, AnyImage, Image }
+import tasks
+import ./model { AnyFilter, AnyImage, Image, noise }
 
 fn filter_whole(text: Str, take rows: List<List<u16>>, white: u16 = 255) -> List<List<u16>> {
   filter = Filter.read(text) else panic("not a filter")
@@ -47,6 +48,16 @@ test "a weighted mean rounds a half up, and can have the largest products" {
 test "threshold and invert change clear pixels too, and no alpha" {
   expect_layer(:threshold(9), [8, 200, 9, 0], [0, 200, 255, 0])
   expect_layer(:invert, [8, 200, 9, 0], [247, 200, 246, 0])
+}
+
+test "a cancel doesn't wait for the tile, however few rows it makes or sums" {
+  (filter, top, bottom) = each((Filter.blur(99), 1, 2), (Filter.invert, 0, 40))
+  window = noise(2, 40, 255, kind: :rgb_alpha).picture(Rect.of_size(2, 40))
+  area = Rect { left: 0, top, right: 2, bottom }
+  _ = tasks.within(1s, () => {
+    _ = tasks.sleep(2s)
+    expect filter.apply(window, area, Shading { white: 255 }) fails cancel.Canceled {}
+  })
 }
 
 test "a filter reads back from its text" (filter: Filter) {

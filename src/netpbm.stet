@@ -2,6 +2,7 @@
 part pam
 
 import io
+import ./cancel
 import ./geometry { Length, Rect, is_in, max_length }
 import ./picture { ChannelCount, Picture }
 import ./writes { has_written, writes_agree_with }
@@ -276,6 +277,7 @@ pub fn Layout.read_area(self, file: io.File, area: Rect) -> Picture {
       }
     }
 
+    cancel.check_at_row(y)
     if file.read_at(@offset(area.left, y), edit bytes) < bytes.size {
       fail damaged(file, :cut_short)
     }
@@ -312,6 +314,7 @@ pub fn Layout.write_picture(self, file: io.File, picture: Picture) {
       if is_in(picture.area, i, j) and j < y { @has_written_pixel(i, j) }
     }
 
+    cancel.check_at_row(y)
     (at, bytes) = (@offset(picture.area.left, y), @encode_row(picture, y))
     prove every contents: List<u8> {
       if @shows(contents, picture) { appears_at(contents, bytes, at) }

@@ -3,7 +3,6 @@ import cli
 import cores
 import io
 import settings
-import ./cancel
 import ./geometry { Grid, Length, Rect, is_in }
 import ./job { Job, Stack, Workers }
 import ./memory
@@ -13,8 +12,7 @@ import ./selection { Mask, Selection }
 
 const usual_tile_size = 256
 
-// A tile reads the whole of its border, so a wide border is better shared by more pixels. These
-// stop where a tile still takes a fraction of a second, since a cancel has to wait for it.
+// A tile reads the whole of its border, so a wide border is better shared by more pixels.
 const wide_tile_sizes: List<Length> = [2000, 1000, 500]
 
 pub data ByteCount { bytes: Int }
@@ -94,7 +92,6 @@ fn read_mask(path: Path, job: Job) -> Mask {
       }
     }
 
-    cancel.check()
     strip = layout.read_area(file, Rect { ..grid.bounds(), top: y, bottom: y + 1 })
     mask.add_row(strip.channels[0].rows[0])
   }

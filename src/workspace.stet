@@ -1,4 +1,5 @@
 // The tiles that are alive partway through a pass, and how the next ones are made from them.
+import ./cancel
 import ./filters { Filter, Shading }
 import ./geometry { Cell, Grid, Rect, is_in }
 import ./one_pass { are_stages, filtered }
@@ -73,19 +74,21 @@ pub fn Workspace.free(edit self, stage: Size, tile: Rect) {
 
 // Copies an area out of a stage's tiles.
 fn Workspace.gather(self, stage: Size, area: Rect) -> Picture {
-  claim result.area == area
+  claim if succeeds { result.area == area }
   claim every image: Picture {
-    if @holds_parts_of(stage, image) { result.is_part_of(image) }
+    if succeeds and @holds_parts_of(stage, image) { result.is_part_of(image) }
   }
 
-  Picture(area, List.filled_by(@depth, channel => @gather_channel(stage, channel, area)))
+  var channels = List<Patch>()
+  for channel in 0..@depth { channels.push(@gather_channel(stage, channel, area)) }
+  Picture(area, channels)
 }
 
 fn Workspace.gather_channel(self, stage: Size, channel: Size, area: Rect) -> Patch {
   require channel < @depth
-  claim result.area == area
+  claim if succeeds { result.area == area }
   claim every image: Picture {
-    if @holds_parts_of(stage, image) { result.is_part_of(image.channels[channel]) }
+    if succeeds and @holds_parts_of(stage, image) { result.is_part_of(image.channels[channel]) }
   }
 
   var window = Patch.black(area)
@@ -97,6 +100,7 @@ fn Workspace.gather_channel(self, stage: Size, channel: Size, area: Rect) -> Pat
       }
     }
 
+    cancel.check()
     for column in cells.left..cells.right {
       invariant every image: Picture, x: Int, y: Int {
         if @holds_parts_of(stage, image)
@@ -119,18 +123,21 @@ fn Workspace.gather_channel(self, stage: Size, channel: Size, area: Rect) -> Pat
 // Makes a tile of a stage after the first, from the live tiles of the stage before.
 pub fn Workspace.make_tile(self, stage: Size, area: Rect) -> Picture {
   require 1 <= stage <= @stack.size
-  claim result.area == area
+  claim if succeeds { result.area == area }
 
   // Whatever the tile size, the tile has the pixels that filtering the whole image would give.
   claim every image: Picture, channel: Int, x: Int, y: Int {
-    if @holds_parts_of(stage - 1, image) and 0 <= channel < @depth and is_in(area, x, y) {
+    if succeeds
+        and @holds_parts_of(stage - 1, image)
+        and 0 <= channel < @depth
+        and is_in(area, x, y) {
       result.sample(channel, x, y) == filtered(image, @stack[stage - 1], @shading, channel, x, y)
     }
   }
 
   // So it's part of what the stack's first `stage` filters make of the whole image.
   claim every stages: List<Picture> {
-    if @follows(stages) { result.is_part_of(stages[stage]) }
+    if succeeds and @follows(stages) { result.is_part_of(stages[stage]) }
   }
 
   filter = @stack[stage - 1]
