@@ -32,6 +32,17 @@ cmp whole.pgm tiled.pgm
 within_megabytes 27 undo tiled.pgm > out
 cmp original tiled.pgm
 
+# The same goes for a layer, with all of its channels.
+printf 'P7\nWIDTH 4096\nHEIGHT 4096\nDEPTH 4\nMAXVAL 255\nTUPLTYPE RGB_ALPHA\nENDHDR\n' > layer
+head -c 67108864 /dev/urandom >> layer
+cp layer whole.pam
+cp layer tiled.pam
+"$PROGRAM" apply whole.pam $stack --tile 4096 --memory 1G > out
+within_megabytes 51 apply tiled.pam $stack --tile 500 --memory 48M --view 2000,2000,600,400 > out
+cmp whole.pam tiled.pam
+within_megabytes 27 undo tiled.pam > out
+cmp layer tiled.pam
+
 # The previews fill the pipe, so the job is still running when the signal comes.
 mkfifo pipe
 "$PROGRAM" apply tiled.pgm $stack --view 0,0,4096,4096 > pipe 2> err &

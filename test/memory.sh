@@ -79,6 +79,30 @@ within_least deep.pgm blur:40 invert blur:130 --tile 700 $scattered
 within_least deep.pgm blur:300 --tile 2049 --view 0,0,3000,3000
 within_least deep.pgm blur:40 invert blur:130 --tile 700 --view 0,0,2973,2012
 
+# The limit covers every channel.
+layer() {
+  printf 'P7\nWIDTH %s\nHEIGHT %s\nDEPTH %s\nMAXVAL 65535\nTUPLTYPE %s\nENDHDR\n' "$@"
+  head -c $(($1 * $2 * $3 * 2)) /dev/urandom
+}
+
+layer 3000 3000 4 RGB_ALPHA > layer.pam
+within_least layer.pam blur:300 threshold:9
+within_least layer.pam blur:1152 --tile 513 --select 1539,1539,513,513
+within_least layer.pam blur:300 --tile 2049 --view 0,0,3000,3000
+for kilobytes in 12288 40960; do
+  within "$kilobytes" layer.pam invert blur:130 invert sharpen:9 $scattered
+done
+
+# Each channel of a tiny tile has lists of its own, and this border keeps them all alive.
+within_least layer.pam blur:150 --tile 1 --select 200,200,1,1
+within_least deep.pgm blur:150 --tile 1 --select 200,200,1,1
+
+# With just one row, the rows of scratch space are most of the job.
+layer 2000000 1 2 GRAYSCALE_ALPHA > strip.pam
+within_least strip.pam blur:9 --tile 2000000 --view 0,0,1,1
+layer 2000000 1 4 RGB_ALPHA > strip.pam
+within_least strip.pam threshold:9 --tile 2000000
+
 # A paint program may describe a selection by thousands of rectangles.
 printf 'P5 2 2 255\nAAAA' > small.pgm
 within_least small.pgm invert $(yes -- --select=0,0,1,1 | head -n 30000)
