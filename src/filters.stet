@@ -156,21 +156,18 @@ fn threshold_colors(window: Picture, area: Rect, y: Int, level: u16, white: u16)
   })
 }
 
-// True if each value is what `shade` makes of that pixel and its mean.
-spec fn Filter.shades(
+// True if this is what `shade` makes of a pixel and its mean.
+spec fn Filter.gives(
   self,
-  row: [u16],
+  value: u16,
   window: Picture,
   white: u16,
   channel: Int,
-  area: Rect,
+  x: Int,
   y: Int,
 ) -> Bool {
-  row.size == area.right - area.left and every i in 0..row.size {
-    pixel = window.sample(channel, area.left + i, y)
-    mean = one_pass.mean(window, channel, @border(), area.left + i, y)
-    0 <= mean <= 65535 and row[i] == @shade(u16(pixel), u16(mean), white)
-  }
+  mean = one_pass.mean(window, channel, @border(), x, y)
+  0 <= mean <= 65535 and value == @shade(u16(window.sample(channel, x, y)), u16(mean), white)
 }
 
 // Shades each pixel of a row against its plain mean.
@@ -185,7 +182,8 @@ fn Filter.shade_row(
 ) -> List<u16> {
   proved require band.is_around(window, area, y, @border()) and channel < window.channels.size
   proved require window.weight_of(channel) is none
-  claim @shades(result, window, white, channel, area, y)
+  claim result.size == area.right - area.left
+  claim every i, value in result { @gives(value, window, white, channel, area.left + i, y) }
 
   (radius, bounds) = (@border(), window.area)
   pixels = window.channels[channel].rows[y - bounds.top]
@@ -232,7 +230,8 @@ fn Filter.shade_weighted_row(
 ) -> List<u16> {
   proved require band.is_around(window, area, y, @border()) and channel < window.channels.size
   proved require window.weight_of(channel) == alpha
-  claim @shades(result, window, white, channel, area, y)
+  claim result.size == area.right - area.left
+  claim every i, value in result { @gives(value, window, white, channel, area.left + i, y) }
 
   (radius, bounds) = (@border(), window.area)
   pixels = window.channels[channel].rows[y - bounds.top]
@@ -244,6 +243,9 @@ fn Filter.shade_weighted_row(
     invariant left <= max(x - radius, bounds.left) and right <= x + radius
     invariant sum == area_sum(window, channel, left, right, band.top, band.bottom)
     invariant weight == area_sum(window, alpha, left, right, band.top, band.bottom)
+    invariant every i in 0..x - area.left {
+      @gives(row[i], window, white, channel, area.left + i, y)
+    }
 
     while right <= x + radius and right < bounds.right {
       sum += columns[right - bounds.left]
@@ -264,6 +266,7 @@ fn Filter.shade_weighted_row(
 
     pixel = pixels[x - bounds.left]
     mean = if weight == 0 { pixel } else { u16((sum + weight / 2) / weight) }
+    prove mean == one_pass.mean(window, channel, radius, x, y)
     row[x - area.left] = @shade(pixel, mean, white)
   }
 

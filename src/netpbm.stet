@@ -77,6 +77,8 @@ fn Layout.sample_size(self) -> Int {
 pub fn Layout.pixel_size(self) -> Int { @depth * @sample_size() }
 
 pub fn Layout.offset(self, x: Int, y: Int) -> Int {
+  claim result == @position(x, y)
+
   @header_size + (y * @width + x) * @pixel_size()
 }
 
@@ -244,7 +246,21 @@ pub fn Layout.encode_row(self, picture: Picture, y: Int) -> List<u8> {
 
   var samples = List.filled(picture.area.width() * @depth, u16(0))
   for channel, patch in picture.channels {
-    for i, sample in patch.rows[j] { samples[i * @depth + channel] = sample }
+    invariant every k in 0..samples.size {
+      if k % @depth < channel {
+        samples[k] == picture.channels[k % @depth].rows[j][k / @depth]
+      }
+    }
+
+    for i, sample in patch.rows[j] {
+      invariant every k in 0..samples.size {
+        if k % @depth < channel or (k % @depth == channel and k / @depth < i) {
+          samples[k] == picture.channels[k % @depth].rows[j][k / @depth]
+        }
+      }
+
+      samples[i * @depth + channel] = sample
+    }
   }
 
   @encode_samples(samples)

@@ -54,7 +54,7 @@ pub spec fn mean(image: Picture, channel: Int, radius: Int, x: Int, y: Int) -> I
     (right - left) * (bottom - top)
   }
 
-  if weight <= 0 { return image.sample(channel, x, y) }
+  if weight == 0 { return image.sample(channel, x, y) }
   (area_sum(image, channel, left, right, top, bottom) + weight / 2) / weight
 }
 
