@@ -97,3 +97,28 @@ pub proof fn a_right_outcome(outcome: Outcome, job: Job, layout: Layout) {
   prove one_pass.mean(outcome.stages[0], 0, 1, 1, 0) == 30
   prove one_pass.mean(outcome.stages[0], 0, 1, 2, 0) == 45
 }
+
+// And here's one with two channels: an opaque gray pixel beside a clear one, blurred.
+pub proof fn a_right_outcome_with_alpha(outcome: Outcome, job: Job, layout: Layout) {
+  require layout
+    == Layout { width: 2, height: 1, white: 100, header_size: 0, format: :pam, depth: 2 }
+  require job.grid.bounds() == layout.bounds(), job.stack == [:blur(1)], not job.locks_alpha
+  require job.selection.rectangles == [layout.bounds()]
+  require outcome.original == [90, 100, 7, 0], outcome.finished == [90, 50, 90, 50]
+  require outcome.stages.size == 2,
+    every image in outcome.stages { image.area == layout.bounds() and image.channels.size == 2 }
+  require outcome.stages[0].channels[0].rows == [[90, 7]]
+  require outcome.stages[0].channels[1].rows == [[100, 0]]
+  require outcome.stages[1].channels[0].rows == [[90, 90]]
+  require outcome.stages[1].channels[1].rows == [[50, 50]]
+  claim outcome.is_right(job, layout)
+
+  prove job.selects(0, 0) and job.selects(1, 0)
+  prove layout.is_byte_of(1, 0, 0) and layout.is_byte_of(2, 1, 0) and layout.is_byte_of(3, 1, 0)
+  prove one_pass.area_sum(outcome.stages[0], 0, 0, 2, 0, 1) == 9000
+  prove one_pass.area_sum(outcome.stages[0], 1, 0, 2, 0, 1) == 100
+  prove every x in 0..2 {
+    one_pass.mean(outcome.stages[0], 0, 1, x, 0) == 90
+      and one_pass.mean(outcome.stages[0], 1, 1, x, 0) == 50
+  }
+}
