@@ -81,7 +81,6 @@ pub fn Filter.apply(self, window: Picture, area: Rect, shading: Shading) -> Pict
   var band = Band(window), planes = List.filled(window.channels.size, List<List<u16>>())
   for edit rows in planes { rows.reserve(area.height()) }
   for y in area.top..area.bottom {
-    invariant band.is_of(window) and planes.size == window.channels.size
     invariant every channel, rows in planes {
       rows.size == y - area.top
         and every j, row in rows { @makes(row, window, shading, channel, area, area.top + j) }
@@ -243,9 +242,6 @@ fn Filter.shade_weighted_row(
     invariant left <= max(x - radius, bounds.left) and right <= x + radius
     invariant sum == area_sum(window, channel, left, right, band.top, band.bottom)
     invariant weight == area_sum(window, alpha, left, right, band.top, band.bottom)
-    invariant every i in 0..x - area.left {
-      @gives(row[i], window, white, channel, area.left + i, y)
-    }
 
     while right <= x + radius and right < bounds.right {
       sum += columns[right - bounds.left]
@@ -266,7 +262,6 @@ fn Filter.shade_weighted_row(
 
     pixel = pixels[x - bounds.left]
     mean = if weight == 0 { pixel } else { u16((sum + weight / 2) / weight) }
-    prove mean == one_pass.mean(window, channel, radius, x, y)
     row[x - area.left] = @shade(pixel, mean, white)
   }
 

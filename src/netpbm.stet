@@ -246,12 +246,6 @@ pub fn Layout.encode_row(self, picture: Picture, y: Int) -> List<u8> {
 
   var samples = List.filled(picture.area.width() * @depth, u16(0))
   for channel, patch in picture.channels {
-    invariant every k in 0..samples.size {
-      if k % @depth < channel {
-        samples[k] == picture.channels[k % @depth].rows[j][k / @depth]
-      }
-    }
-
     for i, sample in patch.rows[j] {
       invariant every k in 0..samples.size {
         if k % @depth < channel or (k % @depth == channel and k / @depth < i) {

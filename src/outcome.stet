@@ -113,12 +113,6 @@ pub proof fn a_right_outcome_with_alpha(outcome: Outcome, job: Job, layout: Layo
   require outcome.stages[1].channels[1].rows == [[50, 50]]
   claim outcome.is_right(job, layout)
 
-  prove job.selects(0, 0) and job.selects(1, 0)
-  prove layout.is_byte_of(1, 0, 0) and layout.is_byte_of(2, 1, 0) and layout.is_byte_of(3, 1, 0)
   prove one_pass.area_sum(outcome.stages[0], 0, 0, 2, 0, 1) == 9000
   prove one_pass.area_sum(outcome.stages[0], 1, 0, 2, 0, 1) == 100
-  prove every x in 0..2 {
-    one_pass.mean(outcome.stages[0], 0, 1, x, 0) == 90
-      and one_pass.mean(outcome.stages[0], 1, 1, x, 0) == 50
-  }
 }

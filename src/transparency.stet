@@ -3,7 +3,7 @@ import ./filters { Filter, Shading }
 import ./geometry { is_in }
 import ./job { Job }
 import ./netpbm { Layout }
-import ./one_pass { area_sum, column_sum, filtered, is_filtered, term }
+import ./one_pass { area_sum, column_sum, filtered }
 import ./outcome { Outcome }
 import ./picture { Picture }
 
@@ -65,8 +65,6 @@ proof fn stages_look_alike(first: Outcome, second: Outcome, job: Job, layout: La
     stages_look_alike(first, second, job, layout, k - 1)
     shading = Shading { white: layout.white, locks_alpha: job.locks_alpha }
     (before, other) = (first.stages[k - 1], second.stages[k - 1])
-    prove is_filtered(first.stages[k], before, job.stack[k - 1], shading)
-    prove is_filtered(second.stages[k], other, job.stack[k - 1], shading)
     prove every channel: Int, x: Int, y: Int {
       if 0 <= channel < layout.depth and is_in(before.area, x, y) {
         first.stages[k].sample(channel, x, y) == second.stages[k].sample(channel, x, y)
@@ -101,7 +99,6 @@ proof fn filter_hides(
   (top, bottom) = (max(y - radius, first.area.top), min(y + radius + 1, first.area.bottom))
   same_sums(first, second, channel, left, right, top, bottom)
   same_sums(first, second, alpha, left, right, top, bottom)
-  sum_has_term(first, alpha, left, right, top, bottom, x, y)
 }
 
 proof fn same_sums(
@@ -136,41 +133,5 @@ proof fn same_columns(
   decreases bottom - top
   claim column_sum(first, channel, x, top, bottom) == column_sum(second, channel, x, top, bottom)
 
-  if top < bottom {
-    same_columns(first, second, channel, x, top, bottom - 1)
-    prove term(first, channel, x, bottom - 1) == term(second, channel, x, bottom - 1)
-  }
-}
-
-proof fn sum_has_term(
-  image: Picture,
-  channel: Int,
-  left: Int,
-  right: Int,
-  top: Int,
-  bottom: Int,
-  x: Int,
-  y: Int,
-) {
-  spec sum = area_sum(image, channel, left, right, top, bottom)
-
-  decreases right - left
-
-  claim sum >= 0
-  claim if left <= x < right and top <= y < bottom { sum >= term(image, channel, x, y) }
-
-  if left < right {
-    sum_has_term(image, channel, left, right - 1, top, bottom, x, y)
-    column_has_term(image, channel, right - 1, top, bottom, y)
-  }
-}
-
-proof fn column_has_term(image: Picture, channel: Int, x: Int, top: Int, bottom: Int, y: Int) {
-  spec sum = column_sum(image, channel, x, top, bottom)
-
-  decreases bottom - top
-
-  claim sum >= 0 and if top <= y < bottom { sum >= term(image, channel, x, y) }
-
-  if top < bottom { column_has_term(image, channel, x, top, bottom - 1, y) }
+  if top < bottom { same_columns(first, second, channel, x, top, bottom - 1) }
 }
