@@ -2,22 +2,23 @@
 
 ## Open questions
 
-- **Should there be feathering?** The owner has left it for a later ticket. A pixel is either selected or not.
-- **How strict should a PAM header be about blanks?** The ticket doesn't say. Today a line ends at LF, and may have spaces, tabs or a CR around its words, or before a comment's `#`. A comment after a value on the same line is refused.
+- **Should feathering reach into a small hole or notch in the selection?** The ticket's formula would change an unselected pixel whose square is mostly selected. Rule 2 outranks it, so that pixel keeps its old value.
+- **Is feathering's mean weighted by alpha?** The ticket only says "mean". Today it is, like every other mean of a color, since a plain one would break rule 10. The two only differ where a blur changed the pixel's alpha.
 
 ## Rules that must always hold
 
-1. In every format, my finished pixels are exactly those of filtering the whole image in one pass, whatever the tile size, the view, the memory limit and the number of cores.
+1. In every format, my finished pixels are exactly those of filtering and feathering the whole image in one pass, whatever the tile size, the view, the memory limit and the number of workers.
 2. No channel of a pixel outside my selection ever changes.
 3. If my job is canceled or fails, my canvas is exactly as it was.
 4. A finished job is one change, and one undo gives me back the exact file that I had.
-5. My job stays within its memory limit, with all of its channels, or is refused before it starts.
+5. My job stays within its memory limit, with all of its channels and any feathering, or is refused before it starts.
 6. The tiles that I can see are finished first, and their previews show the final pixels.
 7. Damage to an old undo record never stops a new job, or the undo of that job.
 8. When a refusal names a memory limit, the same job is never refused for memory with that limit or a larger one.
 9. Whatever tile size my job chooses, it gives the same pixels and stays within my memory limit.
 10. Color hidden under clear pixels never shows. If two canvases differ only in the colors of clear pixels, so do their results from the same job.
 11. With `--lock-alpha`, or with no blur in the stack, no pixel's alpha changes.
+12. A pixel whose whole square is selected comes out exactly as without feathering. So `--feather 0` changes no job.
 
 ## Other rules
 
@@ -27,9 +28,12 @@
 - Clear pixels are filtered like any others, so a job can change their hidden colors.
 - Each filter sees the whole-number pixels that the one before made. So a pixel whose alpha a blur rounds to 0 is clear for the next filter.
 - A canvas's format is known by its contents, and not by its name. A mask has to be a PGM, so even a gray PAM is refused.
+- A line of a PAM header ends at LF, and may have spaces, tabs or a CR around its words, or before a comment's `#`. A comment after a value on the same line is refused.
 - A selection takes whole pixels. Tiles, progress and `plan` don't count once for each channel, and all channels are one change and one undo.
 - A cancel takes effect well within a second, for wide blurs too.
 - On 8000x6000, with four times the memory, an RGB_ALPHA job takes at most about six times as long as the same gray job.
+- On 8000x6000, `--feather 100` costs no more than about two more blurs would.
+- If a feathered pixel is clear both before and after the stack, its hidden color is the plain mean of the two, with the same counts.
 - A rectangle may reach outside the canvas. A job with no selected pixel on the canvas is refused.
 - A side, a radius or a percentage can be at most 1,000,000,000, so that the arithmetic fits.
 - The memory limit covers the job's tiles, scratch space, plan, mask and workers. The program itself takes up to 3 MB more. A worker's own memory counts, so no job fits in 4M, and a limit under about 20M runs fewer than four workers.
@@ -44,6 +48,6 @@
 - Undo is refused if another program has edited the canvas since the change. There is no redo.
 - If another program puts back the exact file from before the latest change, that looks just like a crash. So the next run drops that change's record, and undo takes back the change before it.
 - A record that's damaged, or can't be read at all, is left as it is. An undo that reaches it is refused, names it, changes nothing and never skips it. Damage that only alters a checksum in its head can look like another program's edit, or like a crash if its job changed no pixel.
-- A job that happens to change no pixel is still one step to undo.
+- A job that happens to change no pixel, as when its selection is too thin for its feathering, is still one step to undo.
 - An undo record holds the old pixels of the selection's bounding rectangle, and stays until it's undone. A failed or canceled job may leave CANVAS.tilejob behind, empty.
 - CANVAS.tilejob belongs to whoever ran the first job, with their usual permissions, so someone else who may edit the canvas may be unable to run one.
