@@ -171,7 +171,7 @@ pub fn AnySelection.selection(self, width: Int, height: Int) -> Selection {
     for row in image.rows { mask.add_row(row) }
   }
 
-  Selection { rectangles: @rectangles.map(each_one => each_one.rect()), mask }
+  Selection(@rectangles.map(each_one => each_one.rect()), mask)
 }
 
 // Filters the whole image, and keeps the results that are chosen.

@@ -102,7 +102,7 @@ fn read_mask(path: Path, job: Job) -> Mask {
 pub fn Options.job(self, take stack: Stack, layout: Layout) -> Job {
   grid = Grid { width: layout.width, height: layout.height, tile_size: @tile else usual_tile_size }
   selects_all = @select.is_empty() and @mask is none
-  selection = Selection { rectangles: if selects_all { [grid.bounds()] } else { @select } }
+  selection = Selection(if selects_all { [grid.bounds()] } else { @select })
   workers = min(@workers else cores.count(), cores.count())
   var job = Job {
     grid,

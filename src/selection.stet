@@ -111,7 +111,24 @@ fn Mask.paint(self, edit tile: Patch, filtered: Patch) {
   }
 }
 
-pub data Selection { rectangles: List<Rect>, mask: Mask = Mask() }
+// Moves `ends` past row `y`, for each column whose pixel there is selected. They start at `left`.
+fn Mask.mark(self, edit ends: [i32], left: Int, y: Int) {
+  row = Rect { left, top: y, right: left + ends.size, bottom: y + 1 }
+  part = @bounds?.overlap(row) else return
+  for x in part.left..part.right {
+    if @has(x, y) { ends[x - left] = max(ends[x - left], i32(y + 1)) }
+  }
+}
+
+// This is the order in which a Sweep meets them.
+pub type TopDown = List<Rect> where it.is_sorted_by(rectangle => rectangle.top)
+
+pub data Selection { rectangles: TopDown, mask: Mask = Mask() }
+
+pub fn Selection.new(take rectangles: List<Rect>, take mask: Mask = Mask()) -> Selection {
+  rectangles.sort_by(rectangle => rectangle.top)
+  Selection { rectangles, mask }
+}
 
 pub spec fn Selection.selects(self, x: Int, y: Int) -> Bool {
   @mask.selects(x, y) or any rectangle in @rectangles { is_in(rectangle, x, y) }
@@ -162,4 +179,42 @@ pub fn Selection.paint(self, edit tile: Patch, filtered: Patch) {
 
     if rectangle.overlap(filtered.area) is some(part) { tile.paste(filtered, part) }
   }
+}
+
+// Finds an area's selected pixels a row at a time, from the top, and looks at each rectangle once.
+// `y` is the next row. Each column is known to be selected from there until its row in `ends`.
+pub type Sweep {
+  pub readonly area: Rect,
+  pub readonly y: Int,
+  rectangles_seen: Size,
+  ends: List<i32>,
+}
+
+pub fn Sweep.new(area: Rect) -> Sweep {
+  Sweep { area, y: area.top, rectangles_seen: 0, ends: List.filled(area.width(), i32(area.top)) }
+}
+
+// Passes the next row, and adds `step` to the count of each column whose pixel there is selected.
+pub fn Sweep.count_row(edit self, selection: Selection, edit counts: [i16], step: i16) {
+  require counts.size == @ends.size
+
+  while selection.rectangles.get(@rectangles_seen) is some(rectangle) and rectangle.top <= @y {
+    if rectangle.overlap(@area) is some(part) {
+      raise(edit @ends[part.left - @area.left..part.right - @area.left], i32(part.bottom))
+    }
+
+    @rectangles_seen += 1
+  }
+
+  selection.mask.mark(edit @ends, @area.left, @y)
+  y = i32(@y)
+  for i, end in @ends {
+    counts[i] += if y < end { step } else { 0 }
+  }
+
+  @y += 1
+}
+
+fn raise(edit ends: [i32], least: i32) {
+  for edit end in ends { end = max(end, least) }
 }

@@ -33,3 +33,26 @@ test "a mask's pixel is found on either side of a word's end" {
   expect mask.bounds_in(Rect { left: 1, top: 0, right: x + 1, bottom: 1 }) is not none
   expect mask.bounds_in(Rect { left: x + 1, top: 0, right: 199, bottom: 1 }) is none
 }
+
+test "a sweep counts each selected pixel once" (sample: AnySelection, any_area: AnyRect) {
+  area = any_area.rect().overlap(Rect.of_size(12, 12)) else return
+  selection = sample.selection(12, 12)
+  var sweep = Sweep(area)
+  for row in sample.chosen(12, 12)[area.top..area.bottom] {
+    var counts = List.filled(area.width(), i16(0))
+    sweep.count_row(selection, edit counts, 1)
+    expect counts == row[area.left..area.right].map(is_chosen => i16(is_chosen))
+  }
+}
+
+test "a sweep finds a mask's runs, wherever its words end" (runs: [u8; 4], left: u8, width: u8) {
+  var pixels = List<u16>(), mask = Mask()
+  for at, length in runs { pixels.grow_by(length, u16(at % 2)) }
+  pixels.grow_to(1024, 0)
+  mask.add_row(pixels)
+
+  area = Rect { left, top: 0, right: Int(left) + 3 * Int(width) + 1, bottom: 1 }
+  var sweep = Sweep(area), counts = List.filled(area.width(), i16(0))
+  sweep.count_row(Selection([], mask), edit counts, 1)
+  expect counts == pixels[area.left..area.right].map(pixel => i16(pixel))
+}

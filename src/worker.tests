@@ -110,9 +110,7 @@ test "a refusal's figure is enough, and is exact if the plan could be counted" (
     grid,
     depth,
     stack: radii.map(radius => :blur(radius * scale / 2)),
-    selection: Selection {
-      rectangles: selected.map(area => scaled(area.rect(), scale)) + [corner],
-    },
+    selection: Selection(selected.map(area => scaled(area.rect(), scale)) + [corner]),
     view: view.map(area => scaled(area.rect(), scale)),
     memory_limit: 0,
     workers,
