@@ -6,6 +6,7 @@ import ./selection { Selection }
 
 pub type Stack = List<Filter> where it.size > 0, "needs at least one filter"
 pub type Workers = Int where 1 <= it <= 256
+pub type Feather = Int where 0 <= it <= 1000
 
 // `depth` is how many channels the canvas has, `view` is the part of it that's on screen, and
 // `memory_limit` is in bytes. The survey may give the grid one of `larger_tile_sizes`, which start
@@ -16,6 +17,7 @@ pub data Job {
   stack: Stack,
   locks_alpha: Bool = false,
   selection: Selection,
+  feather: Feather = 0,
   view: Rect?,
   memory_limit: Int,
   workers: Workers,

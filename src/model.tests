@@ -174,17 +174,50 @@ pub fn AnySelection.selection(self, width: Int, height: Int) -> Selection {
   Selection(@rectangles.map(each_one => each_one.rect()), mask)
 }
 
-// Filters the whole image, and keeps the results that are chosen.
+// Returns how many pixels at most `radius` away on both axes are chosen, and how many aren't.
+fn count_square(chosen: [List<Bool>], x: Int, y: Int, radius: Int) -> (Int, Int) {
+  var selected = 0, unselected = 0
+  for other_y, row in chosen {
+    for other_x, is_chosen in row {
+      if (other_x - x).abs() > radius or (other_y - y).abs() > radius { continue }
+      if is_chosen { selected += 1 } else { unselected += 1 }
+    }
+  }
+
+  (selected, unselected)
+}
+
+// The mean of these pixels, which is what a wide blur makes of them. If they're all clear, their
+// colors count equally.
+fn Image.mean_of(self, pixels: [List<u16>]) -> List<u16> {
+  row = Image { ..self, rows: [pixels.flatten()] }
+  List.filled_by(@kind.channels, channel => {
+    if pixels.all(pixel => pixel.get(@kind.colors) == 0) {
+      u16((2 * pixels.sum(pixel => Int(pixel[channel])) + pixels.size) / (2 * pixels.size))
+    } else {
+      u16(row.mean(channel, 0, 0, pixels.size))
+    }
+  })
+}
+
+// Filters the whole image, and keeps the results that are chosen, once they're feathered.
 pub fn Image.filtered_inside(
   self,
   stack: [Filter],
   chosen: [List<Bool>],
   lock_alpha: Bool = false,
+  feather: Int = 0,
 ) -> Image {
   var image = @filtered(stack, lock_alpha)
   for y, row in chosen {
     for x, is_chosen in row {
-      if not is_chosen { image.set(x, y, @pixel(x, y)) }
+      (selected, unselected) = count_square(chosen, x, y, feather)
+      if not is_chosen or selected <= unselected {
+        image.set(x, y, @pixel(x, y))
+      } else {
+        filtered = List.filled(selected - unselected, copy image.pixel(x, y))
+        image.set(x, y, @mean_of(filtered + List.filled(2 * unselected, copy @pixel(x, y))))
+      }
     }
   }
 

@@ -47,6 +47,12 @@ pub spec fn Picture.is_part_of(self, image: Picture) -> Bool {
     and every channel, patch in @channels { patch.is_part_of(image.channels[channel]) }
 }
 
+pub fn Picture.at(self, channel: Size, x: Int, y: Int) -> u16 { @channels[channel].at(x, y) }
+
+pub fn Picture.set(edit self, channel: Size, x: Int, y: Int, value: u16) {
+  @channels[channel].set(x, y, value)
+}
+
 // Copies the selected pixels of `filtered`, with all of their channels.
 pub fn Picture.paint(edit self, filtered: Picture, selection: Selection) {
   require @area == filtered.area, @channels.size == filtered.channels.size

@@ -3,6 +3,7 @@ import cores
 import io
 import ./cancel
 import ./estimate { Estimate }
+import ./feather
 import ./filters { Shading }
 import ./geometry { Length, Rect, is_in }
 import ./job { Job, Workers }
@@ -85,7 +86,7 @@ pub spec fn Files.lead_to(self, job: Job, outcome: Outcome) -> Bool {
   outcome.is_right(job, @layout) and io.holds(@canvas.name, outcome.original)
 }
 
-// Makes a tile of the last stage, and writes its selected pixels to the draft.
+// Makes a tile of the last stage, feathers it, and writes its selected pixels to the draft.
 fn finish_tile(job: Job, files: Files, workspace: Workspace, area: Rect) -> Picture {
   claim if succeeds { result.area == area }
   claim every x: Int, y: Int {
@@ -99,7 +100,9 @@ fn finish_tile(job: Job, files: Files, workspace: Workspace, area: Rect) -> Pict
   }
 
   var tile = files.layout.read_area(files.canvas, area)
-  tile.paint(workspace.make_tile(job.stack.size, area), job.selection)
+  var filtered = workspace.make_tile(job.stack.size, area)
+  feather.fade(edit filtered, tile, job)
+  tile.paint(filtered, job.selection)
   prove every outcome: Outcome {
     if files.lead_to(job, outcome) and workspace.follows(outcome.stages) {
       outcome.is_final(job, tile)

@@ -38,18 +38,21 @@ test "the draft matches the whole image, whatever the tile size, view, memory an
   any_stack: AnyStack,
   locks_alpha: Bool,
   any_selection: AnySelection,
+  radius: SmallRadius,
   tile_size: Side,
   view: AnyRect?,
   spare_bytes: u32,
   workers: FewWorkers,
 ) {
   (image, stack) = (sample.image(), any_stack.map(filter => filter.filter()))
+  feather = each(0, radius + 1, 1000)
   job = with_enough_memory(Job {
     grid: Grid { width: sample.width, height: sample.height, tile_size },
     depth: sample.kind.channels,
     stack,
     locks_alpha,
     selection: any_selection.selection(sample.width, sample.height),
+    feather,
     view: view?.rect(),
     memory_limit: memory.workers_bytes(workers) + spare_bytes,
     workers,
@@ -57,7 +60,7 @@ test "the draft matches the whole image, whatever the tile size, view, memory an
 
   plan.each_pass(job, pass => { expect pass.peak_bytes <= job.memory_limit })
   chosen = any_selection.chosen(sample.width, sample.height)
-  expect run_on(image, job) == image.filtered_inside(stack, chosen, locks_alpha).file()
+  expect run_on(image, job) == image.filtered_inside(stack, chosen, locks_alpha, feather).file()
 }
 
 test "a job gives up workers before it's refused" {
