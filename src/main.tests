@@ -9,7 +9,9 @@ import server/scenarios {
 }
 import ./filters { Filter }
 import ./geometry { Rect }
-import ./model { AnyFilter, AnyImage, AnyRect, AnySelection, AnyStack, Image, Kind, Side, noise }
+import ./model {
+  AnyFilter, AnyImage, AnyRect, AnySelection, AnyStack, Image, Kind, Side, SmallRadius, noise,
+}
 
 fn with_canvas(image: Image, scene: fn()) {
   scenarios.run(main, autostart: false, () => {
@@ -132,15 +134,18 @@ test "previews show the final pixels of all that's selected and in view" (
   sample: AnyImage,
   filter: AnyFilter,
   selected: [AnyRect; 2],
+  radius: SmallRadius,
   view: AnyRect,
   tile_size: Side,
 ) with scenarios {
   selection = AnySelection { rectangles: [selected[0], selected[1]], mask_seed: none }
   chosen = selection.chosen(sample.width, sample.height)
-  expected = sample.image().filtered_inside([filter.filter()], chosen)
+  feather = each(0, radius + 1)
+  expected = sample.image().filtered_inside([filter.filter()], chosen, feather: feather)
   with_canvas(sample.image(), () => {
     options = "--select={selected[0].rect()} --select={selected[1].rect()} --view={view.rect()}"
-    result = run_command("apply c.pgm {filter.filter()} {options} --tile {tile_size}")
+    result =
+      run_command("apply c.pgm {filter.filter()} {options} --tile {tile_size} --feather {feather}")
     expect canvas_is(expected)
 
     previews = result.stdout.lines().filter_map(preview_in)
@@ -275,7 +280,8 @@ test "color under clear pixels never shows" (
   kind = each(Kind.gray_alpha, Kind.rgb_alpha)
   (image, other) = (noise(size.0, size.1, 255, seed, kind), noise(12, 12, 255, seed +% 1, kind))
   words = any_stack.map(filter => filter.filter().text()).join(" ")
-  job = "{words} --select 0,0,1,1 --select={selected.rect()} --tile 5 {each("", "--lock-alpha")}"
+  options = "{each("", "--lock-alpha")} {each("", "--feather 2")}"
+  job = "{words} --select 0,0,1,1 --select={selected.rect()} --tile 5 {options}"
   scenarios.run(main, autostart: false, () => {
     expect result_of(image, job).hiding(other) == result_of(image.hiding(other), job).hiding(other)
   })
@@ -287,10 +293,109 @@ test "with --lock-alpha, or with no blur, no alpha changes" (seed: u8, any_stack
   words = any_stack.map(filter => filter.filter().text()).join(" ")
   job = each("{words} --lock-alpha", words.replace("blur", "sharpen"))
   with_canvas(image, () => {
-    after = result_of(image, "{job} --tile 5")
+    after = result_of(image, "{job} --tile 5 {each("", "--select 1,1,9,9 --feather 2")}")
     for y in 0..6 {
       for x in 0..7 { expect after.alpha(x, y) == image.alpha(x, y) }
     }
+  })
+}
+
+test "a feathered edge takes 1/5, then 3/5, then all of the effect" with scenarios {
+  image = Image { rows: [List.filled(12, 0)], white: 100 }
+  with_canvas(image, () => {
+    expect_preview(
+      "c.pgm invert --select 3,0,6,1 --feather 2",
+      "3,0,6,1",
+      "UDUKNiAxCjEwMAoUPGRkPBQ=",
+    )
+    expect canvas_is(Image { rows: [[0, 0, 0, 20, 60, 100, 100, 60, 20, 0, 0, 0]], white: 100 })
+    expect run_command("undo c.pgm") == CommandResult { stdout: "undone\n" } and canvas_is(image)
+  })
+}
+
+test "feathered corners come out rounded" with scenarios {
+  with_canvas(Image { rows: List.filled(9, List.filled(9, 100)), white: 100 }, () => {
+    expect_preview(
+      "c.pgm invert --select 2,2,5,5 --feather 1",
+      "2,2,5,5",
+      "UDUKNSA1CjEwMApkQ0NDZEMAAABDQwAAAENDAAAAQ2RDQ0Nk",
+    )
+  })
+}
+
+test "nothing fades at the canvas's edge, or where rectangles touch or overlap" with scenarios {
+  with_canvas(Image { rows: [List.filled(12, 0)], white: 100 }, () => {
+    job = "c.pgm invert --select -3,0,7,1 --select 4,0,3,1 --select 5,0,4,1 --feather 2"
+    expect run_command("apply {job} --tile 4 --workers 1 --view 0,0,12,1").stdout.lines() == [
+      "preview 0,0,4,1 UDUKNCAxCjEwMApkZGRk",
+      "preview 4,0,4,1 UDUKNCAxCjEwMApkZGQ8",
+      "preview 8,0,1,1 UDUKMSAxCjEwMAoU",
+      "progress 100%",
+      "applied",
+    ]
+  })
+}
+
+test "a mask is feathered, however bright its pixels are" with scenarios {
+  with_canvas(Image { rows: [[41, 41, 51, 41, 41, 41]], white: 100 }, () => {
+    write_file("mask.pgm", Image { rows: [[1, 100, 7, 0, 0, 0]], white: 100 }.file())
+    expect_preview(
+      "c.pgm threshold:50 --mask mask.pgm --feather 2",
+      "0,0,3,1",
+      "UDUKMyAxCjEwMAoAFT0=",
+    )
+  })
+}
+
+test "each color of a PPM is feathered, after the whole stack" with scenarios {
+  (red, green, pink) = ([u8(90), 0, 30], [u8(0), 60, 30], [u8(90), 0, 100])
+  scenarios.run(main, autostart: false, () => {
+    write_file("c.ppm", concat(["P6\n8 1\n100\n", red, red, red, green, pink, green, red, red]))
+    expect_preview(
+      "c.ppm blur:1 invert --select 2,0,4,1 --feather 1",
+      "2,0,4,1",
+      "UDYKNCAxCjEwMApJGysoUC9GPC8NQyQ=",
+    )
+  })
+}
+
+test "a selection that's too thin for its feathering is still one step to undo" with scenarios {
+  image = Image { rows: [[10, 20, 30, 40, 50, 60, 70, 80]], white: 100 }
+  with_canvas(image, () => {
+    expect_preview(
+      "c.pgm invert --select 3,0,2,1 --feather 1000",
+      "3,0,2,1",
+      "UDUKMiAxCjEwMAooMg==",
+    )
+    expect canvas_is(image) and run_command("undo c.pgm") == CommandResult { stdout: "undone\n" }
+    expect run_command("undo c.pgm") == refused("there's nothing to undo")
+  })
+}
+
+test "feathering leaves a hole in the selection alone, however small" with scenarios {
+  with_canvas(Image { rows: [List.filled(7, 0)], white: 100 }, () => {
+    expect run_command("apply c.pgm invert --select 0,0,3,1 --select 4,0,3,1 --feather 2").exit_code
+      == 0
+    expect canvas_is(Image { rows: [[100, 50, 60, 0, 60, 50, 100]], white: 100 })
+  })
+}
+
+test "--feather takes only a whole number from 0 to 1000" with scenarios {
+  image = Image { rows: [[65, 66]], white: 100 }
+  with_canvas(image, () => {
+    value = each("1001", "-1", "1.5", "soft", "")
+    result = run_command("{each("apply", "plan")} c.pgm invert --feather {value}")
+    expect result.exit_code == 2 and result.stdout == "" and result.stderr.contains("feather")
+    expect canvas_is(image)
+  })
+}
+
+// The limits are such that the wide job is refused, takes small tiles, and takes large ones.
+test "feathering changes no plan, even where the job chooses its tile size" with scenarios {
+  with_canvas(noise(2100, 1, 255), () => {
+    job = "c.pgm {each("blur:1", "blur:257")} --select 9,0,2080,1 --view 0,0,99,1"
+    command = "plan {job} --memory {each("1K", "4125K", "256M")}"
+    expect run_command("{command} --feather 1000") == run_command(command)
   })
 }
 

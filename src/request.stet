@@ -4,7 +4,7 @@ import cores
 import io
 import settings
 import ./geometry { Grid, Length, Rect, is_in }
-import ./job { Job, Stack, Workers }
+import ./job { Feather, Job, Stack, Workers }
 import ./memory
 import ./netpbm { Layout }
 import ./plan { TooLittleMemory }
@@ -36,6 +36,7 @@ pub ByteCount is Shown, FromText {
 pub data Options {
   select: List<Rect>,  // select this rectangle, and not the whole canvas
   mask: cli.File?,  // select the pixels that aren't black in this PGM file
+  feather: Feather = 0,  // fade the effect out over this many pixels inside the selection's edge
   lock_alpha: Bool,  // let no blur change alpha, so that a shape keeps its outline
   view: Rect?,  // do the tiles under this rectangle first, and print a preview of each
   tile: Length?,  // the width and height of a tile (default: 256, or more for a radius over 256)
@@ -110,6 +111,7 @@ pub fn Options.job(self, take stack: Stack, layout: Layout) -> Job {
     stack,
     locks_alpha: @lock_alpha,
     selection,
+    feather: @feather,
     view: @view,
     memory_limit: @memory.bytes,
     workers,
