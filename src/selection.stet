@@ -115,8 +115,11 @@ fn Mask.paint(self, edit tile: Patch, filtered: Patch) {
 fn Mask.mark(self, edit ends: [i32], left: Int, y: Int) {
   row = Rect { left, top: y, right: left + ends.size, bottom: y + 1 }
   part = @bounds?.overlap(row) else return
-  for x in part.left..part.right {
-    if @has(x, y) { ends[x - left] = max(ends[x - left], i32(y + 1)) }
+  var x = part.left
+  while x < part.right {
+    next = min(x + 64 - x % 64, part.right)
+    raise_where(edit ends[x - left..next - left], @rows[y][x / 64] >> (x % 64), i32(y + 1))
+    x = next
   }
 }
 
@@ -217,4 +220,13 @@ pub fn Sweep.count_row(edit self, selection: Selection, edit counts: [i16], step
 
 fn raise(edit ends: [i32], least: i32) {
   for edit end in ends { end = max(end, least) }
+}
+
+// Raises each end whose bit is set. A branch on each bit would be slow for a speckled mask.
+fn raise_where(edit ends: [i32], bits: u64, least: i32) {
+  require ends.size <= 64
+
+  if bits == 0 { return }
+  if ~bits == 0 { return raise(edit ends, least) }
+  for i in 0..ends.size { ends[i] = max(ends[i], least * i32((bits >> i) & 1)) }
 }
