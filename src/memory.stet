@@ -65,6 +65,10 @@ fn filtering_bytes(job: Job, window: Rect) -> Int {
 }
 
 // The last stage also reads the old pixels, to keep those that aren't selected.
+//
+// Feathering must add nothing to a plan, or it could change the tile size that a wide job chooses.
+// It works in place once the filter's window and sums are freed, and its 10 bytes for each of the
+// tile's columns fit in their room. Its border adds 20K at most, out of the worker's own memory.
 fn finishing_bytes(job: Job, tile: Rect) -> Int {
   picture_bytes(job, tile) + file_row_bytes(job, tile)
 }

@@ -32,6 +32,15 @@ cmp whole.pgm tiled.pgm
 within_megabytes 27 undo tiled.pgm > out
 cmp original tiled.pgm
 
+# The widest feathering reaches across many tiles.
+feathered="$stack --select 0,0,150,4096 --feather 1000"
+cp original whole.pgm
+"$PROGRAM" apply whole.pgm $feathered --tile 4096 --memory 1G --workers 1 > out
+within_megabytes 27 apply tiled.pgm $feathered --memory 24M --view 2000,2000,600,400 > out
+cmp whole.pgm tiled.pgm
+"$PROGRAM" undo tiled.pgm > out
+cmp original tiled.pgm
+
 # The same goes for a layer, with all of its channels.
 printf 'P7\nWIDTH 4096\nHEIGHT 4096\nDEPTH 4\nMAXVAL 255\nTUPLTYPE RGB_ALPHA\nENDHDR\n' > layer
 head -c 67108864 /dev/urandom >> layer

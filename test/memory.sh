@@ -103,6 +103,15 @@ within_least strip.pam blur:9 --tile 2000000 --view 0,0,1,1
 layer 2000000 1 4 RGB_ALPHA > strip.pam
 within_least strip.pam threshold:9 --tile 2000000
 
+# Feathering has to fit in the room of a job without it. A gray strip has the least to spare.
+layer 2000000 1 1 GRAYSCALE > strip.pam
+within_least strip.pam invert --tile 2000000 --select 1,0,2000000,1 --feather 1000
+within_least large.pgm invert --mask mask.pgm --feather 1000
+within_least layer.pam blur:1 --tile 2049 --select 9,9,2900,2900 --view 0,0,1,1 --feather 1000
+for kilobytes in 6500 10240 40960; do
+  within "$kilobytes" deep.pgm invert blur:130 invert sharpen:9 $scattered --feather 1000
+done
+
 # A paint program may describe a selection by thousands of rectangles.
 printf 'P5 2 2 255\nAAAA' > small.pgm
 within_least small.pgm invert $(yes -- --select=0,0,1,1 | head -n 30000)
