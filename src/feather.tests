@@ -16,7 +16,7 @@ fn job_for(bounds: Rect, selected: Rect, feather: Feather) -> Job {
 }
 
 // Fades a pixel of gray and alpha whose filtered value counts 3 times, and its original one twice.
-fn faded(filtered: List<u16>, original: List<u16>) -> List<u16> {
+fn mix(filtered: List<u16>, original: List<u16>) -> List<u16> {
   (bounds, area) = (Rect.of_size(5, 1), Rect { left: 2, top: 0, right: 3, bottom: 1 })
   var tile = Picture.of_rows(area, filtered.map(value => [[value]]))
   job = job_for(bounds, Rect.of_size(4, 1), 2)
@@ -25,15 +25,15 @@ fn faded(filtered: List<u16>, original: List<u16>) -> List<u16> {
 }
 
 test "a faded color is weighted by alpha, unless the pixel stays clear" {
-  expect faded([100, 9], [0, 9]) == [60, 9]
-  expect faded([100, 10], [0, 60]) == [20, 30]
-  expect faded([100, 50], [7, 0]) == [100, 30]
-  expect faded([100, 0], [7, 5]) == [7, 2]
-  expect faded([100, 0], [0, 0]) == [60, 0]
+  expect mix([100, 9], [0, 9]) == [60, 9]
+  expect mix([100, 10], [0, 60]) == [20, 30]
+  expect mix([100, 50], [7, 0]) == [100, 30]
+  expect mix([100, 0], [7, 5]) == [7, 2]
+  expect mix([100, 0], [0, 0]) == [60, 0]
 }
 
 test "a fade rounds a half up" {
-  expect faded([1, 2], [0, 3]) == [1, 2] and faded([0, 2], [1, 3]) == [1, 2]
+  expect mix([1, 2], [0, 3]) == [1, 2] and mix([0, 2], [1, 3]) == [1, 2]
 }
 
 test "a fade can have the largest square and the largest products" {

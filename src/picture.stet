@@ -50,6 +50,12 @@ pub spec fn Picture.is_part_of(self, image: Picture) -> Bool {
 pub fn Picture.at(self, channel: Size, x: Int, y: Int) -> u16 { @channels[channel].at(x, y) }
 
 pub fn Picture.set(edit self, channel: Size, x: Int, y: Int, value: u16) {
+  claim @area == old @area and @channels.size == old @channels.size
+  claim every other: Int, i: Int, j: Int {
+    @sample(other, i, j)
+      == if other == channel and i == x and j == y { value } else { (old self).sample(other, i, j) }
+  }
+
   @channels[channel].set(x, y, value)
 }
 

@@ -112,13 +112,27 @@ fn Mask.paint(self, edit tile: Patch, filtered: Patch) {
 }
 
 // Moves `ends` past row `y`, for each column whose pixel there is selected. They start at `left`.
-fn Mask.mark(self, edit ends: [i32], left: Int, y: Int) {
+fn Mask.mark(self, edit ends: [u32], left: Int, y: Int) {
+  claim every i in 0..ends.size {
+    ends[i] == if @selects(left + i, y) { max((old ends)[i], y + 1) } else { (old ends)[i] }
+  }
+
   row = Rect { left, top: y, right: left + ends.size, bottom: y + 1 }
   part = @bounds?.overlap(row) else return
   var x = part.left
   while x < part.right {
+    invariant part.left <= x <= part.right
+    invariant every i in 0..ends.size {
+      ends[i]
+        == if left + i < x and @selects(left + i, y) {
+          max((old ends)[i], y + 1)
+        } else {
+          (old ends)[i]
+        }
+    }
+
     next = min(x + 64 - x % 64, part.right)
-    raise_where(edit ends[x - left..next - left], @rows[y][x / 64] >> (x % 64), i32(y + 1))
+    raise_where(edit ends[x - left..next - left], @rows[y][x / 64] >> (x % 64), u32(y + 1))
     x = next
   }
 }
@@ -190,27 +204,50 @@ pub type Sweep {
   pub readonly area: Rect,
   pub readonly y: Int,
   rectangles_seen: Size,
-  ends: List<i32>,
+  ends: List<u32>,
+}
+  claim @ends.size == @area.right - @area.left
+
+// True if `ends` has just what the rectangles that were seen select, from the next row down.
+pub spec fn Sweep.is_of(self, selection: Selection) -> Bool {
+  @rectangles_seen <= selection.rectangles.size
+    and (every k in 0..@rectangles_seen { selection.rectangles[k].top <= @y })
+    and every i in 0..@ends.size {
+      every y in @y..@area.bottom {
+        (y < @ends[i])
+          == any k in 0..@rectangles_seen { is_in(selection.rectangles[k], @area.left + i, y) }
+      }
+    }
 }
 
 pub fn Sweep.new(area: Rect) -> Sweep {
-  Sweep { area, y: area.top, rectangles_seen: 0, ends: List.filled(area.width(), i32(area.top)) }
+  claim result.area == area and result.y == area.top
+  claim every selection: Selection { result.is_of(selection) }
+
+  Sweep { area, y: area.top, rectangles_seen: 0, ends: List.filled(area.width(), u32(area.top)) }
 }
 
 // Passes the next row, and adds `step` to the count of each column whose pixel there is selected.
 pub fn Sweep.count_row(edit self, selection: Selection, edit counts: [i16], step: i16) {
   require counts.size == @ends.size
+  proved require @is_of(selection) and @area.top <= @y < @area.bottom
+  claim @is_of(selection) and @area == old @area and @y == old @y + 1
+  claim every i in 0..counts.size {
+    counts[i] == (old counts)[i] + if selection.selects(@area.left + i, old @y) { step } else { 0 }
+  }
 
   while selection.rectangles.get(@rectangles_seen) is some(rectangle) and rectangle.top <= @y {
+    invariant @is_of(selection)
+
     if rectangle.overlap(@area) is some(part) {
-      raise(edit @ends[part.left - @area.left..part.right - @area.left], i32(part.bottom))
+      raise(edit @ends[part.left - @area.left..part.right - @area.left], u32(part.bottom))
     }
 
     @rectangles_seen += 1
   }
 
   selection.mask.mark(edit @ends, @area.left, @y)
-  y = i32(@y)
+  y = u32(@y)
   for i, end in @ends {
     counts[i] += if y < end { step } else { 0 }
   }
@@ -218,15 +255,20 @@ pub fn Sweep.count_row(edit self, selection: Selection, edit counts: [i16], step
   @y += 1
 }
 
-fn raise(edit ends: [i32], least: i32) {
+fn raise(edit ends: [u32], least: u32) {
+  claim every i in 0..ends.size { ends[i] == max((old ends)[i], least) }
+
   for edit end in ends { end = max(end, least) }
 }
 
 // Raises each end whose bit is set. A branch on each bit would be slow for a speckled mask.
-fn raise_where(edit ends: [i32], bits: u64, least: i32) {
+fn raise_where(edit ends: [u32], bits: u64, least: u32) {
   require ends.size <= 64
+  claim every i in 0..ends.size {
+    ends[i] == if ((bits >> i) & 1) == 1 { max((old ends)[i], least) } else { (old ends)[i] }
+  }
 
   if bits == 0 { return }
   if ~bits == 0 { return raise(edit ends, least) }
-  for i in 0..ends.size { ends[i] = max(ends[i], least * i32((bits >> i) & 1)) }
+  for i in 0..ends.size { ends[i] = max(ends[i], least * u32((bits >> i) & 1)) }
 }

@@ -4,8 +4,9 @@ import ./geometry { is_in }
 import ./job { Job }
 import ./netpbm { Layout }
 import ./one_pass { area_sum, column_sum, filtered }
-import ./outcome { Outcome }
+import ./outcome { Outcome, feathering_never_overshoots }
 import ./picture { Picture }
+import ./soft_edge { Sample, mixed, sample_of, square_counts }
 
 // True if two layers' files have the same pixels, apart from the colors of clear ones.
 pub spec fn files_look_alike(layout: Layout, first: [u8], second: [u8]) -> Bool {
@@ -28,6 +29,14 @@ pub proof fn hidden_color_never_shows(first: Outcome, second: Outcome, job: Job,
   prove look_alike(first.stages[0], second.stages[0])
 
   stages_look_alike(first, second, job, layout, job.stack.size)
+  prove every channel: Int, x: Int, y: Int {
+    if is_in(layout.bounds(), x, y) {
+      first.final_sample(job, channel, x, y) == second.final_sample(job, channel, x, y)
+        or (channel != layout.depth - 1 and first.final_sample(job, layout.depth - 1, x, y) == 0)
+    }
+  } by {
+    feathering_hides(first, second, job, channel, x, y)
+  }
 }
 
 pub proof fn alpha_is_kept(outcome: Outcome, job: Job, layout: Layout, x: Int, y: Int) {
@@ -42,6 +51,8 @@ pub proof fn alpha_is_kept(outcome: Outcome, job: Job, layout: Layout, x: Int, y
   prove every k in 0..=job.stack.size {
     outcome.stages[k].sample(alpha, x, y) == outcome.stages[0].sample(alpha, x, y)
   }
+
+  feathering_never_overshoots(outcome, job, layout, alpha, x, y)
 }
 
 spec fn look_alike(first: Picture, second: Picture) -> Bool {
@@ -99,6 +110,51 @@ proof fn filter_hides(
   (top, bottom) = (max(y - radius, first.area.top), min(y + radius + 1, first.area.bottom))
   same_sums(first, second, channel, left, right, top, bottom)
   same_sums(first, second, alpha, left, right, top, bottom)
+}
+
+// Feathering gives a hidden color no weight, unless its pixel ends up clear.
+proof fn feathering_hides(first: Outcome, second: Outcome, job: Job, channel: Int, x: Int, y: Int) {
+  spec last = job.stack.size
+
+  require last < first.stages.size, last < second.stages.size, is_in(job.grid.bounds(), x, y)
+  require look_alike(first.stages[0], second.stages[0])
+  require look_alike(first.stages[last], second.stages[last])
+  require first.stages[0].channels.size == first.stages[last].channels.size
+
+  spec alpha = first.stages[0].channels.size - 1
+  claim first.final_sample(job, channel, x, y) == second.final_sample(job, channel, x, y)
+    or (channel != alpha and first.final_sample(job, alpha, x, y) == 0)
+
+  if 0 <= channel < alpha {
+    (selected, unselected) = square_counts(job, x, y)
+    mixing_hides(
+      (sample_of(first.stages[last], channel, x, y), sample_of(second.stages[last], channel, x, y)),
+      (sample_of(first.stages[0], channel, x, y), sample_of(second.stages[0], channel, x, y)),
+      selected,
+      unselected,
+    )
+  }
+}
+
+spec fn are_alike(colors: (Sample, Sample)) -> Bool {
+  (first, second) = colors
+  0 <= first.weight
+    and first.weight == second.weight
+    and (first.value == second.value or first.weight == 0)
+}
+
+spec fn alpha_of(color: Sample) -> Sample { Sample { value: color.weight, weight: 1 } }
+
+proof fn mixing_hides(
+  filtered: (Sample, Sample),
+  original: (Sample, Sample),
+  selected: Int,
+  unselected: Int,
+) {
+  require are_alike(filtered), are_alike(original), unselected >= 0
+  claim mixed(filtered.0, original.0, selected, unselected)
+      == mixed(filtered.1, original.1, selected, unselected)
+    or mixed(alpha_of(filtered.0), alpha_of(original.0), selected, unselected) == 0
 }
 
 proof fn same_sums(
