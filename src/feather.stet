@@ -36,8 +36,6 @@ pub fn fade(edit tile: Picture, original: Picture, job: Job) {
 
   var band = Band(window)
   for y in area.top..area.bottom {
-    invariant has_same_shape(tile, original) and band.is_of(job.selection, window)
-    invariant band.top.y <= max(y - radius, window.top) and band.bottom.y <= y + radius
     invariant every channel: Int, i: Int, j: Int {
       tile.sample(channel, i, j)
         == if is_in(area, i, j) and j < y {
@@ -229,8 +227,6 @@ fn Band.slide(edit self, selection: Selection, top: Int, bottom: Int) {
   }
 
   while @bottom.y < bottom {
-    invariant @is_of(selection, old @top.area) and @bottom.y <= bottom
-
     cancel.check_at_row(@bottom.y)
     @bottom.count_row(selection, edit @columns, 1)
   }
@@ -242,8 +238,6 @@ fn Band.slide(edit self, selection: Selection, top: Int, bottom: Int) {
       column_count(selection, x, @top.y + 1, bottom)
         == column_count(selection, x, @top.y, bottom)
           - if selection.selects(x, @top.y) { 1 } else { 0 }
-    } by {
-      soft_edge.without_top(selection, x, @top.y, bottom)
     }
 
     @top.count_row(selection, edit @columns, -1)

@@ -121,7 +121,6 @@ fn Mask.mark(self, edit ends: [u32], left: Int, y: Int) {
   part = @bounds?.overlap(row) else return
   var x = part.left
   while x < part.right {
-    invariant part.left <= x <= part.right
     invariant every i in 0..ends.size {
       ends[i]
         == if left + i < x and @selects(left + i, y) {

@@ -1,5 +1,5 @@
 // What it means to feather a whole image. This is only for claims, and is never run.
-import ./geometry { Rect, is_in }
+import ./geometry { is_in }
 import ./job { Job }
 import ./one_pass { is_weighted }
 import ./picture { Picture }
@@ -93,15 +93,6 @@ pub spec fn faded(
   )
 }
 
-pub proof fn without_top(selection: Selection, x: Int, top: Int, bottom: Int) {
-  require top < bottom
-  decreases bottom - top
-  claim column_count(selection, x, top + 1, bottom)
-    == column_count(selection, x, top, bottom) - if selection.selects(x, top) { 1 } else { 0 }
-
-  if top + 1 < bottom { without_top(selection, x, top, bottom - 1) }
-}
-
 pub proof fn without_left(selection: Selection, left: Int, right: Int, top: Int, bottom: Int) {
   require left < right
   decreases right - left
@@ -109,14 +100,6 @@ pub proof fn without_left(selection: Selection, left: Int, right: Int, top: Int,
     == area_count(selection, left, right, top, bottom) - column_count(selection, left, top, bottom)
 
   if left + 1 < right { without_left(selection, left, right - 1, top, bottom) }
-}
-
-proof fn whole_column(selection: Selection, x: Int, top: Int, bottom: Int) {
-  require top <= bottom, every y in top..bottom { selection.selects(x, y) }
-  decreases bottom - top
-  claim column_count(selection, x, top, bottom) == bottom - top
-
-  if top < bottom { whole_column(selection, x, top, bottom - 1) }
 }
 
 proof fn whole_area(selection: Selection, left: Int, right: Int, top: Int, bottom: Int) {
@@ -128,10 +111,7 @@ proof fn whole_area(selection: Selection, left: Int, right: Int, top: Int, botto
   decreases right - left
   claim area_count(selection, left, right, top, bottom) == (right - left) * (bottom - top)
 
-  if left < right {
-    whole_area(selection, left, right - 1, top, bottom)
-    whole_column(selection, right - 1, top, bottom)
-  }
+  if left < right { whole_area(selection, left, right - 1, top, bottom) }
 }
 
 // True if the canvas has no unselected pixel within the job's feathering of this one.

@@ -26,6 +26,8 @@ pub proof fn hidden_color_never_shows(first: Outcome, second: Outcome, job: Job,
 
   prove layout.shows(first.original, first.stages[0])
     and layout.shows(second.original, second.stages[0])
+
+  // The images start out alike, and neither a filter nor feathering can tell them apart.
   prove look_alike(first.stages[0], second.stages[0])
 
   stages_look_alike(first, second, job, layout, job.stack.size)
