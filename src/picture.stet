@@ -64,12 +64,14 @@ pub fn Picture.paint(edit self, filtered: Picture, selection: Selection) {
   require @area == filtered.area, @channels.size == filtered.channels.size
   claim @area == filtered.area and @channels.size == filtered.channels.size
   claim every channel: Int, x: Int, y: Int {
-    @sample(channel, x, y)
-      == if selection.selects(x, y) {
-        filtered.sample(channel, x, y)
-      } else {
-        (old self).sample(channel, x, y)
-      }
+    if succeeds {
+      @sample(channel, x, y)
+        == if selection.selects(x, y) {
+          filtered.sample(channel, x, y)
+        } else {
+          (old self).sample(channel, x, y)
+        }
+    }
   }
 
   for channel, patch in filtered.channels { selection.paint(edit @channels[channel], patch) }

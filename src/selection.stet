@@ -1,4 +1,5 @@
 // Which pixels a job may change: any number of rectangles, and a mask.
+import ./cancel
 import ./geometry { Rect, is_in }
 import ./patch { Patch }
 
@@ -91,11 +92,14 @@ fn Mask.paint(self, edit tile: Patch, filtered: Patch) {
   require tile.area == filtered.area
   claim tile.area == filtered.area
   claim every x: Int, y: Int {
-    tile.pixel(x, y) == if @selects(x, y) { filtered.pixel(x, y) } else { (old tile).pixel(x, y) }
+    if succeeds {
+      tile.pixel(x, y) == if @selects(x, y) { filtered.pixel(x, y) } else { (old tile).pixel(x, y) }
+    }
   }
 
   part = @bounds_in(filtered.area) else return
   for y in part.top..part.bottom {
+    cancel.check_at_row(y)
     for x in part.left..part.right {
       invariant every i: Int, j: Int {
         tile.pixel(i, j)
@@ -179,7 +183,9 @@ pub fn Selection.paint(self, edit tile: Patch, filtered: Patch) {
 
   // Every selected pixel is filtered, and no other changes.
   claim every x: Int, y: Int {
-    tile.pixel(x, y) == if @selects(x, y) { filtered.pixel(x, y) } else { (old tile).pixel(x, y) }
+    if succeeds {
+      tile.pixel(x, y) == if @selects(x, y) { filtered.pixel(x, y) } else { (old tile).pixel(x, y) }
+    }
   }
 
   @mask.paint(edit tile, filtered)

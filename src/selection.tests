@@ -1,3 +1,4 @@
+import tasks
 import ./model { AnyRect, AnySelection, noise }
 
 test "painting changes just the selected pixels" (sample: AnySelection, any_area: AnyRect) {
@@ -23,6 +24,16 @@ test "painting changes just the selected pixels" (sample: AnySelection, any_area
   }
 
   expect (bounds is not none) == has_any
+}
+
+test "a cancel doesn't wait for a tile to be painted through a mask" {
+  area = Rect.of_size(2, 40)
+  selection = AnySelection { rectangles: [], mask_seed: 1 }.selection(2, 40)
+  _ = tasks.within(1s, () => {
+    _ = tasks.sleep(2s)
+    var tile = Patch.black(area)
+    expect selection.paint(edit tile, Patch.black(area)) fails cancel.Canceled {}
+  })
 }
 
 test "a mask's pixel is found on either side of a word's end" {
