@@ -754,6 +754,18 @@ test "undo gets past a crash's record that the next job couldn't read" with scen
   })
 }
 
+test "a draft that another run left is no part of the next job" with scenarios {
+  image = Image { rows: [[10, 20, 30, 40], [50, 60, 70, 80]], white: 100 }
+  scenarios.run(main, autostart: false, () => {
+    write_file("art/c.pgm", image.file())
+    write_file("art/c.pgm.tilejob/draft", "P5\n4 2\n100\ndddd2<FP")
+    expect run_command("apply art/c.pgm invert --select 1,0,2,1")
+      == CommandResult { stdout: "progress 100%\napplied\n" }
+    expect_preview("art/c.pgm blur:0", "0,0,4,2", "UDUKNCAyCjEwMAoKUEYoMjxGUA==")
+    expect run_command("undo art/c.pgm") == CommandResult { stdout: "undone\n" }
+  })
+}
+
 // A crash may leave these, and the next test shows that they do no harm.
 const work_files: List<Text> = ["draft", "unfinished-undo", "undo-1", "undo-2"]
 
