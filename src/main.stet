@@ -1,5 +1,6 @@
 // tilejob: applies a stack of filters to a canvas, tile by tile, as one change.
 import cli
+import file_details
 import io
 import sockets
 import tasks
@@ -31,19 +32,24 @@ const exit_changed_with_warning: u8 = 3
 
 // No file that already exists is written in place. Writes need an open file, and the only ones that
 // can be written are those that `create_new` has just made.
+//
+// Nor is a file made, renamed or removed by its path, which may have come to lead somewhere else.
+// That's only done in a folder that's held open.
 claim never uses files except [
   files.read,
   canvas.check_replaceable,
-  io.create_new,
+  file_details.with_parent,
+  io.make_folders,
   io.File.write_at,
   io.File.sync,
   io.File.close,
-  io.lock,
-  io.make_folders,
-  io.remove,
-  io.rename,
-  io.rename_new,
-  io.sync_parent,
+  io.Folder.open_to_edit,
+  io.Folder.create_new,
+  io.Folder.lock,
+  io.Folder.remove,
+  io.Folder.rename,
+  io.Folder.rename_new,
+  io.Folder.sync,
 ]
 
 // Files that are left behind do no harm, and the next run removes them.

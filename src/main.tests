@@ -1,6 +1,7 @@
 // These tests run the real main on a simulated machine.
 import codec
 import file_details
+import sim
 import system
 import unix { FileControl }
 import server/scenarios {
@@ -943,4 +944,121 @@ test "no link among the work files leads a run to change another folder" with sc
 test "two runs on one canvas take turns" with scenarios {
   (first, second) = (each(Change.blur, Change.undo), each(Change.threshold, Change.undo))
   with_history(() => check_concurrent(first.command, second.command))
+}
+
+// Ways to take a folder from under a run on current/c.pgm, where `current` is a link to `art`. The
+// columns say where its canvas and its records then are.
+table Move        | canvas: Str     | records: Str {
+  trash_records   | "art/c.pgm"     | "trash"
+  replace_records | "art/c.pgm"     | "trash"
+  replace_folder  | "art.old/c.pgm" | "art.old/c.pgm.tilejob"
+  relink_folder   | "art/c.pgm"     | "art/c.pgm.tilejob"
+}
+
+// Returns the name and the contents of each file below a folder.
+fn files_in(folder: Str) -> List<(Text, List<u8>)> {
+  io
+    .walk(system.any_path(folder), _ => true)
+    .filter(entry => entry.stat.kind is :file)
+    .map(entry => (entry.name, io.read(entry.path)))
+}
+
+fn copy_folder(from: Str, to: Str) {
+  for (name, contents) in files_in(from) { write_file("{to}/{name}", contents) }
+}
+
+fn Move.make(self) {
+  match self {
+    :trash_records | :replace_records => {
+      io.rename("art/c.pgm.tilejob", "trash")
+      if self is :replace_records { copy_folder("trash", "art/c.pgm.tilejob") }
+    }
+    :replace_folder => {
+      io.rename("art", "art.old")
+      copy_folder("art.old", "art")
+    }
+    :relink_folder => {
+      copy_folder("art", "other")
+      io.remove("current")
+      file_details.make_symlink("other", "current")
+    }
+  }
+}
+
+// Starts again, with a canvas that has one change to undo.
+fn set_up_folders(original: Image) {
+  for name in io.list_names(".") { io.remove_tree("./{name}") }
+  write_file("art/c.pgm", original.file())
+  file_details.make_symlink("art", "current")
+  expect run_command("apply current/c.pgm invert").exit_code == 0
+}
+
+// How many file operations a run's last look at its folders takes, with the rename that follows.
+const last_moment = 5
+
+test "a run whose folder is taken away at any moment fails, and touches no other run's files"
+    with scenarios {
+  set_time_limit(120s)
+  original = noise(3, 2, 255)
+  inverted = original.filtered([:invert])
+  move = each(Move.all)
+  (command, target) = each(
+    ("apply current/c.pgm blur:1", inverted.filtered([:blur(1)])),
+    ("undo current/c.pgm", original),
+  )
+
+  scenarios.run(main, autostart: false, () => {
+    var unnoticed = 0
+    for operation in 1..1000 {
+      set_up_folders(original)
+      records = files_in("art/c.pgm.tilejob")
+
+      // These stand for another run's work. They're good records, so they give no reason to stop.
+      others = work_files.sorted().map(name => (name, records[0].1))
+      (result, paused) = sim.pause_at_file_operation(
+        operation,
+        1m,
+        () => run_command(command),
+        _ => {
+          // Until it has changed something, it might as well have started after the move.
+          if files_in("art/c.pgm.tilejob") == records { return none }
+          move.make()
+          io.make_folders("current/c.pgm.tilejob")
+          for (name, contents) in others { io.save("current/c.pgm.tilejob/{name}", contents) }
+          read_file_bytes(move.canvas)
+        },
+      )
+
+      at_move = paused else return
+      canvas = at_move else continue
+      expect files_in("current/c.pgm.tilejob") == others
+      if move is :replace_folder | :relink_folder { expect io.read("current/c.pgm") == canvas }
+
+      if result.exit_code == 0 {
+        if canvas != target.file() { unnoticed += 1 }
+        expect read_file_bytes(move.canvas) == target.file() and unnoticed <= last_moment
+      } else {
+        expect result.exit_code == 1 and unnoticed == 0
+        expect read_file_bytes(move.canvas) == inverted.file() and files_in(move.records) == records
+      }
+    }
+
+    panic("the run never finished")
+  })
+}
+
+test "a run that's waiting for its turn fails if its folder is taken away" with scenarios {
+  (move, command) = (each(Move.all), each("apply current/c.pgm blur:1", "undo current/c.pgm"))
+  scenarios.run(main, autostart: false, () => {
+    set_up_folders(noise(3, 2, 255))
+    lock = io.lock("art/c.pgm.tilejob/")
+    process = start_command(command)
+    wait(1s)
+    move.make()
+    moved = files_in(".")
+    _ = take lock
+    expect process.wait_for_exit(1m) == 1 and files_in(".") == moved
+    expect process.stderr()
+      == "tilejob: the canvas's folder or its .tilejob was moved or replaced during this run\n"
+  })
 }
