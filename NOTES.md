@@ -19,6 +19,7 @@
 10. Color hidden under clear pixels never shows. If two canvases differ only in the colors of clear pixels, so do their results from the same job.
 11. With `--lock-alpha`, or with no blur in the stack, no pixel's alpha changes.
 12. A pixel whose whole square is selected comes out exactly as without feathering. So `--feather 0` changes no job.
+13. A job that says "applied" has put exactly its own pixels on my canvas, and no other job's failure or cancel takes away its undo.
 
 ## Other rules
 
@@ -43,7 +44,8 @@
 - A job waits for a slow reader of its output, and fails if the reader goes away before the change is made.
 - Runs on one canvas take turns. A job or an undo fails if another program changed the canvas meanwhile, or its permissions, owner, attributes or hard links. It rereads the whole file just before it replaces it, so only an edit during that last read, or after it, can be lost.
 - The canvas is replaced by a new file with the same header, trailing bytes and permissions. So a job needs disk space for a copy, and other hard links keep the old pixels.
-- A run is refused if the canvas or CANVAS.tilejob is a symbolic link.
+- A run is refused if the canvas or CANVAS.tilejob is a symbolic link. A record that's a link can't be read.
+- A run also fails if a folder above the canvas's is moved, or if the move comes while it's waiting for its turn.
 - Any channel above the file's maximum value fails the job that reads it, even under a clear pixel.
 - Undo is refused if another program has edited the canvas since the change. There is no redo.
 - If another program puts back the exact file from before the latest change, that looks just like a crash. So the next run drops that change's record, and undo takes back the change before it.

@@ -4,7 +4,7 @@
 // one too many, but never one too few, and the canvas's checksum shows which it was.
 import bytes { Bytes }
 import io
-import ./canvas { Canvas, checksum, copy_bytes, have_same_bytes, is_checksum, work_folder }
+import ./canvas { Canvas, checksum, copy_bytes, have_same_bytes, is_checksum }
 import ./geometry { Rect, is_in, max_length }
 import ./netpbm { Layout }
 import ./writes { has_written, writes_agree_with, writes_turn }
@@ -16,6 +16,7 @@ data Head { area: Rect, before: u64, after: u64 }
 Head is Bytes { is_saved = true }
 
 const head_size = 256
+const unfinished_name = "unfinished-undo"
 
 data Record { number: Int, head: Head }
 
@@ -31,8 +32,7 @@ pub Problem is Shown {
   }
 }
 
-fn record_path(path: Path, number: Int) -> Path { "{work_folder(path)}/undo-{number}" }
-fn unfinished_path(path: Path) -> Path { "{work_folder(path)}/unfinished-undo" }
+fn record_name(number: Int) -> Text { "undo-{number}" }
 
 // The head's first byte is the size of its encoding.
 fn Head.padded(self) -> List<u8> {
@@ -51,13 +51,13 @@ fn head_in(padded: [u8]) -> Head? { bytes.try_decode<Head>(padded[1..1 + Int(pad
 
 fn read_head(file: io.File) -> Head? { head_in(try file.read_exact(0, head_size)) }
 
-fn newest_number(path: Path) -> Int? {
-  io.list_names(work_folder(path)).filter_map(name => name.strip_prefix("undo-")?.to_int()).max()
+fn newest_number(opened: Canvas) -> Int? {
+  opened.work_folder.list_names().filter_map(name => name.strip_prefix("undo-")?.to_int()).max()
 }
 
-fn newest_record(path: Path) -> Record? {
-  number = try newest_number(path)
-  file = io.open(record_path(path, number))
+fn newest_record(opened: Canvas) -> Record? {
+  number = try newest_number(opened)
+  file = opened.work_folder.open(record_name(number))
   Record { number, head: read_head(file) else fail Problem.damaged(file.name) }
 }
 
@@ -66,30 +66,32 @@ fn Record.is_left_over(self, canvas_checksum: u64) -> Bool {
   canvas_checksum == @head.before and canvas_checksum != @head.after
 }
 
-fn remove_left_over(path: Path, record: Record) {
+fn remove_left_over(opened: Canvas, record: Record) {
+  opened.check_in_place()  // Records that have been moved may be another canvas's by now.
+
   // Otherwise a power cut could bring back the change without its record.
-  canvas.make_durable(path)
-  remove(path, record.number)
+  opened.make_durable()
+  remove(opened, record.number)
 }
 
 // Returns the record of the canvas's latest change, once any that were left over have been removed.
-fn latest_change(path: Path, canvas_checksum: u64) -> Record? {
+fn latest_change(opened: Canvas) -> Record? {
   loop {
-    record = try newest_record(path)
-    if not record.is_left_over(canvas_checksum) { return record }
-    remove_left_over(path, record)
+    record = try newest_record(opened)
+    if not record.is_left_over(opened.checksum) { return record }
+    remove_left_over(opened, record)
   }
 }
 
 // Returns the number for a new record. A job needs nothing from the old ones, so one that can't be
 // read, for whatever reason, is left for undo to report.
-fn next_number(path: Path, canvas_checksum: u64) -> Int {
-  newest = newest_record(path) catch _ { none }
-  if newest is some(record) and record.is_left_over(canvas_checksum) {
-    remove_left_over(path, record)
+fn next_number(opened: Canvas) -> Int {
+  newest = newest_record(opened) catch _ { none }
+  if newest is some(record) and record.is_left_over(opened.checksum) {
+    remove_left_over(opened, record)
   }
 
-  1 + (newest_number(path) else 0)
+  1 + (newest_number(opened) else 0)
 }
 
 // True if a record's file has, after its head, each row of an area of `original`.
@@ -179,11 +181,11 @@ fn restore_area(file: io.File, layout: Layout, area: Rect, draft: io.File) {
 
 // Saves what it takes to get from the draft back to the canvas, given that they differ only in
 // `area`. Returns the record's number.
-pub fn add(path: Path, opened: Canvas, draft: io.File, area: Rect) -> Int {
-  claim if succeeds { io.rename_new returned _ }
+pub fn add(opened: Canvas, draft: io.File, area: Rect) -> Int {
+  claim if succeeds { io.Folder.rename_new returned _ }
 
   // A record gets its name only once it's whole and on the disk.
-  claim before io.rename_new(_, _, _) {
+  claim before io.Folder.rename_new(_, _, _, _, _) {
     any write_record(source, head, _) returned _ {
       source.file.name == opened.file.name
         and source.layout == opened.layout
@@ -193,7 +195,7 @@ pub fn add(path: Path, opened: Canvas, draft: io.File, area: Rect) -> Int {
     }
   }
 
-  claim before io.rename_new(_, _, _) {
+  claim before io.Folder.rename_new(_, _, _, _, _) {
     after write_record(_, _, record) returned _ {
       any io.File.sync(synced) returned _ { synced.name == record.name }
     }
@@ -207,23 +209,23 @@ pub fn add(path: Path, opened: Canvas, draft: io.File, area: Rect) -> Int {
   }
 
   head = Head { area, before: opened.checksum, after: checksum(draft) }
-  number = next_number(path, head.before)
+  number = next_number(opened)
 
-  discard_unfinished(path)
-  file = io.create_new(unfinished_path(path), replacing: path)  // It's as private as the canvas.
+  discard_unfinished(opened)
+  file = opened.new_work_file(unfinished_name)  // It's as private as the canvas.
   write_record(opened, head, file)
   file.sync()
   file.close()
-  io.rename_new(unfinished_path(path), record_path(path, number))
+  opened.work_folder.rename_new(unfinished_name, record_name(number))
   number
 }
 
 // Returns a draft of the canvas as it was before its latest change, and that record's number.
-pub fn draft_before_latest(path: Path, opened: Canvas) -> (io.File, Int) {
+pub fn draft_before_latest(opened: Canvas) -> (io.File, Int) {
   // The canvas is the one that the change left, and the draft is the one that it found, as far as
   // checksums can tell.
   claim if succeeds {
-    any latest_change(_, _) returned some(record) {
+    any latest_change(_) returned some(record) {
       record.number == result.1
         and record.head.after == opened.checksum
         and is_checksum(result.0.name, record.head.before)
@@ -235,30 +237,32 @@ pub fn draft_before_latest(path: Path, opened: Canvas) -> (io.File, Int) {
   // The record's own area is restored, over a new copy of the canvas.
   claim before restore_area(_, layout, area, draft) {
     layout == opened.layout
-      and (any latest_change(_, _) returned some(record) { record.head.area == area })
-      and any Canvas.new_draft(_, _) returned made { made.name == draft.name }
+      and (any latest_change(_) returned some(record) { record.head.area == area })
+      and any Canvas.new_draft(_) returned made { made.name == draft.name }
   }
 
-  record = latest_change(path, opened.checksum) else fail Problem.nothing_to_undo
+  record = latest_change(opened) else fail Problem.nothing_to_undo
   if opened.checksum != record.head.after { fail Problem.edited_elsewhere }
 
-  file = io.open(record_path(path, record.number))
+  file = opened.work_folder.open(record_name(record.number))
   area = record.head.area
   if not opened.layout.bounds().covers(area)
       or file.size() != head_size + area.size() * opened.layout.pixel_size() {
     fail Problem.damaged(file.name)
   }
 
-  draft = opened.new_draft(path)
+  draft = opened.new_draft()
   restore_area(file, opened.layout, area, draft)
   if checksum(draft) != record.head.before {
-    opened.check_unchanged(path)  // Then it wouldn't be the record's fault.
+    opened.check_unchanged()  // Then it wouldn't be the record's fault.
     fail Problem.damaged(file.name)
   }
 
   (draft, record.number)
 }
 
-pub fn remove(path: Path, number: Int) { io.remove(record_path(path, number)) }
+pub fn remove(opened: Canvas, number: Int) { opened.work_folder.remove(record_name(number)) }
 
-pub fn discard_unfinished(path: Path) { io.remove(unfinished_path(path), durable: false) }
+pub fn discard_unfinished(opened: Canvas) {
+  opened.work_folder.remove(unfinished_name, durable: false)
+}

@@ -1,6 +1,5 @@
 // tilejob: applies a stack of filters to a canvas, tile by tile, as one change.
 import cli
-import file_details
 import io
 import sockets
 import tasks
@@ -38,7 +37,6 @@ const exit_changed_with_warning: u8 = 3
 claim never uses files except [
   files.read,
   canvas.check_replaceable,
-  file_details.with_parent,
   io.make_folders,
   io.File.write_at,
   io.File.sync,
@@ -57,17 +55,17 @@ fn clean_up(remove: fn() fails io.Error) {
   tasks.uncanceled(forever, remove) catch e { Log.line("tilejob: couldn't clean up: {e}") }
 }
 
-fn discard_work(path: Path) {
-  clean_up(() => canvas.discard_draft(path))
-  clean_up(() => history.discard_unfinished(path))
+fn discard_work(opened: Canvas) {
+  clean_up(() => opened.discard_draft())
+  clean_up(() => history.discard_unfinished(opened))
 }
 
 spec fn is_new_draft(file: io.File) -> Bool {
-  any Canvas.new_draft(_, _) returned draft { draft.name == file.name }
+  any Canvas.new_draft(_) returned draft { draft.name == file.name }
 }
 
 // `tiles` is how many the job will finish.
-fn filter_canvas(path: Path, opened: Canvas, job: Job, tiles: Int) {
+fn filter_canvas(opened: Canvas, job: Job, tiles: Int) {
   proved require job.grid.bounds() == opened.layout.bounds()
 
   // The workers read this canvas, and write to a new copy of it, which is the one that's put in its
@@ -79,12 +77,12 @@ fn filter_canvas(path: Path, opened: Canvas, job: Job, tiles: Int) {
       and is_new_draft(files.draft)
   }
 
-  claim before history.add(_, _, draft, _) { is_new_draft(draft) }
-  claim before Canvas.replace(_, _, draft) { is_new_draft(draft) }
+  claim before history.add(_, draft, _) { is_new_draft(draft) }
+  claim before Canvas.replace(_, draft) { is_new_draft(draft) }
   claim Canvas.new_draft.calls.size <= 1
 
   // The undo record's area has every byte that the job changes.
-  claim before history.add(_, _, _, area) {
+  claim before history.add(_, _, area) {
     every outcome: Outcome {
       if outcome.is_right(job, opened.layout) {
         history.differ_only_in(outcome.original, outcome.finished, opened.layout, area)
@@ -93,76 +91,76 @@ fn filter_canvas(path: Path, opened: Canvas, job: Job, tiles: Int) {
   }
 
   var progress = report.Progress { total: tiles }
-  draft = opened.new_draft(path)
+  draft = opened.new_draft()
   files = worker.Files { layout: opened.layout, canvas: opened.file, draft }
   worker.run(job, files, finished => progress.add_finished(finished))
 
-  record = history.add(path, opened, draft, job.selected_area())
-  opened.replace(path, draft) catch e {
-    clean_up(() => history.remove(path, record))
+  record = history.add(opened, draft, job.selected_area())
+  opened.replace(draft) catch e {
+    clean_up(() => history.remove(opened, record))
     fail e
   }
 }
 
-fn apply(path: Path, take stack: Stack, options: Options) -> u8 {
+fn apply(file: cli.File, take stack: Stack, options: Options) -> u8 {
   // A job that fails or is canceled hasn't replaced the canvas, and any other has, once.
-  claim if fails { io.rename never returned _ }
-  claim if succeeds { io.rename returned _ and result != exit_unchanged }
+  claim if fails { io.Folder.rename never returned _ }
+  claim if succeeds { io.Folder.rename returned _ and result != exit_unchanged }
   claim io.rename.calls.size <= 1
 
   // The canvas is replaced only after every pass has run and the undo record is saved.
-  claim before io.rename(_, _, _) { worker.run returned _ and history.add returned _ }
+  claim before io.Folder.rename(_, _, _, _, _) { worker.run returned _ and history.add returned _ }
 
   // No work starts until the whole job has passed its survey.
-  claim before Canvas.new_draft(_, _) { worker.survey returned _ }
+  claim before Canvas.new_draft(_) { worker.survey returned _ }
 
-  opened = canvas.open(path)
+  opened = canvas.open(file)
   var job = options.job(stack, opened.layout)
   tiles = worker.survey(edit job)
-  filter_canvas(path, opened, job, tiles) catch e {
-    discard_work(path)
+  filter_canvas(opened, job, tiles) catch e {
+    discard_work(opened)
     fail e
   }
 
   after_change(() => {
-    canvas.make_durable(path)
+    opened.make_durable()
     io.write_stdout("applied\n")
   })
 }
 
 // Returns the number of the record that it used.
-fn restore_canvas(path: Path, opened: Canvas) -> Int {
-  (draft, record) = history.draft_before_latest(path, opened)
-  opened.replace(path, draft)
+fn restore_canvas(opened: Canvas) -> Int {
+  (draft, record) = history.draft_before_latest(opened)
+  opened.replace(draft)
   record
 }
 
-fn undo(path: Path) -> u8 {
-  claim if fails { io.rename never returned _ }
-  claim if succeeds { io.rename returned _ and result != exit_unchanged }
+fn undo(file: cli.File) -> u8 {
+  claim if fails { io.Folder.rename never returned _ }
+  claim if succeeds { io.Folder.rename returned _ and result != exit_unchanged }
 
   // The canvas is replaced by the draft whose checksum was right.
-  claim before Canvas.replace(_, _, draft) {
-    any history.draft_before_latest(_, _) returned made { made.0.name == draft.name }
+  claim before Canvas.replace(_, draft) {
+    any history.draft_before_latest(_) returned made { made.0.name == draft.name }
   }
 
   // Once that's made, only its own record is removed, and only after the old canvas is on the disk.
   claim before history.remove(_, number) {
     not history.draft_before_latest returned _
-      or (io.rename returned _
-        and canvas.make_durable returned _
-        and any history.draft_before_latest(_, _) returned made { made.1 == number })
+      or (io.Folder.rename returned _
+        and Canvas.make_durable returned _
+        and any history.draft_before_latest(_) returned made { made.1 == number })
   }
 
-  opened = canvas.open(path)
-  record = restore_canvas(path, opened) catch e {
-    discard_work(path)
+  opened = canvas.open(file)
+  record = restore_canvas(opened) catch e {
+    discard_work(opened)
     fail e
   }
 
   after_change(() => {
-    canvas.make_durable(path)
-    history.remove(path, record)
+    opened.make_durable()
+    history.remove(opened, record)
     io.write_stdout("undone\n")
   })
 }
@@ -188,14 +186,14 @@ fn show_plan(path: Path, take stack: Stack, options: Options) -> u8 {
 
 fn run(take command: Command) -> u8 {
   match take command {
-    :apply(file, stack, options) => apply(file.path(), stack, options)
+    :apply(file, stack, options) => apply(file, stack, options)
     :plan(file, stack, options) => show_plan(file.path(), stack, options)
-    :undo(file) => undo(file.path())
+    :undo(file) => undo(file)
   }
 }
 
 fn main() -> u8 {
-  claim if result == exit_unchanged { io.rename never returned _ }
+  claim if result == exit_unchanged { io.Folder.rename never returned _ }
 
   command = cli.read<Command>("tilejob") catch e { return cli.report(e) }
   (exit_code, received) = sockets.until_signal([:int, :term, :hup], grace_period, () => {

@@ -941,6 +941,18 @@ test "no link among the work files leads a run to change another folder" with sc
   })
 }
 
+test "a canvas can be changed in a folder that this user can't list" with scenarios {
+  original = noise(3, 2, 255)
+  scenarios.run(main, autostart: false, () => {
+    write_file("art/c.pgm", original.file())
+    file_details.chmod("art", 0o300)
+    expect run_command("apply art/c.pgm invert")
+      == CommandResult { stdout: "progress 100%\napplied\n" }
+    expect run_command("undo art/c.pgm") == CommandResult { stdout: "undone\n" }
+    expect read_file_bytes("art/c.pgm") == original.file()
+  })
+}
+
 test "two runs on one canvas take turns" with scenarios {
   (first, second) = (each(Change.blur, Change.undo), each(Change.threshold, Change.undo))
   with_history(() => check_concurrent(first.command, second.command))
