@@ -1,0 +1,34 @@
+#!/bin/sh
+# Times how long the built program, $PROGRAM, takes to end after a signal.
+set -eu
+
+python3 - "$PROGRAM" <<'END'
+import os, signal, subprocess, sys, time
+
+def new_canvas(name, width, height):
+    with open(name, "wb") as canvas:
+        canvas.write(f"P5 {width} {height} 255\n".encode() + os.urandom(width * height))
+
+slow = []
+
+# The job has to be one that's still running after `delay` seconds.
+def cancel(job, rectangles, delay):
+    selection = [f"--select={x},{y},{width},{height}" for x, y, width, height in rectangles]
+    process = subprocess.Popen(
+        [sys.argv[1], "apply", *job.split(), *selection],
+        stdout=subprocess.DEVNULL, stderr=subprocess.DEVNULL)
+    time.sleep(delay)
+    process.terminate()
+    try:
+        assert process.wait(timeout=1) == -signal.SIGTERM, job
+    except subprocess.TimeoutExpired:
+        process.kill()
+        slow.append(f"{job}, with {len(rectangles)} rectangles, at {delay:.1f} s")
+
+new_canvas("c.pgm", 8000, 6000)
+runs = [(i % 5 * 1600, i // 5, 1200, 1) for i in range(30000)]
+cancel("c.pgm blur:9 --tile 16", runs, 0.3)
+
+if slow:
+    sys.exit("these took over a second to cancel:\n" + "\n".join(slow))
+END
