@@ -20,6 +20,7 @@
 11. With `--lock-alpha`, or with no blur in the stack, no pixel's alpha changes.
 12. A pixel whose whole square is selected comes out exactly as without feathering. So `--feather 0` changes no job.
 13. A job that says "applied" has put exactly its own pixels on my canvas, and no other job's failure or cancel takes away its undo.
+14. A cancel is quick, however many rectangles and tiles my job has.
 
 ## Other rules
 

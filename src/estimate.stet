@@ -1,4 +1,5 @@
 // What a whole job will take, worked out from its plan. Work and time are both in pixels read.
+import ./cancel
 import ./geometry { Rect }
 import ./job { Job }
 import ./plan
@@ -22,6 +23,7 @@ pub fn Estimate.new(job: Job) -> Estimate {
   plan.each_pass(job, pass => {
     total.peak_bytes = max(total.peak_bytes, pass.peak_bytes)
     for step in pass.steps {
+      cancel.check()
       total.time += time_for(job, step)
       if step.stage < job.stack.size { continue }
 

@@ -1,4 +1,5 @@
 // How much memory a job's parts take. The figures err on the high side, to allow for the allocator.
+import ./cancel
 import ./geometry { Grid, Rect }
 import ./job { Job, Workers }
 import ./schedule { Step, window_of }
@@ -88,6 +89,7 @@ fn preview_bytes(job: Job, tile: Rect) -> Int { 8 * row_bytes(job, tile) }
 pub fn tile_bytes(job: Job, steps: [Step]) -> Int {
   var live = 0, peak = 0
   for step in steps {
+    cancel.check()
     made = step.tiles.sum(tile => picture_bytes(job, tile))
     scratch = step.tiles.map(tile => scratch_bytes(job, step.stage, tile)).sorted()
     peak = max(peak, live + made + scratch.last_items(job.workers).sum())

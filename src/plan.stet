@@ -2,6 +2,7 @@
 //
 // A pass finishes the tiles of one region, and frees all that it made. So neighboring passes both
 // work out the border between them: less memory costs more time.
+import ./cancel
 import ./geometry { Cell, Grid, Rect, is_in, is_in_any }
 import ./job { Job }
 import ./memory
@@ -89,9 +90,12 @@ fn halves(grid: Grid, area: Rect) -> (Rect, Rect)? {
 
 // Returns a tile for each cell of the area that has selected pixels, in reading order.
 fn selected_tiles(job: Job, area: Rect) -> List<Rect> {
-  claim every tile in result { area.covers(tile) }
+  claim if succeeds {
+    every tile in result { area.covers(tile) }
+  }
+
   claim every x: Int, y: Int {
-    if is_in(area, x, y) and job.selects(x, y) { is_in_any(result, x, y) }
+    if succeeds and is_in(area, x, y) and job.selects(x, y) { is_in_any(result, x, y) }
   }
 
   var tiles = List<Rect>()
@@ -107,6 +111,7 @@ fn selected_tiles(job: Job, area: Rect) -> List<Rect> {
         }
       }
 
+      cancel.check()
       piece = job.grid.piece(area, Cell { row, column })
       if job.selection.bounds_in(piece) is some(tile) { tiles.push(tile) }
     }
@@ -213,6 +218,7 @@ pub fn Planner.next(edit self, job: Job) -> Pass? {
       if job.selects(x, y) and (old self).has_left(x, y) { @has_left(x, y) }
     }
 
+    cancel.check()
     region = Region { ..next, area: job.selection.bounds_in(next.area) else continue }
     (first, second) = halves(job.grid, region.area) else return pass_for_one_tile(job, region)
     if pass_for(job, region, job.workers * tiles_per_worker) is some(pass)

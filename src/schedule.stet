@@ -32,26 +32,42 @@ pub fn window_of(grid: Grid, filter: Filter, tile: Rect) -> Rect {
 
 // Returns the tiles that a filter reads to make `tiles`, in reading order.
 fn inputs_of(grid: Grid, filter: Filter, tiles: [Rect]) -> List<Input> {
-  var inputs = Map<Cell, Input>()
+  var hull: Rect? = none
+  for tile in tiles { hull = tile.hull(hull) }
+  cells = grid.cells_under(window_of(grid, filter, hull else return []))
+
+  // This has a place for each cell. A Map would have to be sorted, and a cancel can't stop that.
+  var rows = List<List<Input?>>.filled(cells.height(), [])
   for reader, tile in tiles {
-    cancel.check()  // With tiny tiles and a wide border, this loop can take minutes.
+    cancel.check()
     grid.each_piece(window_of(grid, filter, tile), (cell, piece) => {
-      edit input = inputs.get_or_insert(cell, Input { area: piece, last_reader: reader })
-      input = Input { area: piece.hull(input.area), last_reader: reader }
+      edit row = rows[cell.row - cells.top]
+      row.grow_to(cells.width(), none)
+      edit input = row[cell.column - cells.left]
+      input = Input { area: piece.hull(input?.area), last_reader: reader }
     })
   }
 
-  inputs.values().sorted_by(input => grid.cell_of(input.area))
+  var inputs = List<Input>()
+  for row in take rows {
+    cancel.check()
+    inputs.append(row.filter_map(input => input))
+  }
+
+  inputs
 }
 
 fn batches(stage: Size, tiles: [Rect], batch_size: Size) -> Deque<Step> {
-  claim are_of_stage(result.items(), stage)
+  claim if succeeds { are_of_stage(result.items(), stage) }
   claim every x: Int, y: Int {
-    any_makes(result.items(), stage, x, y) == is_in_any(tiles, x, y)
+    if succeeds {
+      any_makes(result.items(), stage, x, y) == is_in_any(tiles, x, y)
+    }
   }
 
   var steps = Deque<Step>(), start = 0
   while start < tiles.size {
+    cancel.check()
     end = min(start + batch_size, tiles.size)
     steps.push_back(Step { stage, tiles: tiles[start..end] })
     start = end
@@ -67,7 +83,10 @@ fn free_at_last_use(edit steps: Deque<Step>, inputs: [Input], batch_size: Size) 
     steps[i].stage == (old steps)[i].stage and steps[i].tiles == (old steps)[i].tiles
   }
 
-  for input in inputs { steps[input.last_reader / batch_size].freed.push(input.area) }
+  for input in inputs {
+    cancel.check()
+    steps[input.last_reader / batch_size].freed.push(input.area)
+  }
 }
 
 // Returns true if a stage's next step reads nothing that the stage before has yet to make. Each
@@ -114,7 +133,11 @@ fn steps_by_stage(
     var steps = batches(stage, tiles, batch_size)
     free_at_last_use(edit steps, inputs, batch_size)
     waiting[stage] = steps
-    tiles = inputs.map(input => input.area)
+    tiles.clear()
+    for input in inputs {
+      cancel.check()
+      tiles.push(input.area)
+    }
   }
 
   waiting[0] = batches(0, tiles, batch_size)
@@ -141,6 +164,7 @@ pub fn steps_for(grid: Grid, stack: [Filter], outputs: [Rect], batch_size: Size)
         == is_in_any(outputs, x, y)
     }
 
+    cancel.check()
     if waiting[stage].first() is some(next)
         and (stage == 0 or is_ready(grid, stack[stage - 1], next, waiting[stage - 1])) {
       steps.push(waiting[stage].pop_front() else panic("the step was just seen"))

@@ -199,7 +199,10 @@ pub fn Selection.paint(self, edit tile: Patch, filtered: Patch) {
         }
     }
 
-    if rectangle.overlap(filtered.area) is some(part) { tile.paste(filtered, part) }
+    if rectangle.overlap(filtered.area) is some(part) {
+      cancel.check()
+      tile.paste(filtered, part)
+    }
   }
 }
 
@@ -236,15 +239,22 @@ pub fn Sweep.new(area: Rect) -> Sweep {
 pub fn Sweep.count_row(edit self, selection: Selection, edit counts: [i16], step: i16) {
   require counts.size == @ends.size
   proved require @is_of(selection) and @area.top <= @y < @area.bottom
-  claim @is_of(selection) and @area == old @area and @y == old @y + 1
+  claim if succeeds {
+    @is_of(selection) and @area == old @area and @y == old @y + 1
+  }
+
   claim every i in 0..counts.size {
-    counts[i] == (old counts)[i] + if selection.selects(@area.left + i, old @y) { step } else { 0 }
+    if succeeds {
+      counts[i]
+        == (old counts)[i] + if selection.selects(@area.left + i, old @y) { step } else { 0 }
+    }
   }
 
   while selection.rectangles.get(@rectangles_seen) is some(rectangle) and rectangle.top <= @y {
     invariant @is_of(selection)
 
     if rectangle.overlap(@area) is some(part) {
+      cancel.check()
       raise(edit @ends[part.left - @area.left..part.right - @area.left], u32(part.bottom))
     }
 
