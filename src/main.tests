@@ -512,6 +512,25 @@ test "no command is refused with the limit that it named, or a larger one" (
   })
 }
 
+test "a small job with scattered rectangles still fits in a small limit" with scenarios {
+  rows: List<List<u16>> = [
+    [0, 37, 74, 10, 47, 84, 20, 57],
+    [53, 90, 26, 63, 100, 36, 73, 9],
+    [5, 42, 79, 15, 52, 89, 25, 62],
+    [58, 95, 31, 68, 4, 41, 78, 14],
+    [10, 47, 84, 20, 57, 94, 30, 67],
+  ]
+
+  with_canvas(Image { rows, white: 100 }, () => {
+    selection = "--select=0,0,1,1 --select=6,1,2,1 --select=3,2,1,2 --select=7,4,1,1"
+    expect_preview(
+      "c.pgm sharpen:1 invert blur:2 {selection} --memory 9M",
+      "0,0,8,5",
+      "UDUKOCA1CjEwMAo0JUoKL1QUOTVaGj9kJDMyBSpPLTRZGT46Xx8sBClODgovVBQ5Xh4s",
+    )
+  })
+}
+
 test "a refusal names the least memory that will do" with scenarios {
   image = noise(40, 40, 255)
   with_canvas(image, () => {
