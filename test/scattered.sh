@@ -10,7 +10,7 @@ if ! env time -f %M -o peak true 2> err; then
 fi
 
 python3 - "$PROGRAM" <<'END'
-import re, shutil, subprocess, sys
+import random, re, shutil, subprocess, sys
 
 program_kilobytes = 3072
 over = []
@@ -49,6 +49,29 @@ new_canvas(8000, 6000, 4)
 measure("sharpen:1 invert blur:250 --tile 156", dabs(20), 12 * 1024)
 new_canvas(8000, 6000, 1)
 measure("sharpen:1 invert sharpen:1 blur:300", dabs(200), 9 * 1024)
+
+# Each of these is about as hard as the hardest, so rows of every width fill the limit in turn.
+def shapes(tile):
+    widths = [int(tile * 2 ** -random.uniform(0, 5)) for _ in range(160)]
+    return [(i % 8 * tile, i // 8 * tile, width, min(tile, 30_000 // (width + 18)))
+            for i, width in enumerate(widths)]
+
+# Each border makes another width, so a few rectangles are enough, or even one.
+def columns(tile):
+    return [(i * tile * 4 // 3, 0, int(tile * 0.7 ** i), 20 * tile) for i in range(6)]
+
+def line(tile):
+    return [(tile // 2, 0, 1, 20 * tile)]
+
+random.seed(1)
+for draw, filters, limit in 2 * [(shapes, 4, 4096), (columns, 6, 4096), (line, 30, 4096)] + [
+    (shapes, 4, 13 * 1024),
+    (shapes, 4, 32 * 1024),
+]:
+    tile = random.randint(300, 600)
+    stack = " ".join(f"blur:{random.randint(1, 12)}" for _ in range(filters))
+    new_canvas(8 * tile, 20 * tile, random.randint(3, 4))
+    measure(f"{stack} --tile {tile} --feather {random.choice([0, 30])}", draw(tile), limit)
 
 if over:
     sys.exit("these went over their limits:\n" + "\n".join(over))
