@@ -11,7 +11,7 @@
 2. No channel of a pixel outside my selection ever changes.
 3. If my job is canceled or fails, my canvas is exactly as it was.
 4. A finished job is one change, and one undo gives me back the exact file that I had.
-5. My job stays within its memory limit, with all of its channels and any feathering, or is refused before it starts.
+5. My job stays within its memory limit, whatever its selection, with all of its channels and any feathering, or is refused before it starts.
 6. The tiles that I can see are finished first, and their previews show the final pixels.
 7. Damage to an old undo record never stops a new job, or the undo of that job.
 8. When a refusal names a memory limit, the same job is never refused for memory with that limit or a larger one.

@@ -46,16 +46,20 @@ fn request_bytes(job: Job) -> Int {
     + if job.selection.mask.is_used() { mask_bytes(job.grid) } else { 0 }
 }
 
-// Returns what the job holds throughout a region: its request and the region's schedule. It's
-// worked out from the region's size, so that a schedule that wouldn't fit is never built.
-pub fn fixed_bytes(job: Job, region: Rect) -> Int {
+// This is worked out from the region's size, so that a schedule that wouldn't fit is never built.
+fn schedule_bytes(job: Job, region: Rect) -> Int {
   var area = region, tiles = job.grid.cells_under(region).size()
   for filter in reverse job.stack {
     area = window_of(job.grid, filter, area)
     tiles += job.grid.cells_under(area).size()
   }
 
-  tiles * scheduled_tile_bytes(job) + request_bytes(job)
+  tiles * scheduled_tile_bytes(job)
+}
+
+// Returns what the job holds throughout a region.
+pub fn fixed_bytes(job: Job, region: Rect) -> Int {
+  request_bytes(job) + schedule_bytes(job, region)
 }
 
 // A row is held as bytes, and if it has several channels, also as samples in the file's order.
@@ -86,7 +90,7 @@ fn scratch_bytes(job: Job, stage: Size, tile: Rect) -> Int {
 fn preview_bytes(job: Job, tile: Rect) -> Int { 8 * row_bytes(job, tile) }
 
 // Returns the most that the steps' tiles and the workers' scratch space take at once.
-pub fn tile_bytes(job: Job, steps: [Step]) -> Int {
+fn tile_bytes(job: Job, steps: [Step]) -> Int {
   var live = 0, peak = 0
   for step in steps {
     cancel.check()
@@ -103,6 +107,37 @@ pub fn tile_bytes(job: Job, steps: [Step]) -> Int {
   }
 
   peak
+}
+
+// What rows of one width have freed is partly kept for others of about that width. So a job whose
+// tiles have many widths strands several times what it ever holds, until the allocator takes that
+// back. These were measured, and test/scattered.sh has the kinds of job that strand the most.
+const stranded_per_byte_held = 5
+const stranded_per_width = 512 * 1024
+
+fn most_stranded(workers: Workers) -> Int { (8 + 2 * workers) * 1024 * 1024 }
+
+// The workers' own memory has room for what's stranded by this many widths, or this many bytes.
+const free_widths = 4
+const free_bytes_held = 256 * 1024
+
+fn stranded_bytes(job: Job, workers: Workers, held: Int) -> Int {
+  // Each rectangle's edges cut tiles, and each border moves them. A mask selects whole tiles.
+  widths =
+    max(job.selection.rectangles.size, 1) * (1 + job.stack.count(filter => filter.border() > 0))
+  by_widths = workers * (widths - free_widths) * stranded_per_width
+  by_size = (held - free_bytes_held) * stranded_per_byte_held
+  min(by_widths, by_size).clamp(0, most_stranded(workers))
+}
+
+// Returns all that a pass takes if its schedule and its tiles hold this much. That grows with
+// `held`, so the largest pass allows for what any other strands.
+fn total_bytes(job: Job, workers: Workers, held: Int) -> Int {
+  request_bytes(job) + workers_bytes(workers) + held + stranded_bytes(job, workers, held)
+}
+
+pub fn pass_bytes(job: Job, region: Rect, steps: [Step]) -> Int {
+  total_bytes(job, job.workers, schedule_bytes(job, region) + tile_bytes(job, steps))
 }
 
 // Returns the most that a stage takes to hold and schedule an area of this size, however the grid's
@@ -130,5 +165,5 @@ pub fn enough_for_any_tile(job: Job, area: Rect) -> Int {
   }
 
   scratch = filtering_bytes(job, window) + finishing_bytes(job, tile) + preview_bytes(job, tile)
-  workers_bytes(1) + request_bytes(job) + stages + scratch
+  total_bytes(job, 1, stages + scratch)
 }

@@ -135,12 +135,11 @@ spec fn Pass.is_for(self, job: Job, region: Region) -> Bool {
 fn pass_for(job: Job, region: Region, batch_size: Size) -> Pass? {
   claim if succeeds and result is some(pass) { pass.is_for(job, region) }
 
-  fixed_bytes = memory.fixed_bytes(job, region.area)
-  if fixed_bytes > job.memory_limit { return none }
+  if memory.fixed_bytes(job, region.area) > job.memory_limit { return none }
 
   outputs = selected_tiles(job, region.area)
   steps = schedule.steps_for(job.grid, job.stack, outputs, batch_size)
-  peak_bytes = fixed_bytes + memory.workers_bytes(job.workers) + memory.tile_bytes(job, steps)
+  peak_bytes = memory.pass_bytes(job, region.area, steps)
   Pass { region: region.area, is_visible: region.is_visible, steps, peak_bytes }
 }
 

@@ -70,7 +70,7 @@ scattered=$(awk 'BEGIN {
   }
 }')
 within_least deep.pgm invert blur:130 invert sharpen:9 $scattered
-for kilobytes in 6500 10240 20480 40960; do
+for kilobytes in 14336 20480 40960 65536; do
   within "$kilobytes" deep.pgm invert blur:130 invert sharpen:9 $scattered
 done
 within_least deep.pgm blur:40 invert blur:130 --tile 700 $scattered
@@ -89,7 +89,7 @@ layer 3000 3000 4 RGB_ALPHA > layer.pam
 within_least layer.pam blur:300 threshold:9
 within_least layer.pam blur:1152 --tile 513 --select 1539,1539,513,513
 within_least layer.pam blur:300 --tile 2049 --view 0,0,3000,3000
-for kilobytes in 12288 40960; do
+for kilobytes in 24576 40960; do
   within "$kilobytes" layer.pam invert blur:130 invert sharpen:9 $scattered
 done
 
@@ -108,7 +108,7 @@ layer 2000000 1 1 GRAYSCALE > strip.pam
 within_least strip.pam invert --tile 2000000 --select 1,0,2000000,1 --feather 1000
 within_least large.pgm invert --mask mask.pgm --feather 1000
 within_least layer.pam blur:1 --tile 2049 --select 9,9,2900,2900 --view 0,0,1,1 --feather 1000
-for kilobytes in 6500 10240 40960; do
+for kilobytes in 14336 20480 40960; do
   within "$kilobytes" deep.pgm invert blur:130 invert sharpen:9 $scattered --feather 1000
 done
 
