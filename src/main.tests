@@ -531,6 +531,15 @@ test "a small job with scattered rectangles still fits in a small limit" with sc
   })
 }
 
+test "a job of tiny tiles and wide borders is refused by apply and plan alike" with scenarios {
+  with_canvas(Image { rows: List.filled(48, List.filled(56, 65)), white: 255 }, () => {
+    job = "c.pgm blur:7 blur:7 blur:7 --tile 1 --memory 4M"
+    refusal = run_command("apply {job}")
+    expect refusal.exit_code == 1 and refusal.stdout == "" and figure_in(refusal) > 4096
+    expect run_command("plan {job}") == refusal
+  })
+}
+
 test "a refusal names the least memory that will do" with scenarios {
   image = noise(40, 40, 255)
   with_canvas(image, () => {

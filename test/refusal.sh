@@ -1,0 +1,30 @@
+#!/bin/sh
+# Times how long the built program, $PROGRAM, takes to refuse a job that's short of memory.
+set -eu
+
+python3 - "$PROGRAM" <<'END'
+import re, subprocess, sys
+
+with open("c.pgm", "wb") as canvas:
+    canvas.write(b"P5 8000 6000 255\n" + b"A" * 48_000_000)
+
+# Returns the limit that the job asks for. Both are in K.
+def figure_for(command, job, limit):
+    try:
+        result = subprocess.run(
+            [sys.argv[1], command, "c.pgm", *job.split(), f"--memory={limit}K"],
+            capture_output=True, text=True, timeout=5)
+    except subprocess.TimeoutExpired:
+        sys.exit(f"{command} {job[:100]} wasn't refused {limit}K within five seconds")
+
+    assert result.returncode == 1 and result.stdout == "", job[:100]
+    return int(re.search(r"needs at least --memory (\d+)K", result.stderr)[1])
+
+# `least` is what the hardest tile needs.
+for job, limit, least in [
+    ("blur:500 blur:500 blur:500 --tile 64", 24 * 1024, 31276),
+    ("blur:100 blur:100 blur:100 --tile 32", 4 * 1024, 6030),
+]:
+    for command in ["apply", "plan"]:
+        assert least <= figure_for(command, job, limit) <= 1.25 * least
+END
