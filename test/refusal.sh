@@ -3,7 +3,7 @@
 set -eu
 
 python3 - "$PROGRAM" <<'END'
-import re, subprocess, sys
+import random, re, subprocess, sys
 
 with open("c.pgm", "wb") as canvas:
     canvas.write(b"P5 8000 6000 255\n" + b"A" * 48_000_000)
@@ -27,4 +27,17 @@ for job, limit, least in [
 ]:
     for command in ["apply", "plan"]:
         assert least <= figure_for(command, job, limit) <= 1.25 * least
+
+# The second limit is nearly enough, so that the tiles along the edges fit.
+random.seed(1)
+for tile in [1, 2, 4, 8, 16, 32, 64, 128]:
+    for rectangles in [0, 1, 30000]:
+        radii = [random.randint(4, 12) * (tile + 5) for _ in range(random.randint(1, 3))]
+        job = " ".join(f"blur:{radius}" for radius in radii) + f" --tile {tile}"
+        for _ in range(rectangles):
+            side = random.randint(1, 20 + 4000 // rectangles)
+            job += f" --select={random.randrange(8000)},{random.randrange(6000)},{side},{side}"
+
+        enough = figure_for("plan", job, 4096)
+        figure_for("plan", job, 4096 + (enough - 4096) * 9 // 10)
 END
