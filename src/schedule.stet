@@ -4,7 +4,7 @@
 // is just the part of a grid cell that something needs, so thin borders don't cost whole cells.
 import ./cancel
 import ./filters { Filter }
-import ./geometry { Cell, Grid, Rect, is_in_any }
+import ./geometry { Cell, Grid, Rect, is_in, is_in_any }
 
 // A batch of one stage's tiles, which can all be made at once. `freed` lists the tiles of the stage
 // before that this step is the last to read.
@@ -30,6 +30,24 @@ pub fn window_of(grid: Grid, filter: Filter, tile: Rect) -> Rect {
   tile.with_border(filter.border(), grid.bounds())
 }
 
+// Cuts off a window's right end, if a later one covers that. Returns none if nothing is left.
+fn part_before(window: Rect, later: Rect?) -> Rect? {
+  claim if result is some(part) { window.covers(part) }
+  claim every x: Int, y: Int {
+    if is_in(window, x, y) {
+      (result is some(part) and is_in(part, x, y)) or (later is some(other) and is_in(other, x, y))
+    }
+  }
+
+  common = later?.overlap(window) else return window
+  if common == window { return none }
+  if common == (Rect { ..window, left: common.left }) {
+    Rect { ..window, right: common.left }
+  } else {
+    window
+  }
+}
+
 // Returns the tiles that a filter reads to make `tiles`, in reading order.
 fn inputs_of(grid: Grid, filter: Filter, tiles: [Rect]) -> List<Input> {
   var hull: Rect? = none
@@ -37,14 +55,18 @@ fn inputs_of(grid: Grid, filter: Filter, tiles: [Rect]) -> List<Input> {
   cells = grid.cells_under(window_of(grid, filter, hull else return []))
 
   // This has a place for each cell. A Map would have to be sorted, and a cancel can't stop that.
-  var rows = List<List<Input?>>.filled(cells.height(), [])
-  for reader, tile in tiles {
+  var rows = List<List<Input?>>.filled(cells.height(), []), later: Rect? = none
+  for reader, tile in reverse tiles {
     cancel.check()
-    grid.each_piece(window_of(grid, filter, tile), (cell, piece) => {
+
+    // Neighbors read nearly the same cells, and a wide border has too many to visit for each.
+    window = window_of(grid, filter, tile)
+    unread = part_before(window, replace(edit later, window)) else continue
+    grid.each_piece(unread, (cell, piece) => {
       edit row = rows[cell.row - cells.top]
       row.grow_to(cells.width(), none)
       edit input = row[cell.column - cells.left]
-      input = Input { area: piece.hull(input?.area), last_reader: reader }
+      input = Input { area: piece.hull(input?.area), last_reader: input?.last_reader else reader }
     })
   }
 
