@@ -33,6 +33,7 @@
 - A line of a PAM header ends at LF, and may have spaces, tabs or a CR around its words, or before a comment's `#`. A comment after a value on the same line is refused.
 - A selection takes whole pixels. Tiles, progress and `plan` don't count once for each channel, and all channels are one change and one undo.
 - A cancel takes effect well within a second, for wide blurs too.
+- On 8000x6000, a refusal for memory comes within about five seconds.
 - On 8000x6000, with four times the memory, an RGB_ALPHA job takes at most about six times as long as the same gray job.
 - On 8000x6000, `--feather 100` costs no more than about two more blurs would.
 - If a feathered pixel is clear both before and after the stack, its hidden color is the plain mean of the two, with the same counts.

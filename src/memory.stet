@@ -1,5 +1,6 @@
 // How much memory a job's parts take. The figures err on the high side, to allow for the allocator.
 import ./cancel
+import ./filters { Filter }
 import ./geometry { Grid, Rect }
 import ./job { Job, Workers }
 import ./schedule { Step, window_of }
@@ -140,30 +141,59 @@ pub fn pass_bytes(job: Job, region: Rect, steps: [Step]) -> Int {
   total_bytes(job, job.workers, schedule_bytes(job, region) + tile_bytes(job, steps))
 }
 
-// Returns the most that a stage takes to hold and schedule an area of this size, however the grid's
-// lines cut it.
-fn stage_bytes(job: Job, area: Rect) -> Int {
-  columns = area.width().ceil_div(job.grid.tile_size) + 1
-  rows = area.height().ceil_div(job.grid.tile_size) + 1
-  picture_bytes(job, area)
-    + columns * (job.depth * area.height() * list_header_bytes + rows * scheduled_tile_bytes(job))
+// How far a stage of one tile's plan can stretch along an axis.
+data Span { pixels: Int, cells: Int }
+
+// The stage has `border` pixels on each side of the tile, and lies within from..to.
+fn Span.new(grid: Grid, border: Int, from: Int, to: Int) -> Span {
+  size = grid.tile_size
+  Span {
+    pixels: min(size + 2 * border, to - from),
+    cells: 1 + min(2 * border.ceil_div(size), (to - 1) / size - from / size),
+  }
 }
 
-// Returns a limit in which one worker can finish any tile of an area, without building a schedule.
-// It takes the largest tile, gives it full borders, and frees nothing.
-pub fn enough_for_any_tile(job: Job, area: Rect) -> Int {
-  grid = job.grid
-  tile = Rect.of_size(min(grid.tile_size, area.width()), min(grid.tile_size, area.height()))
-  var window = tile, stages = stage_bytes(job, tile)
-  for filter in reverse job.stack {
-    window = Rect.of_size(
-      min(window.width() + 2 * filter.border(), grid.width),
-      min(window.height() + 2 * filter.border(), grid.height),
-    )
+// A row of pixels has a list in each cell.
+fn Span.row_bytes(self, job: Job) -> Int {
+  job.depth * (list_bytes(@pixels, 2) + (@cells - 1) * list_header_bytes)
+}
 
-    stages += stage_bytes(job, window)
+// Returns the most of a filter's input that's alive, if its tiles are made one at a time. That's
+// the cells from the first of one window to its last, in reading order.
+fn input_bytes(job: Job, filter: Filter, across: Span, down: Span) -> Int {
+  size = job.grid.tile_size
+  cells = 1 + 2 * filter.border().ceil_div(size)
+  whole_rows = min((cells - 1) * size, down.pixels)
+  rest = Span { pixels: min(cells * size, across.pixels), cells: min(cells, across.cells) }
+  whole_rows * across.row_bytes(job) + min(size, down.pixels - whole_rows) * rest.row_bytes(job)
+}
+
+// Returns the size of a tile with this border, or as much of that as fits in the area.
+fn largest_in(area: Rect, grid: Grid, border: Int) -> Rect {
+  side = grid.tile_size + 2 * border
+  Rect.of_size(min(side, area.width()), min(side, area.height()))
+}
+
+// Returns a limit in which any one tile of an area can be finished, without building a schedule.
+// It takes the largest tile, and has each of the stages before it at its fullest at once.
+pub fn enough_for_any_tile(job: Job, workers: Workers, area: Rect) -> Int {
+  grid = job.grid
+  var needed = area, border = 0, tiles = 1, inputs = List<Int>(), scratch = List<Int>()
+  for filter in reverse job.stack {
+    needed = window_of(grid, filter, needed)
+    border += filter.border()
+    across = Span(grid, border, needed.left, needed.right)
+    down = Span(grid, border, needed.top, needed.bottom)
+    tiles += across.cells * down.cells
+    inputs.push(input_bytes(job, filter, across, down))
+    scratch.push(filtering_bytes(job, largest_in(needed, grid, filter.border())))
   }
 
-  scratch = filtering_bytes(job, window) + finishing_bytes(job, tile) + preview_bytes(job, tile)
-  total_bytes(job, 1, stages + scratch)
+  // By the time that the last filter runs, only its own input is left.
+  tile = largest_in(area, grid, 0)
+  preview = if job.view is none { 0 } else { preview_bytes(job, tile) }
+  last =
+    inputs[0] + picture_bytes(job, tile) + max(scratch[0] + finishing_bytes(job, tile), preview)
+  earlier = inputs.sum() + (scratch[1..].max() else 0)
+  total_bytes(job, workers, tiles * scheduled_tile_bytes(job) + max(earlier, last))
 }

@@ -1,4 +1,5 @@
-import ./model { AnyRect, AnySelection, AnyStack, Side }
+import ./model { AnyRect, AnySelection, AnyStack, Side, SmallRadius }
+import ./picture { ChannelCount }
 import ./selection { Selection }
 
 const workers_bytes = memory.workers_bytes(4)
@@ -43,6 +44,34 @@ test "a schedule that wouldn't fit is refused without being built" {
   grid = Grid { width: 100_000, height: 100_000, tile_size: 1 }
   job = Job { ..large_job(1 << 20), grid, stack: [:blur(50_000)] }
   expect passes_of(job) fails TooLittleMemory { .. }
+}
+
+test "no tile's plan takes more than the figure made from sizes alone" (
+  size: (Side, Side, Side),
+  depth: ChannelCount,
+  radii: [SmallRadius; 3],
+  any_area: AnyRect,
+  view: AnyRect?,
+) {
+  grid = Grid { width: 2 * size.0, height: 3 * size.1, tile_size: size.2 }
+  area = any_area.rect().overlap(grid.bounds()) else return
+  job = Job {
+    grid,
+    depth,
+    stack: radii[..each(1..=3)].map(radius => :blur(radius)),
+    selection: Selection([area]),
+    view: view?.rect(),
+    memory_limit: 1 << 30,
+    workers: 2,
+  }
+
+  var tiles = List<Rect>()
+  grid.each_piece(area, (_, piece) => tiles.push(piece))
+  for tile in tiles {
+    pass = pass_for(job, Region { area: tile, is_visible: false }, 1) else panic("there's room")
+    enough = memory.enough_for_any_tile(job, 2, tile)
+    expect pass.peak_bytes <= enough <= memory.enough_for_any_tile(job, 2, area)
+  }
 }
 
 test "each selected tile is finished once, the visible ones first, within the limit" (

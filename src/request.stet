@@ -79,7 +79,7 @@ fn read_mask(path: Path, job: Job) -> Mask {
   if mask_bytes > job.memory_limit {
     // Until it's read, it might select any tile.
     fail TooLittleMemory {
-      needed_bytes: mask_bytes + memory.enough_for_any_tile(job, grid.bounds()),
+      needed_bytes: mask_bytes + memory.enough_for_any_tile(job, 1, grid.bounds()),
     }
   }
 

@@ -24,14 +24,14 @@ pub data Files { layout: Layout, canvas: read io.File, draft: read io.File }
 fn fit(edit job: Job) -> Estimate {
   claim identical(job, Job { ..old job, workers: job.workers }) and job.workers <= old job.workers
 
-  loop {
-    needs = Estimate(job)
-    if needs.peak_bytes <= job.memory_limit { return needs }
-    if job.workers == 1 { fail TooLittleMemory { needed_bytes: needs.peak_bytes } }
+  while plan.larger_limit_for(job) is some(needed_bytes) {
+    if job.workers == 1 { fail TooLittleMemory { needed_bytes } }
 
-    excess_workers = (needs.peak_bytes - job.memory_limit).ceil_div(memory.bytes_per_worker)
+    excess_workers = (needed_bytes - job.memory_limit).ceil_div(memory.bytes_per_worker)
     job.workers = max(job.workers - excess_workers, 1)
   }
+
+  Estimate(job)
 }
 
 // Leaves the job with the workers that fit, or with fewer if they'd be quicker: the room that they

@@ -68,7 +68,7 @@ cmp original tiled.pgm
 [ -z "$(ls tiled.pgm.tilejob)" ]
 
 # Just planning this job would take minutes, and a signal stops that too.
-"$PROGRAM" apply tiled.pgm blur:200 --tile 1 --select 0,0,400,400 > out 2> err &
+"$PROGRAM" apply tiled.pgm blur:200 --tile 1 > out 2> err &
 job=$!
 sleep 1
 kill -TERM "$job"

@@ -28,16 +28,29 @@ for job, limit, least in [
     for command in ["apply", "plan"]:
         assert least <= figure_for(command, job, limit) <= 1.25 * least
 
+# This has too many tiles to plan them all, and its figure still has to be enough.
+job = "blur:9 invert blur:5 --tile 8 --select 0,0,1200,1200"
+enough = figure_for("apply", job, 4096)
+subprocess.run(
+    [sys.argv[1], "apply", "c.pgm", *job.split(), f"--memory={enough}K"],
+    stdout=subprocess.DEVNULL, check=True)
+
 # The second limit is nearly enough, so that the tiles along the edges fit.
 random.seed(1)
 for tile in [1, 2, 4, 8, 16, 32, 64, 128]:
     for rectangles in [0, 1, 30000]:
-        radii = [random.randint(4, 12) * (tile + 5) for _ in range(random.randint(1, 3))]
+        radii = [random.randint(4, 12) * (tile + 3) for _ in range(random.randint(1, 3))]
         job = " ".join(f"blur:{radius}" for radius in radii) + f" --tile {tile}"
         for _ in range(rectangles):
-            side = random.randint(1, 20 + 4000 // rectangles)
+            side = random.randint(1, 2 * tile + 4000 // rectangles)
             job += f" --select={random.randrange(8000)},{random.randrange(6000)},{side},{side}"
 
         enough = figure_for("plan", job, 4096)
         figure_for("plan", job, 4096 + (enough - 4096) * 9 // 10)
+
+with open("c.pgm", "wb") as canvas:
+    canvas.write(b"P5 56 48 255\n" + b"A" * (56 * 48))
+
+job = "blur:7 blur:7 blur:7 --tile 1"
+assert figure_for("apply", job, 4096) == figure_for("plan", job, 4096)
 END
