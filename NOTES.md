@@ -2,8 +2,7 @@
 
 ## Open questions
 
-- **Should feathering reach into a small hole or notch in the selection?** The ticket's formula would change an unselected pixel whose square is mostly selected. Rule 2 outranks it, so that pixel keeps its old value.
-- **Is feathering's mean weighted by alpha?** The ticket only says "mean". Today it is, like every other mean of a color, since a plain one would break rule 10. The two only differ where a blur changed the pixel's alpha.
+None.
 
 ## Rules that must always hold
 
@@ -32,7 +31,7 @@
 - A canvas's format is known by its contents, and not by its name. A mask has to be a PGM, so even a gray PAM is refused.
 - A line of a PAM header ends at LF, and may have spaces, tabs or a CR around its words, or before a comment's `#`. A comment after a value on the same line is refused.
 - A selection takes whole pixels. Tiles, progress and `plan` don't count once for each channel, and all channels are one change and one undo.
-- A cancel takes effect well within a second, for wide blurs too.
+- A cancel takes effect well within a second, for wide blurs too, unless the reader has stopped reading.
 - On 8000x6000, a refusal for memory comes within about five seconds.
 - On 8000x6000, with four times the memory, an RGB_ALPHA job takes at most about six times as long as the same gray job.
 - On 8000x6000, `--feather 100` costs no more than about two more blurs would.
@@ -43,7 +42,7 @@
 - Workers get at most half of the memory that the mask leaves, and fewer run if a tile needs the room, or if the passes that the room saves should make the job quicker.
 - A preview covers a tile's selected part, so a visible tile with nothing selected has none.
 - A job that's canceled or fails partway through a preview may leave that line unfinished, with no line break.
-- A job waits for a slow reader of its output, and fails if the reader goes away before the change is made.
+- A job waits for a slow reader of its output, and fails if the reader goes away before `progress 100%`.
 - Runs on one canvas take turns. A job or an undo fails if another program changed the canvas meanwhile, or its permissions, owner, attributes or hard links. It rereads the whole file just before it replaces it, so only an edit during that last read, or after it, can be lost.
 - The canvas is replaced by a new file with the same header, trailing bytes and permissions. So a job needs disk space for a copy, and other hard links keep the old pixels.
 - A run is refused if the canvas or CANVAS.tilejob is a symbolic link. A record that's a link can't be read.

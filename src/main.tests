@@ -60,6 +60,15 @@ test "a mask selects the pixels that aren't black, along with any rectangles" wi
   })
 }
 
+test "only the last --mask counts" with scenarios {
+  with_canvas(Image { rows: [[10, 30]], white: 100 }, () => {
+    write_file("left.pgm", Image { rows: [[100, 0]], white: 100 }.file())
+    write_file("right.pgm", Image { rows: [[0, 100]], white: 100 }.file())
+    expect run_command("apply c.pgm invert --mask left.pgm --mask right.pgm --view 0,0,2,1")
+      == CommandResult { stdout: "preview 1,0,1,1 UDUKMSAxCjEwMApG\nprogress 100%\napplied\n" }
+  })
+}
+
 test "a mask that's empty, the wrong size or over the memory limit is refused" with scenarios {
   image = noise(2, 1, 255)
   with_canvas(image, () => {
