@@ -71,6 +71,7 @@ fn real_path_of(path: Path) -> Text? {
 // refused.
 fn check_replaceable(path: Path) {
   claim never uses files except [files.read, io.open_to_write]
+  claim before io.open_to_write(_, create, _) { not create }
 
   if io.stat_no_follow(path) is some(stat) and stat.kind is not :file { fail Refusal.not_a_file }
   _ = netpbm.read_layout(io.open_to_write(path, create: false))
