@@ -23,7 +23,7 @@ type Command =
 
 Command is cli.Cli
 
-// After a signal, the workers have this long to finish their tiles before the program is killed.
+// After a signal, a run that's held up by its disk or its reader has this long before it's killed.
 const grace_period = 1m
 
 const exit_unchanged: u8 = 1
@@ -33,7 +33,7 @@ const exit_changed_with_warning: u8 = 3
 // can be written are those that `create_new` has just made.
 //
 // Nor is a file made, renamed or removed by its path, which may have come to lead somewhere else.
-// That's only done in a folder that's held open.
+// That's only done in a folder that's held open. Just the work folder itself is made by its path.
 claim never uses files except [
   files.read,
   canvas.check_replaceable,
@@ -106,7 +106,7 @@ fn apply(file: cli.File, take stack: Stack, options: Options) -> u8 {
   // A job that fails or is canceled hasn't replaced the canvas, and any other has, once.
   claim if fails { io.Folder.rename never returned _ }
   claim if succeeds { io.Folder.rename returned _ and result != exit_unchanged }
-  claim io.rename.calls.size <= 1
+  claim io.Folder.rename.calls.size <= 1
 
   // The canvas is replaced only after every pass has run and the undo record is saved.
   claim before io.Folder.rename(_, _, _, _, _) { worker.run returned _ and history.add returned _ }

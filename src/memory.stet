@@ -5,7 +5,7 @@ import ./geometry { Grid, Rect }
 import ./job { Job, Workers }
 import ./schedule { Step, window_of }
 
-// What a tile costs in the schedule's lists and maps, and in the map of live tiles.
+// What a tile costs in the schedule's lists, and in the map of live tiles.
 fn scheduled_tile_bytes(job: Job) -> Int { 512 + 96 * (job.depth - 1) }
 
 // What a filter or a rectangle costs, from the command line to the job.

@@ -224,7 +224,7 @@ pub fn Planner.new(job: Job) -> Planner {
 }
 
 // Returns the next pass, or none at the end. A pass is over the limit only if it's a single tile
-// that can't be made in less, and it's for the caller to refuse that.
+// that can't be made in less, which a job that has passed its survey doesn't have.
 pub fn Planner.next(edit self, job: Job) -> Pass? {
   proved require @is_in_order(job)
   claim if succeeds { @is_in_order(job) }
