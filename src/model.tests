@@ -9,11 +9,11 @@ import ./selection { Mask, Selection }
 pub type Side = Int where 1 <= it <= 12
 pub type SmallRadius = Int where 0 <= it <= 5
 
-pub table Depth | white: u16 {
-  one_bit       | 1
-  eight_bits    | 255
-  ten_bits      | 1023
-  sixteen_bits  | 65535
+pub table Bits | white: u16 {
+  one_bit      | 1
+  eight_bits   | 255
+  ten_bits     | 1023
+  sixteen_bits | 65535
 }
 
 pub table Kind | channels: Int | colors: Int | tuple_type: Str {
@@ -53,9 +53,9 @@ pub fn Image.picture(self, area: Rect) -> Picture {
 }
 
 // Describes an image of noise.
-pub data AnyImage { width: Side, height: Side, depth: Depth, seed: u8, kind: Kind }
+pub data AnyImage { width: Side, height: Side, bits: Bits, seed: u8, kind: Kind }
 
-pub fn AnyImage.image(self) -> Image { noise(@width, @height, @depth.white, @seed, @kind) }
+pub fn AnyImage.image(self) -> Image { noise(@width, @height, @bits.white, @seed, @kind) }
 
 // Any alpha is often clear or nearly so, and some seeds make it clear almost everywhere.
 pub fn noise(width: Int, height: Int, white: u16, seed: u8 = 1, kind: Kind = :pgm) -> Image {
