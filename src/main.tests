@@ -23,6 +23,21 @@ fn with_canvas(image: Image, scene: fn()) {
 
 fn canvas_is(image: Image) -> Bool { read_file_bytes("c.pgm") == image.file() }
 
+// Returns the name of everything below a folder, with its contents if it's a file. It reads even a
+// file that the program may not.
+fn files_in(folder: Str) -> List<(Text, List<u8>?)> {
+  io.walk(system.any_path(folder), _ => true).map(entry => {
+    contents = if entry.stat.kind is :file {
+      read_file_bytes(io.real_path(entry.path))
+    } else {
+      none
+    }
+
+    expect (contents is not none) == (entry.stat.kind is :file)
+    (entry.name, contents)
+  })
+}
+
 fn refused(message: Str) -> CommandResult {
   CommandResult { exit_code: 1, stderr: "tilejob: {message}\n" }
 }
@@ -703,11 +718,6 @@ fn Damage.do_to(self, name: Str) {
   }
 }
 
-// Returns the names in the work folder, each with its contents if it's a file.
-fn history_files() -> List<(Text, List<u8>?)> {
-  io.list_names("c.pgm.tilejob").map(name => (name, read_file_bytes("c.pgm.tilejob/{name}")))
-}
-
 test "no damage to old records stops a new job or its undo, and undo skips none" (
   damages: [Damage?; 2],
   filters: [AnyFilter; 2],
@@ -723,7 +733,7 @@ test "no damage to old records stops a new job or its undo, and undo skips none"
       if damage is some(done) { done.do_to("c.pgm.tilejob/undo-{at + 1}") }
     }
 
-    old_records = history_files()
+    old_records = files_in("c.pgm.tilejob")
     for filter in filters {
       earlier.push(read_file_bytes("c.pgm"))
       expect run_command("apply c.pgm {filter.filter()}")
@@ -735,9 +745,9 @@ test "no damage to old records stops a new job or its undo, and undo skips none"
       expect read_file_bytes("c.pgm") == earlier.remove(earlier.size - 1)
     }
 
-    expect history_files() == old_records
+    expect files_in("c.pgm.tilejob") == old_records
     for at, before in reverse earlier {
-      state = (read_file_bytes("c.pgm"), history_files())
+      state = (read_file_bytes("c.pgm"), files_in("c.pgm.tilejob"))
       result = run_command("undo c.pgm")
       if result.exit_code == 0 {
         expect read_file_bytes("c.pgm") == before
@@ -748,7 +758,7 @@ test "no damage to old records stops a new job or its undo, and undo skips none"
       expect result.exit_code == 1 and damages[at] is not none
       expect result.stderr.contains("undo-{at + 1}") or damages[at] is some(:flip(_))
       expect run_command("undo c.pgm") == result
-      expect (read_file_bytes("c.pgm"), history_files()) == state
+      expect (read_file_bytes("c.pgm"), files_in("c.pgm.tilejob")) == state
       return
     }
   })
@@ -829,10 +839,6 @@ test "whatever fails, the exit code tells what happened, and undo still works" w
   })
 }
 
-fn work_folder_contents() -> List<List<u8>?> {
-  work_files.map(name => read_file_bytes("c.pgm.tilejob/{name}"))
-}
-
 // Every sync takes a second, so the signal comes during each of them in turn.
 test "a signal cancels a change without a trace, or comes too late to matter" with scenarios {
   (signal, signal_code) = each((unix.SignalKind.int, 130), (unix.SignalKind.term, 143))
@@ -840,7 +846,7 @@ test "a signal cancels a change without a trace, or comes too late to matter" wi
   inverted = original.filtered([:invert])
   (change, target) = each((Change.blur, inverted.filtered([:blur(1)])), (Change.undo, original))
   with_history(() => {
-    before = work_folder_contents()
+    before = files_in("c.pgm.tilejob")
     set_disk_fault(:slow(1s))
     for seconds in 0..20 {
       process = start_command(change.command)
@@ -854,7 +860,7 @@ test "a signal cancels a change without a trace, or comes too late to matter" wi
 
       expect exit_code == signal_code
       expect process.stderr() == "tilejob: canceled, and the canvas is unchanged\n"
-      expect canvas_is(inverted) and work_folder_contents() == before
+      expect canvas_is(inverted) and files_in("c.pgm.tilejob") == before
     }
 
     panic("the change never finished")
@@ -864,7 +870,7 @@ test "a signal cancels a change without a trace, or comes too late to matter" wi
 test "a job doesn't overwrite what another program saves meanwhile" with scenarios {
   edited = noise(3, 2, 255, seed: 7)
   with_history(() => {
-    before = work_folder_contents()
+    before = files_in("c.pgm.tilejob")
     set_disk_fault(:slow(1s))
     process = start_command(Change.blur.command)
     expect becomes_true(1m, () => process.stdout().contains("progress 100%"))
@@ -873,7 +879,7 @@ test "a job doesn't overwrite what another program saves meanwhile" with scenari
     expect process.wait_for_exit(1m) == 1
     expect process.stderr()
       == "tilejob: another program changed the canvas while this one was running\n"
-    expect canvas_is(edited) and work_folder_contents() == before
+    expect canvas_is(edited) and files_in("c.pgm.tilejob") == before
   })
 }
 
@@ -883,7 +889,7 @@ fn has_draft() -> Bool { read_file_bytes("c.pgm.tilejob/draft") is not none }
 // of those runs has to fail, and to leave the canvas and its history as `meddle` left them.
 fn expect_runs_give_way(change: Change, meddle: fn(), put_back: fn()) {
   with_history(() => {
-    (canvas, history) = (read_file_bytes("c.pgm"), work_folder_contents())
+    (canvas, history) = (read_file_bytes("c.pgm"), files_in("c.pgm.tilejob"))
     set_disk_fault(:slow(1s))
     for seconds in 0..20 {
       process = start_command(change.command)
@@ -899,7 +905,7 @@ fn expect_runs_give_way(change: Change, meddle: fn(), put_back: fn()) {
       expect process.wait_for_exit(1m) == 1
       expect process.stderr()
         == "tilejob: another program changed the canvas while this one was running\n"
-      expect read_file_bytes("c.pgm") == meddled and work_folder_contents() == history
+      expect read_file_bytes("c.pgm") == meddled and files_in("c.pgm.tilejob") == history
       put_back()
     }
 
@@ -995,16 +1001,10 @@ table Move        | canvas: Str     | records: Str {
   relink_folder   | "art/c.pgm"     | "art/c.pgm.tilejob"
 }
 
-// Returns the name and the contents of each file below a folder.
-fn files_in(folder: Str) -> List<(Text, List<u8>)> {
-  io
-    .walk(system.any_path(folder), _ => true)
-    .filter(entry => entry.stat.kind is :file)
-    .map(entry => (entry.name, io.read(entry.path)))
-}
-
 fn copy_folder(from: Str, to: Str) {
-  for (name, contents) in files_in(from) { write_file("{to}/{name}", contents) }
+  for (name, contents) in files_in(from) {
+    if contents is some(bytes) { write_file("{to}/{name}", bytes) }
+  }
 }
 
 fn Move.make(self) {
@@ -1054,6 +1054,7 @@ test "a run whose folder is taken away at any moment fails, and touches no other
       records = files_in("art/c.pgm.tilejob")
 
       // These stand for another run's work. They're good records, so they give no reason to stop.
+      record = records[0].1 else panic("no record")
       others = work_files.sorted().map(name => (name, records[0].1))
       (result, paused) = sim.pause_at_file_operation(
         operation,
@@ -1064,7 +1065,7 @@ test "a run whose folder is taken away at any moment fails, and touches no other
           if files_in("art/c.pgm.tilejob") == records { return none }
           move.make()
           io.make_folders("current/c.pgm.tilejob")
-          for (name, contents) in others { io.save("current/c.pgm.tilejob/{name}", contents) }
+          for name in work_files { io.save("current/c.pgm.tilejob/{name}", record) }
           read_file_bytes(move.canvas)
         },
       )
