@@ -12,6 +12,7 @@ import ./filters { Filter }
 import ./geometry { Rect }
 import ./model {
   AnyFilter, AnyImage, AnyRect, AnySelection, AnyStack, Image, Kind, Side, SmallRadius, noise,
+  strip,
 }
 
 fn with_canvas(image: Image, scene: fn()) {
@@ -40,6 +41,23 @@ fn files_in(folder: Str) -> List<(Text, List<u8>?)> {
 
 fn refused(message: Str) -> CommandResult {
   CommandResult { exit_code: 1, stderr: "tilejob: {message}\n" }
+}
+
+// The preview of a tile that ends as this image, and has its top left corner at x, y.
+fn preview_line(tile: Image, x: Int = 0, y: Int = 0) -> Text {
+  "preview {x},{y},{tile.width()},{tile.rows.size} {codec.base64(tile.file())}"
+}
+
+// What a job prints if that's its only tile.
+fn previewed(tile: Image, x: Int = 0, y: Int = 0) -> CommandResult {
+  CommandResult { stdout: "{preview_line(tile, x, y)}\nprogress 100%\napplied\n" }
+}
+
+test "a preview has a tile's place, and its pixels as a file in base64" with scenarios {
+  with_canvas(Image { rows: [[10, 60, 50]], white: 100 }, () => {
+    expect run_command("apply c.pgm invert --select 1,0,2,1 --view 0,0,3,1").stdout
+      == "preview 1,0,2,1 UDUKMiAxCjEwMAooMg==\nprogress 100%\napplied\n"
+  })
 }
 
 test "filters run in order, and only the selection changes" with scenarios {
@@ -80,7 +98,7 @@ test "only the last --mask counts" with scenarios {
     write_file("left.pgm", Image { rows: [[100, 0]], white: 100 }.file())
     write_file("right.pgm", Image { rows: [[0, 100]], white: 100 }.file())
     expect run_command("apply c.pgm invert --mask left.pgm --mask right.pgm --view 0,0,2,1")
-      == CommandResult { stdout: "preview 1,0,1,1 UDUKMSAxCjEwMApG\nprogress 100%\napplied\n" }
+      == previewed(Image { rows: [[70]], white: 100 }, x: 1)
   })
 }
 
@@ -108,7 +126,7 @@ fn preview_in(line: Str) -> (Rect, List<u8>)? {
 test "visible tiles are finished and previewed before the others" with scenarios {
   with_canvas(Image { rows: [[0, 0, 90, 0, 0, 0, 0, 9]], white: 100 }, () => {
     expect run_command("apply c.pgm blur:1 --tile 2 --view 3,0,1,1").stdout.lines() == [
-      "preview 2,0,2,1 {codec.base64(Image { rows: [[30, 30]], white: 100 }.file())}",
+      preview_line(Image { rows: [[30, 30]], white: 100 }, x: 2),
       "progress 25%",
       "progress 50%",
       "progress 100%",
@@ -118,14 +136,14 @@ test "visible tiles are finished and previewed before the others" with scenarios
 }
 
 test "a given tile size is obeyed, and with no radius over 256 the size is 256" with scenarios {
-  (row, options, area, pixel) = each(
-    (List<u16>.filled(1, 65) + [90], "blur:3000 --tile 1", "1,0,1,1", u16(78)),
-    (List<u16>.filled(256, 65) + [122], "blur:256", "256,0,1,1", u16(65)),
+  (row, options, x, pixel) = each(
+    (List<u16>.filled(1, 65) + [90], "blur:3000 --tile 1", 1, u16(78)),
+    (List<u16>.filled(256, 65) + [122], "blur:256", 256, u16(65)),
   )
 
   with_canvas(Image { rows: [row], white: 255 }, () => {
-    expect run_command("apply c.pgm {options} --view {area}").stdout.lines() == [
-      "preview {area} {codec.base64(Image { rows: [[pixel]], white: 255 }.file())}",
+    expect run_command("apply c.pgm {options} --view {x},0,1,1").stdout.lines() == [
+      preview_line(Image { rows: [[pixel]], white: 255 }, x),
       "progress 50%",
       "progress 100%",
       "applied",
@@ -147,11 +165,8 @@ test "a wide job chooses larger tiles, which plan shows, and gets the same pixel
 test "a preview that's printed in pieces is still one line and one file" with scenarios {
   image = noise(each(199, 200, 201), 170, 65535, kind: each(Kind.pgm, Kind.ppm))
   with_canvas(image, () => {
-    expect run_command("apply c.pgm invert --view 0,0,1,1").stdout.lines() == [
-      "preview 0,0,{image.width()},170 {codec.base64(image.filtered([:invert]).file())}",
-      "progress 100%",
-      "applied",
-    ]
+    expect run_command("apply c.pgm invert --view 0,0,1,1").stdout.lines()
+      == [preview_line(image.filtered([:invert])), "progress 100%", "applied"]
   })
 }
 
@@ -205,39 +220,36 @@ test "the header and anything after the pixels are kept" with scenarios {
   })
 }
 
-// Runs a job with one tile, and expects this preview of it.
-fn expect_preview(job: Str, area: Str, encoded: Str) {
-  expect run_command("apply {job} --view {area}")
-    == CommandResult { stdout: "preview {area} {encoded}\nprogress 100%\napplied\n" }
-}
-
 test "each color of a PPM is filtered, and a threshold goes by their brightness" with scenarios {
   scenarios.run(main, autostart: false, () => {
     write_file("c.ppm", "P6\n3 1\n255\nAZxB0!z1d")
-    expect_preview("c.ppm blur:1 invert", "0,0,3,1", "UDYKMyAxCjI1NQq9urKrwauhzrw=")
+    softened = strip(:ppm, 255, [[189, 186, 178], [171, 193, 171], [161, 206, 188]])
+    expect run_command("apply c.ppm blur:1 invert --view 0,0,3,1") == previewed(softened)
 
     pixels: List<u8> = [100, 0, 0, 0, 100, 0, 59, 59, 59, 59, 59, 58, 0, 100, 3]
     write_file("c.ppm", concat(["P6\n5 1\n100\n", pixels]))
-    expect_preview("c.ppm threshold:59", "0,0,5,1", "UDYKNSAxCjEwMAoAAAAAAABkZGQAAABkZGQ=")
+    thresholded =
+      strip(:ppm, 100, [[0, 0, 0], [0, 0, 0], [100, 100, 100], [0, 0, 0], [100, 100, 100]])
+    expect run_command("apply c.ppm threshold:59 --view 0,0,5,1") == previewed(thresholded)
   })
 }
 
 // Red, half-clear blue, and then three clear pixels that hide green, green and dark gray.
-const layer = Image {
-  rows: [[100, 0, 0, 100, 0, 0, 100, 50, 0, 100, 0, 0, 0, 100, 0, 0, 7, 8, 9, 0]],
-  white: 100,
-  kind: :rgb_alpha,
-}
+const layer = strip(:rgb_alpha, 100, [
+  [100, 0, 0, 100],
+  [0, 0, 100, 50],
+  [0, 100, 0, 0],
+  [0, 100, 0, 0],
+  [7, 8, 9, 0],
+])
 
 test "a layer's colors are weighted by alpha, and one undo takes back every channel"
     with scenarios {
   with_canvas(layer, () => {
-    expect_preview(
-      "c.pgm blur:1 --select 1,0,4,1",
-      "1,0,4,1",
-      "UDcKV0lEVEggNApIRUlHSFQgMQpERVBUSCA0Ck1BWFZBTCAxMDAKVFVQTFRZUEUgUkdCX0FMUEhBCkVOREhEUgpD"
-        + "ACEyAABkEQBkAAAHCAkA",
-    )
+    blurred =
+      strip(:rgb_alpha, 100, [[67, 0, 33, 50], [0, 0, 100, 17], [0, 100, 0, 0], [7, 8, 9, 0]])
+    expect run_command("apply c.pgm blur:1 --select 1,0,4,1 --view 1,0,4,1")
+      == previewed(blurred, x: 1)
 
     expect run_command("undo c.pgm") == CommandResult { stdout: "undone\n" } and canvas_is(layer)
   })
@@ -246,12 +258,15 @@ test "a layer's colors are weighted by alpha, and one undo takes back every chan
 test "--lock-alpha softens a shape's colors and keeps its outline" with scenarios {
   with_canvas(layer, () => {
     expect run_command("plan c.pgm blur:1 --lock-alpha") == run_command("plan c.pgm blur:1")
-    expect_preview(
-      "c.pgm blur:1 blur:1 --lock-alpha",
-      "0,0,5,1",
-      "UDcKV0lEVEggNQpIRUlHSFQgMQpERVBUSCA0Ck1BWFZBTCAxMDAKVFVQTFRZUEUgUkdCX0FMUEhBCkVOREhEUgpD"
-        + "ACFkQwAhMkMAIQAAZAAABwgJAA==",
-    )
+    softened = strip(:rgb_alpha, 100, [
+      [67, 0, 33, 100],
+      [67, 0, 33, 50],
+      [67, 0, 33, 0],
+      [0, 100, 0, 0],
+      [7, 8, 9, 0],
+    ])
+    expect run_command("apply c.pgm blur:1 blur:1 --lock-alpha --view 0,0,5,1")
+      == previewed(softened)
   })
 }
 
@@ -266,12 +281,8 @@ test "a gray layer of 16 bits is sharpened, and its preview has the plain header
   header = "P7\n# a layer\nTUPLTYPE GRAYSCALE_ALPHA\nMAXVAL 30000\n\nDEPTH 2\nHEIGHT 1\nWIDTH 3\n"
   scenarios.run(main, autostart: false, () => {
     write_file("c.pam", concat([header, "ENDHDR\nAAu0  '", [16, 112, 0, 0, 0]]))
-    expect_preview(
-      "c.pam sharpen:1:50 invert",
-      "0,0,3,1",
-      "UDcKV0lEVEggMwpIRUlHSFQgMQpERVBUSCAyCk1BWFZBTCAzMDAwMApUVVBMVFlQRSBHUkFZU0NBTEVfQUxQSEEK"
-        + "RU5ESERSCi/LdTBhfCcQAAAAAA==",
-    )
+    sharpened = strip(:gray_alpha, 30000, [[12235, 30000], [24956, 10000], [0, 0]])
+    expect run_command("apply c.pam sharpen:1:50 invert --view 0,0,3,1") == previewed(sharpened)
   })
 }
 
@@ -328,11 +339,9 @@ test "with --lock-alpha, or with no blur, no alpha changes" (seed: u8, any_stack
 test "a feathered edge takes 1/5, then 3/5, then all of the effect" with scenarios {
   image = Image { rows: [List.filled(12, 0)], white: 100 }
   with_canvas(image, () => {
-    expect_preview(
-      "c.pgm invert --select 3,0,6,1 --feather 2",
-      "3,0,6,1",
-      "UDUKNiAxCjEwMAoUPGRkPBQ=",
-    )
+    edge = Image { rows: [[20, 60, 100, 100, 60, 20]], white: 100 }
+    expect run_command("apply c.pgm invert --select 3,0,6,1 --feather 2 --view 3,0,6,1")
+      == previewed(edge, x: 3)
     expect canvas_is(Image { rows: [[0, 0, 0, 20, 60, 100, 100, 60, 20, 0, 0, 0]], white: 100 })
     expect run_command("undo c.pgm") == CommandResult { stdout: "undone\n" } and canvas_is(image)
   })
@@ -340,11 +349,19 @@ test "a feathered edge takes 1/5, then 3/5, then all of the effect" with scenari
 
 test "feathered corners come out rounded" with scenarios {
   with_canvas(Image { rows: List.filled(9, List.filled(9, 100)), white: 100 }, () => {
-    expect_preview(
-      "c.pgm invert --select 2,2,5,5 --feather 1",
-      "2,2,5,5",
-      "UDUKNSA1CjEwMApkQ0NDZEMAAABDQwAAAENDAAAAQ2RDQ0Nk",
-    )
+    rounded = Image {
+      rows: [
+        [100, 67, 67, 67, 100],
+        [67, 0, 0, 0, 67],
+        [67, 0, 0, 0, 67],
+        [67, 0, 0, 0, 67],
+        [100, 67, 67, 67, 100],
+      ],
+      white: 100,
+    }
+
+    expect run_command("apply c.pgm invert --select 2,2,5,5 --feather 1 --view 2,2,5,5")
+      == previewed(rounded, x: 2, y: 2)
   })
 }
 
@@ -352,9 +369,9 @@ test "nothing fades at the canvas's edge, or where rectangles touch or overlap" 
   with_canvas(Image { rows: [List.filled(12, 0)], white: 100 }, () => {
     job = "c.pgm invert --select -3,0,7,1 --select 4,0,3,1 --select 5,0,4,1 --feather 2"
     expect run_command("apply {job} --tile 4 --workers 1 --view 0,0,12,1").stdout.lines() == [
-      "preview 0,0,4,1 UDUKNCAxCjEwMApkZGRk",
-      "preview 4,0,4,1 UDUKNCAxCjEwMApkZGQ8",
-      "preview 8,0,1,1 UDUKMSAxCjEwMAoU",
+      preview_line(Image { rows: [[100, 100, 100, 100]], white: 100 }),
+      preview_line(Image { rows: [[100, 100, 100, 60]], white: 100 }, x: 4),
+      preview_line(Image { rows: [[20]], white: 100 }, x: 8),
       "progress 100%",
       "applied",
     ]
@@ -364,11 +381,9 @@ test "nothing fades at the canvas's edge, or where rectangles touch or overlap" 
 test "a mask is feathered, however bright its pixels are" with scenarios {
   with_canvas(Image { rows: [[41, 41, 51, 41, 41, 41]], white: 100 }, () => {
     write_file("mask.pgm", Image { rows: [[1, 100, 7, 0, 0, 0]], white: 100 }.file())
-    expect_preview(
-      "c.pgm threshold:50 --mask mask.pgm --feather 2",
-      "0,0,3,1",
-      "UDUKMyAxCjEwMAoAFT0=",
-    )
+    faded = Image { rows: [[0, 21, 61]], white: 100 }
+    expect run_command("apply c.pgm threshold:50 --mask mask.pgm --feather 2 --view 0,0,3,1")
+      == previewed(faded)
   })
 }
 
@@ -376,22 +391,18 @@ test "each color of a PPM is feathered, after the whole stack" with scenarios {
   (red, green, pink) = ([u8(90), 0, 30], [u8(0), 60, 30], [u8(90), 0, 100])
   scenarios.run(main, autostart: false, () => {
     write_file("c.ppm", concat(["P6\n8 1\n100\n", red, red, red, green, pink, green, red, red]))
-    expect_preview(
-      "c.ppm blur:1 invert --select 2,0,4,1 --feather 1",
-      "2,0,4,1",
-      "UDYKNCAxCjEwMApJGysoUC9GPC8NQyQ=",
-    )
+    faded = strip(:ppm, 100, [[73, 27, 43], [40, 80, 47], [70, 60, 47], [13, 67, 36]])
+    expect run_command("apply c.ppm blur:1 invert --select 2,0,4,1 --feather 1 --view 2,0,4,1")
+      == previewed(faded, x: 2)
   })
 }
 
 test "a selection that's too thin for its feathering is still one step to undo" with scenarios {
   image = Image { rows: [[10, 20, 30, 40, 50, 60, 70, 80]], white: 100 }
   with_canvas(image, () => {
-    expect_preview(
-      "c.pgm invert --select 3,0,2,1 --feather 1000",
-      "3,0,2,1",
-      "UDUKMiAxCjEwMAooMg==",
-    )
+    kept = Image { rows: [[40, 50]], white: 100 }
+    expect run_command("apply c.pgm invert --select 3,0,2,1 --feather 1000 --view 3,0,2,1")
+      == previewed(kept, x: 3)
     expect canvas_is(image) and run_command("undo c.pgm") == CommandResult { stdout: "undone\n" }
     expect run_command("undo c.pgm") == refused("there's nothing to undo")
   })
@@ -547,11 +558,19 @@ test "a small job with scattered rectangles still fits in a small limit" with sc
 
   with_canvas(Image { rows, white: 100 }, () => {
     selection = "--select=0,0,1,1 --select=6,1,2,1 --select=3,2,1,2 --select=7,4,1,1"
-    expect_preview(
-      "c.pgm sharpen:1 invert blur:2 {selection} --memory 9M",
-      "0,0,8,5",
-      "UDUKOCA1CjEwMAo0JUoKL1QUOTVaGj9kJDMyBSpPLTRZGT46Xx8sBClODgovVBQ5Xh4s",
-    )
+    changed = Image {
+      rows: [
+        [52, 37, 74, 10, 47, 84, 20, 57],
+        [53, 90, 26, 63, 100, 36, 51, 50],
+        [5, 42, 79, 45, 52, 89, 25, 62],
+        [58, 95, 31, 44, 4, 41, 78, 14],
+        [10, 47, 84, 20, 57, 94, 30, 44],
+      ],
+      white: 100,
+    }
+
+    expect run_command("apply c.pgm sharpen:1 invert blur:2 {selection} --memory 9M --view 0,0,8,5")
+      == previewed(changed)
   })
 }
 
@@ -670,12 +689,6 @@ test "a damaged record restores the exact canvas or nothing" (
 
 fn damaged(record: Str) -> CommandResult {
   refused("\"c.pgm.tilejob/{record}\": this undo record is damaged")
-}
-
-// What a job prints if it has one tile, which is in view and ends as this image.
-fn previewed(image: Image) -> CommandResult {
-  area = Rect.of_size(image.width(), image.rows.size)
-  CommandResult { stdout: "preview {area} {codec.base64(image.file())}\nprogress 100%\napplied\n" }
 }
 
 test "a job succeeds after a record that's junk or empty, and is undone as far as that"
@@ -800,7 +813,8 @@ test "a draft that another run left is no part of the next job" with scenarios {
     write_file("art/c.pgm.tilejob/draft", "P5\n4 2\n100\ndddd2<FP")
     expect run_command("apply art/c.pgm invert --select 1,0,2,1")
       == CommandResult { stdout: "progress 100%\napplied\n" }
-    expect_preview("art/c.pgm blur:0", "0,0,4,2", "UDUKNCAyCjEwMAoKUEYoMjxGUA==")
+    changed = Image { rows: [[10, 80, 70, 40], [50, 60, 70, 80]], white: 100 }
+    expect run_command("apply art/c.pgm blur:0 --view 0,0,4,2") == previewed(changed)
     expect run_command("undo art/c.pgm") == CommandResult { stdout: "undone\n" }
   })
 }

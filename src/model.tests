@@ -28,6 +28,11 @@ pub table Kind | channels: Int | colors: Int | tuple_type: Str {
 // A row has its pixels' channels together, as a file does.
 pub data Image { rows: List<List<u16>>, white: u16, kind: Kind = :pgm }
 
+// Returns an image of one row, given its pixels.
+pub fn strip(kind: Kind, white: u16, pixels: [List<u16>]) -> Image {
+  Image { rows: [pixels.flatten()], white, kind }
+}
+
 pub fn Image.width(self) -> Int { @rows[0].size / @kind.channels }
 
 pub fn Image.pixel(self, x: Int, y: Int) -> [u16] {
