@@ -15,14 +15,17 @@ import ./model {
   strip,
 }
 
+fn with_empty_disk(scene: fn()) { scenarios.run(main, autostart: false, scene) }
+
+// The file is called just "canvas", since it may be in any format.
 fn with_canvas(image: Image, scene: fn()) {
-  scenarios.run(main, autostart: false, () => {
-    write_file("c.pgm", image.file())
+  with_empty_disk(() => {
+    write_file("canvas", image.file())
     scene()
   })
 }
 
-fn canvas_is(image: Image) -> Bool { read_file_bytes("c.pgm") == image.file() }
+fn canvas_is(image: Image) -> Bool { read_file_bytes("canvas") == image.file() }
 
 // Returns the name of everything below a folder, with its contents if it's a file. It reads even a
 // file that the program may not.
@@ -55,14 +58,14 @@ fn previewed(tile: Image, x: Int = 0, y: Int = 0) -> CommandResult {
 
 test "a preview has a tile's place, and its pixels as a file in base64" with scenarios {
   with_canvas(Image { rows: [[10, 60, 50]], white: 100 }, () => {
-    expect run_command("apply c.pgm invert --select 1,0,2,1 --view 0,0,3,1").stdout
+    expect run_command("apply canvas invert --select 1,0,2,1 --view 0,0,3,1").stdout
       == "preview 1,0,2,1 UDUKMiAxCjEwMAooMg==\nprogress 100%\napplied\n"
   })
 }
 
 test "filters run in order, and only the selection changes" with scenarios {
   with_canvas(Image { rows: [[0, 0, 90, 0, 0]], white: 100 }, () => {
-    expect run_command("apply c.pgm blur:1 invert --select 2,0,9,9 --tile 2")
+    expect run_command("apply canvas blur:1 invert --select 2,0,9,9 --tile 2")
       == CommandResult { stdout: "progress 100%\napplied\n" }
     expect canvas_is(Image { rows: [[0, 0, 70, 70, 100]], white: 100 })
   })
@@ -76,7 +79,7 @@ test "the canvas matches the whole image filtered in one pass" (
   stack = any_stack.map(filter => filter.filter())
   with_canvas(sample.image(), () => {
     words = stack.map(filter => filter.text()).join(" ")
-    expect run_command("apply c.pgm {words} --tile {tile_size}").exit_code == 0
+    expect run_command("apply canvas {words} --tile {tile_size}").exit_code == 0
     expect canvas_is(sample.image().filtered(stack))
   })
 }
@@ -84,11 +87,11 @@ test "the canvas matches the whole image filtered in one pass" (
 test "a mask selects the pixels that aren't black, along with any rectangles" with scenarios {
   with_canvas(Image { rows: [[1, 2, 3], [4, 5, 6]], white: 9 }, () => {
     write_file("mask.pgm", Image { rows: [[0, 1, 0], [300, 0, 0]], white: 300 }.file())
-    expect run_command("apply c.pgm invert --mask mask.pgm --tile 2").exit_code == 0
+    expect run_command("apply canvas invert --mask mask.pgm --tile 2").exit_code == 0
     expect canvas_is(Image { rows: [[1, 7, 3], [5, 5, 6]], white: 9 })
-    expect run_command("apply c.pgm threshold:1 --mask mask.pgm --select 2,1,1,1").exit_code == 0
+    expect run_command("apply canvas threshold:1 --mask mask.pgm --select 2,1,1,1").exit_code == 0
     expect canvas_is(Image { rows: [[1, 9, 3], [9, 5, 9]], white: 9 })
-    expect run_command("undo c.pgm").exit_code == 0
+    expect run_command("undo canvas").exit_code == 0
     expect canvas_is(Image { rows: [[1, 7, 3], [5, 5, 6]], white: 9 })
   })
 }
@@ -97,7 +100,7 @@ test "only the last --mask counts" with scenarios {
   with_canvas(Image { rows: [[10, 30]], white: 100 }, () => {
     write_file("left.pgm", Image { rows: [[100, 0]], white: 100 }.file())
     write_file("right.pgm", Image { rows: [[0, 100]], white: 100 }.file())
-    expect run_command("apply c.pgm invert --mask left.pgm --mask right.pgm --view 0,0,2,1")
+    expect run_command("apply canvas invert --mask left.pgm --mask right.pgm --view 0,0,2,1")
       == previewed(Image { rows: [[70]], white: 100 }, x: 1)
   })
 }
@@ -107,11 +110,11 @@ test "a mask that's empty, the wrong size or over the memory limit is refused" w
   with_canvas(image, () => {
     write_file("black.pgm", Image { rows: [[0, 0]], white: 1 }.file())
     write_file("tall.pgm", Image { rows: [[1], [1]], white: 1 }.file())
-    expect run_command("apply c.pgm invert --mask black.pgm")
+    expect run_command("apply canvas invert --mask black.pgm")
       == refused("no pixel of the canvas is selected")
-    expect run_command("apply c.pgm invert --mask tall.pgm")
+    expect run_command("apply canvas invert --mask tall.pgm")
       == refused("the mask has to be the same size as the canvas")
-    expect run_command("apply c.pgm invert --mask black.pgm --memory 10")
+    expect run_command("apply canvas invert --mask black.pgm --memory 10")
       == refused("this job needs at least --memory 4098K")
     expect canvas_is(image)
   })
@@ -125,7 +128,7 @@ fn preview_in(line: Str) -> (Rect, List<u8>)? {
 
 test "visible tiles are finished and previewed before the others" with scenarios {
   with_canvas(Image { rows: [[0, 0, 90, 0, 0, 0, 0, 9]], white: 100 }, () => {
-    expect run_command("apply c.pgm blur:1 --tile 2 --view 3,0,1,1").stdout.lines() == [
+    expect run_command("apply canvas blur:1 --tile 2 --view 3,0,1,1").stdout.lines() == [
       preview_line(Image { rows: [[30, 30]], white: 100 }, x: 2),
       "progress 25%",
       "progress 50%",
@@ -142,7 +145,7 @@ test "a given tile size is obeyed, and with no radius over 256 the size is 256" 
   )
 
   with_canvas(Image { rows: [row], white: 255 }, () => {
-    expect run_command("apply c.pgm {options} --view {x},0,1,1").stdout.lines() == [
+    expect run_command("apply canvas {options} --view {x},0,1,1").stdout.lines() == [
       preview_line(Image { rows: [[pixel]], white: 255 }, x),
       "progress 50%",
       "progress 100%",
@@ -155,7 +158,7 @@ test "a wide job chooses larger tiles, which plan shows, and gets the same pixel
   stack: List<Filter> = [:invert, each(Filter.blur(257), Filter.sharpen(600, 50))]
   image = noise(520, 1, 255)
   with_canvas(image, () => {
-    job = "c.pgm {stack[0]} {stack[1]} --view 0,0,1,1 --workers 1"
+    job = "canvas {stack[0]} {stack[1]} --view 0,0,1,1 --workers 1"
     expect run_command("plan {job}").stdout.lines()[1] == "  {stack[1]}: 1 tile in 0,0,520,1"
     expect run_command("apply {job}") == previewed(image.filtered(stack))
     expect canvas_is(image.filtered(stack))
@@ -165,7 +168,7 @@ test "a wide job chooses larger tiles, which plan shows, and gets the same pixel
 test "a preview that's printed in pieces is still one line and one file" with scenarios {
   image = noise(each(199, 200, 201), 170, 65535, kind: each(Kind.pgm, Kind.ppm))
   with_canvas(image, () => {
-    expect run_command("apply c.pgm invert --view 0,0,1,1").stdout.lines()
+    expect run_command("apply canvas invert --view 0,0,1,1").stdout.lines()
       == [preview_line(image.filtered([:invert])), "progress 100%", "applied"]
   })
 }
@@ -185,7 +188,7 @@ test "previews show the final pixels of all that's selected and in view" (
   with_canvas(sample.image(), () => {
     options = "--select={selected[0].rect()} --select={selected[1].rect()} --view={view.rect()}"
     result =
-      run_command("apply c.pgm {filter.filter()} {options} --tile {tile_size} --feather {feather}")
+      run_command("apply canvas {filter.filter()} {options} --tile {tile_size} --feather {feather}")
     expect canvas_is(expected)
 
     previews = result.stdout.lines().filter_map(preview_in)
@@ -205,32 +208,42 @@ test "a job whose reader has gone away stops, and changes nothing" with scenario
   image = noise(4, 4, 255)
   with_canvas(image, () => {
     set_disk_fault(:slow(1s))
-    process = start_command("apply c.pgm invert")
+    process = start_command("apply canvas invert")
     process.close_output()
     expect process.wait_for_exit(1m) == 1
-    expect canvas_is(image) and read_file_bytes("c.pgm.tilejob/draft") is none
+    expect canvas_is(image) and read_file_bytes("canvas.tilejob/draft") is none
+  })
+}
+
+test "a canvas's format is known by its contents, whatever its name" with scenarios {
+  (image, name) = (noise(2, 1, 255, kind: each(Kind.all)), each("c.pgm", "c.ppm", "c.pam"))
+  with_empty_disk(() => {
+    write_file(name, image.file())
+    expect run_command("apply {name} invert").exit_code == 0
+    expect read_file_bytes(name) == image.filtered([:invert]).file()
+    expect read_file_bytes("{name}.tilejob/undo-1") is not none
   })
 }
 
 test "the header and anything after the pixels are kept" with scenarios {
-  scenarios.run(main, autostart: false, () => {
-    write_file("c.pgm", "P5 # mine\n2 1 130\nABtail")
-    expect run_command("apply c.pgm invert").exit_code == 0
-    expect read_file_bytes("c.pgm") == "P5 # mine\n2 1 130\nA@tail".bytes
+  with_empty_disk(() => {
+    write_file("canvas", "P5 # mine\n2 1 130\nABtail")
+    expect run_command("apply canvas invert").exit_code == 0
+    expect read_file_bytes("canvas") == "P5 # mine\n2 1 130\nA@tail".bytes
   })
 }
 
 test "each color of a PPM is filtered, and a threshold goes by their brightness" with scenarios {
-  scenarios.run(main, autostart: false, () => {
-    write_file("c.ppm", "P6\n3 1\n255\nAZxB0!z1d")
+  with_empty_disk(() => {
+    write_file("canvas", "P6\n3 1\n255\nAZxB0!z1d")
     softened = strip(:ppm, 255, [[189, 186, 178], [171, 193, 171], [161, 206, 188]])
-    expect run_command("apply c.ppm blur:1 invert --view 0,0,3,1") == previewed(softened)
+    expect run_command("apply canvas blur:1 invert --view 0,0,3,1") == previewed(softened)
 
     pixels: List<u8> = [100, 0, 0, 0, 100, 0, 59, 59, 59, 59, 59, 58, 0, 100, 3]
-    write_file("c.ppm", concat(["P6\n5 1\n100\n", pixels]))
+    write_file("canvas", concat(["P6\n5 1\n100\n", pixels]))
     thresholded =
       strip(:ppm, 100, [[0, 0, 0], [0, 0, 0], [100, 100, 100], [0, 0, 0], [100, 100, 100]])
-    expect run_command("apply c.ppm threshold:59 --view 0,0,5,1") == previewed(thresholded)
+    expect run_command("apply canvas threshold:59 --view 0,0,5,1") == previewed(thresholded)
   })
 }
 
@@ -248,16 +261,16 @@ test "a layer's colors are weighted by alpha, and one undo takes back every chan
   with_canvas(layer, () => {
     blurred =
       strip(:rgb_alpha, 100, [[67, 0, 33, 50], [0, 0, 100, 17], [0, 100, 0, 0], [7, 8, 9, 0]])
-    expect run_command("apply c.pgm blur:1 --select 1,0,4,1 --view 1,0,4,1")
+    expect run_command("apply canvas blur:1 --select 1,0,4,1 --view 1,0,4,1")
       == previewed(blurred, x: 1)
 
-    expect run_command("undo c.pgm") == CommandResult { stdout: "undone\n" } and canvas_is(layer)
+    expect run_command("undo canvas") == CommandResult { stdout: "undone\n" } and canvas_is(layer)
   })
 }
 
 test "--lock-alpha softens a shape's colors and keeps its outline" with scenarios {
   with_canvas(layer, () => {
-    expect run_command("plan c.pgm blur:1 --lock-alpha") == run_command("plan c.pgm blur:1")
+    expect run_command("plan canvas blur:1 --lock-alpha") == run_command("plan canvas blur:1")
     softened = strip(:rgb_alpha, 100, [
       [67, 0, 33, 100],
       [67, 0, 33, 50],
@@ -265,7 +278,7 @@ test "--lock-alpha softens a shape's colors and keeps its outline" with scenario
       [0, 100, 0, 0],
       [7, 8, 9, 0],
     ])
-    expect run_command("apply c.pgm blur:1 blur:1 --lock-alpha --view 0,0,5,1")
+    expect run_command("apply canvas blur:1 blur:1 --lock-alpha --view 0,0,5,1")
       == previewed(softened)
   })
 }
@@ -279,10 +292,10 @@ test "--lock-alpha has no effect without an alpha channel" with scenarios {
 
 test "a gray layer of 16 bits is sharpened, and its preview has the plain header" with scenarios {
   header = "P7\n# a layer\nTUPLTYPE GRAYSCALE_ALPHA\nMAXVAL 30000\n\nDEPTH 2\nHEIGHT 1\nWIDTH 3\n"
-  scenarios.run(main, autostart: false, () => {
-    write_file("c.pam", concat([header, "ENDHDR\nAAu0  '", [16, 112, 0, 0, 0]]))
+  with_empty_disk(() => {
+    write_file("canvas", concat([header, "ENDHDR\nAAu0  '", [16, 112, 0, 0, 0]]))
     sharpened = strip(:gray_alpha, 30000, [[12235, 30000], [24956, 10000], [0, 0]])
-    expect run_command("apply c.pam sharpen:1:50 invert --view 0,0,3,1") == previewed(sharpened)
+    expect run_command("apply canvas sharpen:1:50 invert --view 0,0,3,1") == previewed(sharpened)
   })
 }
 
@@ -300,9 +313,9 @@ fn Image.hiding(self, colors: Image) -> Image {
 
 // Returns what a job makes of an 8-bit image.
 fn result_of(image: Image, job: Str) -> Image {
-  write_file("c.pgm", image.file())
-  expect run_command("apply c.pgm {job}").exit_code == 0
-  file = read_file_bytes("c.pgm") else panic("no canvas")
+  write_file("canvas", image.file())
+  expect run_command("apply canvas {job}").exit_code == 0
+  file = read_file_bytes("canvas") else panic("no canvas")
   rows = file[image.header().size..].chunks(image.rows[0].size)
   Image { ..image, rows: rows.map(row => row.map(byte => u16(byte))) }
 }
@@ -318,7 +331,7 @@ test "color under clear pixels never shows" (
   words = any_stack.map(filter => filter.filter().text()).join(" ")
   options = "{each("", "--lock-alpha")} {each("", "--feather 2")}"
   job = "{words} --select 0,0,1,1 --select={selected.rect()} --tile 5 {options}"
-  scenarios.run(main, autostart: false, () => {
+  with_empty_disk(() => {
     expect result_of(image, job).hiding(other) == result_of(image.hiding(other), job).hiding(other)
   })
 }
@@ -340,10 +353,10 @@ test "a feathered edge takes 1/5, then 3/5, then all of the effect" with scenari
   image = Image { rows: [List.filled(12, 0)], white: 100 }
   with_canvas(image, () => {
     edge = Image { rows: [[20, 60, 100, 100, 60, 20]], white: 100 }
-    expect run_command("apply c.pgm invert --select 3,0,6,1 --feather 2 --view 3,0,6,1")
+    expect run_command("apply canvas invert --select 3,0,6,1 --feather 2 --view 3,0,6,1")
       == previewed(edge, x: 3)
     expect canvas_is(Image { rows: [[0, 0, 0, 20, 60, 100, 100, 60, 20, 0, 0, 0]], white: 100 })
-    expect run_command("undo c.pgm") == CommandResult { stdout: "undone\n" } and canvas_is(image)
+    expect run_command("undo canvas") == CommandResult { stdout: "undone\n" } and canvas_is(image)
   })
 }
 
@@ -360,14 +373,14 @@ test "feathered corners come out rounded" with scenarios {
       white: 100,
     }
 
-    expect run_command("apply c.pgm invert --select 2,2,5,5 --feather 1 --view 2,2,5,5")
+    expect run_command("apply canvas invert --select 2,2,5,5 --feather 1 --view 2,2,5,5")
       == previewed(rounded, x: 2, y: 2)
   })
 }
 
 test "nothing fades at the canvas's edge, or where rectangles touch or overlap" with scenarios {
   with_canvas(Image { rows: [List.filled(12, 0)], white: 100 }, () => {
-    job = "c.pgm invert --select -3,0,7,1 --select 4,0,3,1 --select 5,0,4,1 --feather 2"
+    job = "canvas invert --select -3,0,7,1 --select 4,0,3,1 --select 5,0,4,1 --feather 2"
     expect run_command("apply {job} --tile 4 --workers 1 --view 0,0,12,1").stdout.lines() == [
       preview_line(Image { rows: [[100, 100, 100, 100]], white: 100 }),
       preview_line(Image { rows: [[100, 100, 100, 60]], white: 100 }, x: 4),
@@ -382,17 +395,17 @@ test "a mask is feathered, however bright its pixels are" with scenarios {
   with_canvas(Image { rows: [[41, 41, 51, 41, 41, 41]], white: 100 }, () => {
     write_file("mask.pgm", Image { rows: [[1, 100, 7, 0, 0, 0]], white: 100 }.file())
     faded = Image { rows: [[0, 21, 61]], white: 100 }
-    expect run_command("apply c.pgm threshold:50 --mask mask.pgm --feather 2 --view 0,0,3,1")
+    expect run_command("apply canvas threshold:50 --mask mask.pgm --feather 2 --view 0,0,3,1")
       == previewed(faded)
   })
 }
 
 test "each color of a PPM is feathered, after the whole stack" with scenarios {
   (red, green, pink) = ([u8(90), 0, 30], [u8(0), 60, 30], [u8(90), 0, 100])
-  scenarios.run(main, autostart: false, () => {
-    write_file("c.ppm", concat(["P6\n8 1\n100\n", red, red, red, green, pink, green, red, red]))
+  with_empty_disk(() => {
+    write_file("canvas", concat(["P6\n8 1\n100\n", red, red, red, green, pink, green, red, red]))
     faded = strip(:ppm, 100, [[73, 27, 43], [40, 80, 47], [70, 60, 47], [13, 67, 36]])
-    expect run_command("apply c.ppm blur:1 invert --select 2,0,4,1 --feather 1 --view 2,0,4,1")
+    expect run_command("apply canvas blur:1 invert --select 2,0,4,1 --feather 1 --view 2,0,4,1")
       == previewed(faded, x: 2)
   })
 }
@@ -401,17 +414,18 @@ test "a selection that's too thin for its feathering is still one step to undo" 
   image = Image { rows: [[10, 20, 30, 40, 50, 60, 70, 80]], white: 100 }
   with_canvas(image, () => {
     kept = Image { rows: [[40, 50]], white: 100 }
-    expect run_command("apply c.pgm invert --select 3,0,2,1 --feather 1000 --view 3,0,2,1")
+    expect run_command("apply canvas invert --select 3,0,2,1 --feather 1000 --view 3,0,2,1")
       == previewed(kept, x: 3)
-    expect canvas_is(image) and run_command("undo c.pgm") == CommandResult { stdout: "undone\n" }
-    expect run_command("undo c.pgm") == refused("there's nothing to undo")
+    expect canvas_is(image) and run_command("undo canvas") == CommandResult { stdout: "undone\n" }
+    expect run_command("undo canvas") == refused("there's nothing to undo")
   })
 }
 
 test "feathering leaves a hole in the selection alone, however small" with scenarios {
   with_canvas(Image { rows: [List.filled(7, 0)], white: 100 }, () => {
-    expect run_command("apply c.pgm invert --select 0,0,3,1 --select 4,0,3,1 --feather 2").exit_code
-      == 0
+    expect run_command(
+      "apply canvas invert --select 0,0,3,1 --select 4,0,3,1 --feather 2"
+    ).exit_code == 0
     expect canvas_is(Image { rows: [[100, 50, 60, 0, 60, 50, 100]], white: 100 })
   })
 }
@@ -420,7 +434,7 @@ test "--feather takes only a whole number from 0 to 1000" with scenarios {
   image = Image { rows: [[65, 66]], white: 100 }
   with_canvas(image, () => {
     value = each("1001", "-1", "1.5", "soft", "")
-    result = run_command("{each("apply", "plan")} c.pgm invert --feather {value}")
+    result = run_command("{each("apply", "plan")} canvas invert --feather {value}")
     expect result.exit_code == 2 and result.stdout == "" and result.stderr.contains("feather")
     expect canvas_is(image)
   })
@@ -429,7 +443,7 @@ test "--feather takes only a whole number from 0 to 1000" with scenarios {
 // The limits are such that the wide job is refused, takes small tiles, and takes large ones.
 test "feathering changes no plan, even where the job chooses its tile size" with scenarios {
   with_canvas(noise(2100, 1, 255), () => {
-    job = "c.pgm {each("blur:1", "blur:257")} --select 9,0,2080,1 --view 0,0,99,1"
+    job = "canvas {each("blur:1", "blur:257")} --select 9,0,2080,1 --view 0,0,99,1"
     command = "plan {job} --memory {each("1K", "4125K", "256M")}"
     expect run_command("{command} --feather 1000") == run_command(command)
   })
@@ -439,27 +453,27 @@ test "any channel above the maximum fails the job, even under a clear pixel" wit
   var image = layer
   image.rows[0][each(16..20)] = 101
   with_canvas(image, () => {
-    expect run_command("apply c.pgm invert")
-      == refused("\"c.pgm\": a pixel is above the file's maximum value")
+    expect run_command("apply canvas invert")
+      == refused("\"canvas\": a pixel is above the file's maximum value")
     expect canvas_is(image)
   })
 }
 
 test "tiles and progress aren't counted once for each channel" with scenarios {
   with_canvas(noise(8, 1, 255, kind: each(Kind.all)), () => {
-    expect run_command("plan c.pgm blur:1 --tile 2").stdout.lines()[1..]
+    expect run_command("plan canvas blur:1 --tile 2").stdout.lines()[1..]
       == ["  blur:1: 4 tiles in 0,0,8,1", "  read: 4 tiles in 0,0,8,1"]
-    expect run_command("apply c.pgm blur:1 --tile 1 --workers 1").stdout
+    expect run_command("apply canvas blur:1 --tile 1 --workers 1").stdout
       == "progress 50%\nprogress 100%\napplied\n"
   })
 }
 
 test "a PAM of another tuple type is refused" with scenarios {
-  scenarios.run(main, autostart: false, () => {
-    write_file("c.pam", "P7\nWIDTH 1\nHEIGHT 1\nDEPTH 4\nMAXVAL 255\nTUPLTYPE CMYK\nENDHDR\nabcd")
+  with_empty_disk(() => {
+    write_file("canvas", "P7\nWIDTH 1\nHEIGHT 1\nDEPTH 4\nMAXVAL 255\nTUPLTYPE CMYK\nENDHDR\nabcd")
     allowed = "GRAYSCALE, GRAYSCALE_ALPHA, RGB or RGB_ALPHA"
-    expect run_command(each("apply c.pam invert", "plan c.pam invert", "undo c.pam"))
-      == refused("\"c.pam\": TUPLTYPE must be {allowed}, and not CMYK")
+    expect run_command(each("apply canvas invert", "plan canvas invert", "undo canvas"))
+      == refused("\"canvas\": TUPLTYPE must be {allowed}, and not CMYK")
   })
 }
 
@@ -469,10 +483,10 @@ test "a color canvas keeps its header and anything after the pixels" with scenar
     "P7\n# mine\nMAXVAL 130\n\nTUPLTYPE RGB\nDEPTH 3\nWIDTH 1\nHEIGHT 1\nENDHDR\n",
   )
 
-  scenarios.run(main, autostart: false, () => {
-    write_file("c", "{header}ABCtail")
-    expect run_command("apply c invert").exit_code == 0
-    expect read_file_bytes("c") == "{header}A@?tail".bytes
+  with_empty_disk(() => {
+    write_file("canvas", "{header}ABCtail")
+    expect run_command("apply canvas invert").exit_code == 0
+    expect read_file_bytes("canvas") == "{header}A@?tail".bytes
   })
 }
 
@@ -480,12 +494,12 @@ test "a mask has to be a PGM, whatever the canvas is" with scenarios {
   image = noise(2, 1, 255, kind: :ppm)
   with_canvas(image, () => {
     write_file("m.ppm", noise(2, 1, 255, kind: each(Kind.all[1..])).file())
-    expect run_command("apply c.pgm invert --mask m.ppm")
+    expect run_command("apply canvas invert --mask m.ppm")
       == refused("\"m.ppm\": not a binary PGM file (P5)")
     expect canvas_is(image)
 
     write_file("m.ppm", Image { rows: [[0, 1]], white: 1 }.file())
-    expect run_command("apply c.pgm invert --mask m.ppm").exit_code == 0
+    expect run_command("apply canvas invert --mask m.ppm").exit_code == 0
     expect canvas_is(image.filtered_inside([:invert], [[false, true]]))
   })
 }
@@ -499,10 +513,10 @@ test "a job that can't run is refused, and says why" with scenarios {
       == refused("\"text\": not a binary PGM file (P5), PPM file (P6) or PAM file (P7)")
     expect run_command("apply . invert")
       == refused("the canvas has to be a regular file, and not a link")
-    expect run_command("apply c.pgm invert --select 40,0,5,5")
+    expect run_command("apply canvas invert --select 40,0,5,5")
       == refused("no pixel of the canvas is selected")
     for words in ["", "blur", "invert --tile 0", "invert --memory lots", "invert --select 1,2"] {
-      expect run_command("apply c.pgm {words}").exit_code == 2
+      expect run_command("apply canvas {words}").exit_code == 2
     }
 
     expect canvas_is(image)
@@ -519,7 +533,7 @@ fn figure_in(refusal: CommandResult) -> Int {
 
 test "a limit too small to count the plan or the mask gets a figure that will do" with scenarios {
   with_canvas(noise(2, 2, 255), () => {
-    command = "{each("apply", "plan")} c.pgm blur:50 {each("", "--mask c.pgm")} --memory"
+    command = "{each("apply", "plan")} canvas blur:50 {each("", "--mask canvas")} --memory"
     refusal = run_command("{command} {each("0", "1K")}")
     expect refusal.exit_code == 1 and refusal.stdout == ""
     expect run_command("{command} {figure_in(refusal)}K").stderr == ""
@@ -537,7 +551,7 @@ test "no command is refused with the limit that it named, or a larger one" (
   words = any_stack.map(filter => filter.filter().text()).join(" ")
   mask = if has_mask { "--mask mask.pgm" } else { "" }
   tile = if tile_size is some(size) { "--tile {size}" } else { "" }
-  job = "c.pgm {words} {mask} {tile} --view 0,0,1,1 --memory"
+  job = "canvas {words} {mask} {tile} --view 0,0,1,1 --memory"
   with_canvas(sample.image(), () => {
     write_file("mask.pgm", noise(sample.width, sample.height, 1).filtered([:threshold(0)]).file())
     refusal = run_command("apply {job} {limit}")
@@ -569,15 +583,16 @@ test "a small job with scattered rectangles still fits in a small limit" with sc
       white: 100,
     }
 
-    expect run_command("apply c.pgm sharpen:1 invert blur:2 {selection} --memory 9M --view 0,0,8,5")
-      == previewed(changed)
+    expect run_command(
+      "apply canvas sharpen:1 invert blur:2 {selection} --memory 9M --view 0,0,8,5"
+    ) == previewed(changed)
   })
 }
 
 test "a refusal names the least memory that will do" with scenarios {
   image = noise(40, 40, 255)
   with_canvas(image, () => {
-    command = "apply c.pgm blur:4 sharpen:2 --tile 8 --memory"
+    command = "apply canvas blur:4 sharpen:2 --tile 8 --memory"
     refusal = run_command("{command} 16K")
     expect refusal.exit_code == 1
     needed = figure_in(refusal)
@@ -591,7 +606,7 @@ test "plan shows the neighbors that each stage needs, and changes nothing" with 
   image = noise(40, 40, 255)
   with_canvas(image, () => {
     options = "--tile 10 --select 10,10,20,10 --view 0,0,20,20 --workers 1"
-    expect run_command("plan c.pgm blur:8 sharpen:3 {options}").stdout.lines() == [
+    expect run_command("plan canvas blur:8 sharpen:3 {options}").stdout.lines() == [
       "visible pass using 4125K",
       "  sharpen:3:100: 1 tile in 10,10,10,10",
       "  blur:8: 9 tiles in 7,7,16,16",
@@ -610,10 +625,10 @@ test "a bad pixel in the last tile leaves the canvas as it was" with scenarios {
   var image = noise(9, 9, 100)
   image.rows[8][8] = 101
   with_canvas(image, () => {
-    result = run_command("apply c.pgm blur:1 --tile 1")
+    result = run_command("apply canvas blur:1 --tile 1")
     expect result.exit_code == 1
-    expect result.stderr == "tilejob: \"c.pgm\": a pixel is above the file's maximum value\n"
-    expect canvas_is(image) and read_file_bytes("c.pgm.tilejob/draft") is none
+    expect result.stderr == "tilejob: \"canvas\": a pixel is above the file's maximum value\n"
+    expect canvas_is(image) and read_file_bytes("canvas.tilejob/draft") is none
   })
 }
 
@@ -622,8 +637,8 @@ test "each undo takes back one job exactly" (sample: AnyImage, jobs: [(AnyFilter
   with_canvas(sample.image(), () => {
     var earlier = List<List<u8>?>()
     for (filter, area) in jobs {
-      before = read_file_bytes("c.pgm")
-      result = run_command("apply c.pgm {filter.filter()} --select={area.rect()} --tile 5")
+      before = read_file_bytes("canvas")
+      result = run_command("apply canvas {filter.filter()} --select={area.rect()} --tile 5")
       if result != refused("no pixel of the canvas is selected") {
         expect result.exit_code == 0
         earlier.push(before)
@@ -631,11 +646,11 @@ test "each undo takes back one job exactly" (sample: AnyImage, jobs: [(AnyFilter
     }
 
     for before in reverse earlier {
-      expect run_command("undo c.pgm") == CommandResult { stdout: "undone\n" }
-      expect read_file_bytes("c.pgm") == before
+      expect run_command("undo canvas") == CommandResult { stdout: "undone\n" }
+      expect read_file_bytes("canvas") == before
     }
 
-    expect run_command("undo c.pgm") == refused("there's nothing to undo")
+    expect run_command("undo canvas") == refused("there's nothing to undo")
     expect canvas_is(sample.image())
   })
 }
@@ -644,25 +659,25 @@ test "jobs that cancel out or change nothing are still undone one by one" with s
   image = noise(3, 2, 255)
   with_canvas(image, () => {
     for filter in ["invert", "invert", "blur:0", "invert"] {
-      expect run_command("apply c.pgm {filter}").exit_code == 0
+      expect run_command("apply canvas {filter}").exit_code == 0
     }
 
     for expected in [image, image, image.filtered([:invert]), image] {
-      expect run_command("undo c.pgm").exit_code == 0 and canvas_is(expected)
+      expect run_command("undo canvas").exit_code == 0 and canvas_is(expected)
     }
 
-    expect run_command("undo c.pgm") == refused("there's nothing to undo")
+    expect run_command("undo canvas") == refused("there's nothing to undo")
   })
 }
 
 test "undo doesn't discard another program's edit" with scenarios {
   edited = noise(3, 2, 255, seed: 7)
   with_canvas(noise(3, 2, 255), () => {
-    expect run_command("apply c.pgm invert").exit_code == 0
-    write_file("c.pgm", edited.file())
-    expect run_command("apply c.pgm blur:1").exit_code == 0
-    expect run_command("undo c.pgm").exit_code == 0
-    expect run_command("undo c.pgm")
+    expect run_command("apply canvas invert").exit_code == 0
+    write_file("canvas", edited.file())
+    expect run_command("apply canvas blur:1").exit_code == 0
+    expect run_command("undo canvas").exit_code == 0
+    expect run_command("undo canvas")
       == refused("another program has edited the canvas, and undoing would lose that edit")
     expect canvas_is(edited)
   })
@@ -675,20 +690,20 @@ test "a damaged record restores the exact canvas or nothing" (
 ) with scenarios {
   image = noise(3, 2, 255)
   with_canvas(image, () => {
-    expect run_command("apply c.pgm invert").exit_code == 0
-    var record = read_file_bytes("c.pgm.tilejob/undo-1") else panic("no record")
+    expect run_command("apply canvas invert").exit_code == 0
+    var record = read_file_bytes("canvas.tilejob/undo-1") else panic("no record")
     at = if is_in_pixels { record.size - 1 - position % 6 } else { Int(position) % 64 }
     if new_byte is some(byte) { record[at] = byte } else { record.truncate(at) }
-    write_file("c.pgm.tilejob/undo-1", record)
+    write_file("canvas.tilejob/undo-1", record)
 
-    exit_code = run_command("undo c.pgm").exit_code
+    exit_code = run_command("undo canvas").exit_code
     expect (exit_code == 0 and canvas_is(image))
       or (exit_code == 1 and canvas_is(image.filtered([:invert])))
   })
 }
 
 fn damaged(record: Str) -> CommandResult {
-  refused("\"c.pgm.tilejob/{record}\": this undo record is damaged")
+  refused("\"canvas.tilejob/{record}\": this undo record is damaged")
 }
 
 test "a job succeeds after a record that's junk or empty, and is undone as far as that"
@@ -696,13 +711,13 @@ test "a job succeeds after a record that's junk or empty, and is undone as far a
   (record, contents) = each(("undo-1", "junk"), ("undo-7", ""))
   image = Image { rows: [[65, 90], [97, 122]], white: 255 }
   with_canvas(image, () => {
-    write_file("c.pgm.tilejob/{record}", contents)
-    expect run_command("apply c.pgm invert --view 0,0,2,2")
+    write_file("canvas.tilejob/{record}", contents)
+    expect run_command("apply canvas invert --view 0,0,2,2")
       == previewed(Image { rows: [[190, 165], [158, 133]], white: 255 })
-    expect run_command("undo c.pgm") == CommandResult { stdout: "undone\n" }
-    expect run_command("undo c.pgm") == damaged(record)
-    expect run_command("apply c.pgm blur:0 --view 0,0,2,2") == previewed(image)
-    expect run_command("apply c.pgm blur:3000 --view 0,0,2,2")
+    expect run_command("undo canvas") == CommandResult { stdout: "undone\n" }
+    expect run_command("undo canvas") == damaged(record)
+    expect run_command("apply canvas blur:0 --view 0,0,2,2") == previewed(image)
+    expect run_command("apply canvas blur:3000 --view 0,0,2,2")
       == previewed(Image { rows: [[94, 94], [94, 94]], white: 255 })
   })
 }
@@ -738,55 +753,55 @@ test "no damage to old records stops a new job or its undo, and undo skips none"
   with_canvas(noise(3, 2, 255), () => {
     var earlier = List<List<u8>?>()
     for x in 0..2 {
-      earlier.push(read_file_bytes("c.pgm"))
-      expect run_command("apply c.pgm invert --select {x},0,1,2").exit_code == 0
+      earlier.push(read_file_bytes("canvas"))
+      expect run_command("apply canvas invert --select {x},0,1,2").exit_code == 0
     }
 
     for at, damage in damages {
-      if damage is some(done) { done.do_to("c.pgm.tilejob/undo-{at + 1}") }
+      if damage is some(done) { done.do_to("canvas.tilejob/undo-{at + 1}") }
     }
 
-    old_records = files_in("c.pgm.tilejob")
+    old_records = files_in("canvas.tilejob")
     for filter in filters {
-      earlier.push(read_file_bytes("c.pgm"))
-      expect run_command("apply c.pgm {filter.filter()}")
+      earlier.push(read_file_bytes("canvas"))
+      expect run_command("apply canvas {filter.filter()}")
         == CommandResult { stdout: "progress 100%\napplied\n" }
     }
 
     for _ in filters {
-      expect run_command("undo c.pgm") == CommandResult { stdout: "undone\n" }
-      expect read_file_bytes("c.pgm") == earlier.remove(earlier.size - 1)
+      expect run_command("undo canvas") == CommandResult { stdout: "undone\n" }
+      expect read_file_bytes("canvas") == earlier.remove(earlier.size - 1)
     }
 
-    expect files_in("c.pgm.tilejob") == old_records
+    expect files_in("canvas.tilejob") == old_records
     for at, before in reverse earlier {
-      state = (read_file_bytes("c.pgm"), files_in("c.pgm.tilejob"))
-      result = run_command("undo c.pgm")
+      state = (read_file_bytes("canvas"), files_in("canvas.tilejob"))
+      result = run_command("undo canvas")
       if result.exit_code == 0 {
-        expect read_file_bytes("c.pgm") == before
+        expect read_file_bytes("canvas") == before
         continue
       }
 
       // A flipped bit in a checksum can look like another program's edit.
       expect result.exit_code == 1 and damages[at] is not none
       expect result.stderr.contains("undo-{at + 1}") or damages[at] is some(:flip(_))
-      expect run_command("undo c.pgm") == result
-      expect (read_file_bytes("c.pgm"), files_in("c.pgm.tilejob")) == state
+      expect run_command("undo canvas") == result
+      expect (read_file_bytes("canvas"), files_in("canvas.tilejob")) == state
       return
     }
   })
 }
 
 table Change | command: Str {
-  blur       | "apply c.pgm blur:1 --tile 2"
-  threshold  | "apply c.pgm threshold:128"
-  undo       | "undo c.pgm"
+  blur       | "apply canvas blur:1 --tile 2"
+  threshold  | "apply canvas threshold:128"
+  undo       | "undo canvas"
 }
 
 // Starts with a canvas that has one change to undo.
 fn with_history(scene: fn()) {
   with_canvas(noise(3, 2, 255), () => {
-    expect run_command("apply c.pgm invert").exit_code == 0
+    expect run_command("apply canvas invert").exit_code == 0
     scene()
   })
 }
@@ -796,26 +811,26 @@ test "undo gets past a crash's record that the next job couldn't read" with scen
   original = noise(3, 2, 255)
   with_history(() => {
     expect run_command(Change.blur.command).exit_code == 0
-    write_file("c.pgm", original.filtered([:invert]).file())
-    file_details.chmod("c.pgm.tilejob/undo-2", 0)
+    write_file("canvas", original.filtered([:invert]).file())
+    file_details.chmod("canvas.tilejob/undo-2", 0)
     expect run_command(Change.threshold.command).exit_code == 0
-    write_file("c.pgm", original.filtered([:invert]).file())
-    file_details.chmod("c.pgm.tilejob/undo-2", 0o644)
+    write_file("canvas", original.filtered([:invert]).file())
+    file_details.chmod("canvas.tilejob/undo-2", 0o644)
 
-    expect run_command("undo c.pgm").exit_code == 0 and canvas_is(original)
+    expect run_command("undo canvas").exit_code == 0 and canvas_is(original)
   })
 }
 
 test "a draft that another run left is no part of the next job" with scenarios {
   image = Image { rows: [[10, 20, 30, 40], [50, 60, 70, 80]], white: 100 }
-  scenarios.run(main, autostart: false, () => {
-    write_file("art/c.pgm", image.file())
-    write_file("art/c.pgm.tilejob/draft", "P5\n4 2\n100\ndddd2<FP")
-    expect run_command("apply art/c.pgm invert --select 1,0,2,1")
+  with_empty_disk(() => {
+    write_file("art/canvas", image.file())
+    write_file("art/canvas.tilejob/draft", "P5\n4 2\n100\ndddd2<FP")
+    expect run_command("apply art/canvas invert --select 1,0,2,1")
       == CommandResult { stdout: "progress 100%\napplied\n" }
     changed = Image { rows: [[10, 80, 70, 40], [50, 60, 70, 80]], white: 100 }
-    expect run_command("apply art/c.pgm blur:0 --view 0,0,4,2") == previewed(changed)
-    expect run_command("undo art/c.pgm") == CommandResult { stdout: "undone\n" }
+    expect run_command("apply art/canvas blur:0 --view 0,0,4,2") == previewed(changed)
+    expect run_command("undo art/canvas") == CommandResult { stdout: "undone\n" }
   })
 }
 
@@ -825,7 +840,7 @@ const work_files: List<Text> = ["draft", "unfinished-undo", "undo-1", "undo-2"]
 test "a kill, a power cut or a failing disk leaves the old canvas or the new" with scenarios {
   command = each(Change.blur, Change.undo).command
   with_history(() => {
-    check_all_or_nothing(command, ignored_files: work_files.map(name => "c.pgm.tilejob/{name}"))
+    check_all_or_nothing(command, ignored_files: work_files.map(name => "canvas.tilejob/{name}"))
   })
 }
 
@@ -843,13 +858,13 @@ test "whatever fails, the exit code tells what happened, and undo still works" w
       else => panic("exit code {exit_code}")
     }
 
-    if change is :blur and canvas_is(target) { expect run_command("undo c.pgm").exit_code == 0 }
+    if change is :blur and canvas_is(target) { expect run_command("undo canvas").exit_code == 0 }
     if not canvas_is(original) {
-      expect canvas_is(inverted) and run_command("undo c.pgm").exit_code == 0
+      expect canvas_is(inverted) and run_command("undo canvas").exit_code == 0
     }
 
     expect canvas_is(original)
-    expect run_command("undo c.pgm") == refused("there's nothing to undo")
+    expect run_command("undo canvas") == refused("there's nothing to undo")
   })
 }
 
@@ -860,7 +875,7 @@ test "a signal cancels a change without a trace, or comes too late to matter" wi
   inverted = original.filtered([:invert])
   (change, target) = each((Change.blur, inverted.filtered([:blur(1)])), (Change.undo, original))
   with_history(() => {
-    before = files_in("c.pgm.tilejob")
+    before = files_in("canvas.tilejob")
     set_disk_fault(:slow(1s))
     for seconds in 0..20 {
       process = start_command(change.command)
@@ -874,7 +889,7 @@ test "a signal cancels a change without a trace, or comes too late to matter" wi
 
       expect exit_code == signal_code
       expect process.stderr() == "tilejob: canceled, and the canvas is unchanged\n"
-      expect canvas_is(inverted) and files_in("c.pgm.tilejob") == before
+      expect canvas_is(inverted) and files_in("canvas.tilejob") == before
     }
 
     panic("the change never finished")
@@ -884,42 +899,42 @@ test "a signal cancels a change without a trace, or comes too late to matter" wi
 test "a job doesn't overwrite what another program saves meanwhile" with scenarios {
   edited = noise(3, 2, 255, seed: 7)
   with_history(() => {
-    before = files_in("c.pgm.tilejob")
+    before = files_in("canvas.tilejob")
     set_disk_fault(:slow(1s))
     process = start_command(Change.blur.command)
     expect becomes_true(1m, () => process.stdout().contains("progress 100%"))
-    write_file("c.pgm", edited.file())
+    write_file("canvas", edited.file())
 
     expect process.wait_for_exit(1m) == 1
     expect process.stderr()
       == "tilejob: another program changed the canvas while this one was running\n"
-    expect canvas_is(edited) and files_in("c.pgm.tilejob") == before
+    expect canvas_is(edited) and files_in("canvas.tilejob") == before
   })
 }
 
-fn has_draft() -> Bool { read_file_bytes("c.pgm.tilejob/draft") is not none }
+fn has_draft() -> Bool { read_file_bytes("canvas.tilejob/draft") is not none }
 
 // Calls `meddle` during each sync in turn, from the making of a run's draft until its rename. Each
 // of those runs has to fail, and to leave the canvas and its history as `meddle` left them.
 fn expect_runs_give_way(change: Change, meddle: fn(), put_back: fn()) {
   with_history(() => {
-    (canvas, history) = (read_file_bytes("c.pgm"), files_in("c.pgm.tilejob"))
+    (canvas, history) = (read_file_bytes("canvas"), files_in("canvas.tilejob"))
     set_disk_fault(:slow(1s))
     for seconds in 0..20 {
       process = start_command(change.command)
       expect becomes_true(1m, has_draft)
       wait(1s * seconds)
-      if read_file_bytes("c.pgm") != canvas {
+      if read_file_bytes("canvas") != canvas {
         expect seconds > 0 and process.wait_for_exit(1m) == 0
         return
       }
 
       meddle()
-      meddled = read_file_bytes("c.pgm")
+      meddled = read_file_bytes("canvas")
       expect process.wait_for_exit(1m) == 1
       expect process.stderr()
         == "tilejob: another program changed the canvas while this one was running\n"
-      expect read_file_bytes("c.pgm") == meddled and files_in("c.pgm.tilejob") == history
+      expect read_file_bytes("canvas") == meddled and files_in("canvas.tilejob") == history
       put_back()
     }
 
@@ -930,7 +945,7 @@ fn expect_runs_give_way(change: Change, meddle: fn(), put_back: fn()) {
 // Like a write through a mapping, this leaves the file's size and times as they were.
 fn flip_bit(position: u8, bit: u8) {
   main_host().edit_disk(disk => {
-    edit contents = disk.files.get("c.pgm") else panic("no canvas")
+    edit contents = disk.files.get("canvas") else panic("no canvas")
     contents[position % contents.size] ^= u8(1) << (bit % 8)
   })
 }
@@ -942,8 +957,8 @@ test "no run overwrites another program's edit, however quiet" (position: u8, bi
 }
 
 fn set_access(mode: Int, user: Int, group: Int) {
-  file_details.chown("c.pgm", user, group)
-  file_details.chmod("c.pgm", mode)
+  file_details.chown("canvas", user, group)
+  file_details.chmod("canvas", mode)
 }
 
 test "no run takes back a change to who may use the canvas" with scenarios {
@@ -960,7 +975,7 @@ test "no run drops an attribute that the canvas is given meanwhile" with scenari
     each(Change.blur, Change.undo),
     () => {
       value += 1
-      file = io.open_to_write("c.pgm", durable: false)
+      file = io.open_to_write("canvas", durable: false)
       expect FileControl.set_attribute(file.handle, "user.tag", "{value}") is :done
     },
     () => {},
@@ -969,16 +984,16 @@ test "no run drops an attribute that the canvas is given meanwhile" with scenari
 
 test "no link among the work files leads a run to change another folder" with scenarios {
   (link, target) = each(
-    ("c.pgm.tilejob", "/here/other"),
-    ("c.pgm.tilejob/draft", "/here/other/draft"),
-    ("c.pgm.tilejob/unfinished-undo", "/here/other/unfinished-undo"),
-    ("c.pgm.tilejob/undo-1", "/here/other/undo-1"),
-    ("c.pgm.tilejob/undo-2", "/here/other/undo-2"),
+    ("canvas.tilejob", "/here/other"),
+    ("canvas.tilejob/draft", "/here/other/draft"),
+    ("canvas.tilejob/unfinished-undo", "/here/other/unfinished-undo"),
+    ("canvas.tilejob/undo-1", "/here/other/undo-1"),
+    ("canvas.tilejob/undo-2", "/here/other/undo-2"),
   )
 
   with_history(() => {
     // These are good records, so that a run has no other reason to stop.
-    record = read_file_bytes("c.pgm.tilejob/undo-1") else panic("no record")
+    record = read_file_bytes("canvas.tilejob/undo-1") else panic("no record")
     for name in work_files { write_file("other/{name}", record) }
     io.remove_tree(system.any_path(link))
     file_details.make_symlink(system.any_path(target), system.any_path(link))
@@ -991,13 +1006,13 @@ test "no link among the work files leads a run to change another folder" with sc
 
 test "a canvas can be changed in a folder that this user can't list" with scenarios {
   original = noise(3, 2, 255)
-  scenarios.run(main, autostart: false, () => {
-    write_file("art/c.pgm", original.file())
+  with_empty_disk(() => {
+    write_file("art/canvas", original.file())
     file_details.chmod("art", 0o300)
-    expect run_command("apply art/c.pgm invert")
+    expect run_command("apply art/canvas invert")
       == CommandResult { stdout: "progress 100%\napplied\n" }
-    expect run_command("undo art/c.pgm") == CommandResult { stdout: "undone\n" }
-    expect read_file_bytes("art/c.pgm") == original.file()
+    expect run_command("undo art/canvas") == CommandResult { stdout: "undone\n" }
+    expect read_file_bytes("art/canvas") == original.file()
   })
 }
 
@@ -1006,13 +1021,13 @@ test "two runs on one canvas take turns" with scenarios {
   with_history(() => check_concurrent(first.command, second.command))
 }
 
-// Ways to take a folder from under a run on current/c.pgm, where `current` is a link to `art`. The
+// Ways to take a folder from under a run on current/canvas, where `current` is a link to `art`. The
 // columns say where its canvas and its records then are.
-table Move        | canvas: Str     | records: Str {
-  trash_records   | "art/c.pgm"     | "trash"
-  replace_records | "art/c.pgm"     | "trash"
-  replace_folder  | "art.old/c.pgm" | "art.old/c.pgm.tilejob"
-  relink_folder   | "art/c.pgm"     | "art/c.pgm.tilejob"
+table Move        | canvas: Str      | records: Str {
+  trash_records   | "art/canvas"     | "trash"
+  replace_records | "art/canvas"     | "trash"
+  replace_folder  | "art.old/canvas" | "art.old/canvas.tilejob"
+  relink_folder   | "art/canvas"     | "art/canvas.tilejob"
 }
 
 fn copy_folder(from: Str, to: Str) {
@@ -1024,8 +1039,8 @@ fn copy_folder(from: Str, to: Str) {
 fn Move.make(self) {
   match self {
     :trash_records | :replace_records => {
-      io.rename("art/c.pgm.tilejob", "trash")
-      if self is :replace_records { copy_folder("trash", "art/c.pgm.tilejob") }
+      io.rename("art/canvas.tilejob", "trash")
+      if self is :replace_records { copy_folder("trash", "art/canvas.tilejob") }
     }
     :replace_folder => {
       io.rename("art", "art.old")
@@ -1042,9 +1057,9 @@ fn Move.make(self) {
 // Starts again, with a canvas that has one change to undo.
 fn set_up_folders(original: Image) {
   for name in io.list_names(".") { io.remove_tree("./{name}") }
-  write_file("art/c.pgm", original.file())
+  write_file("art/canvas", original.file())
   file_details.make_symlink("art", "current")
-  expect run_command("apply current/c.pgm invert").exit_code == 0
+  expect run_command("apply current/canvas invert").exit_code == 0
 }
 
 // How many file operations a run's last look at its folders takes, with the rename that follows.
@@ -1057,15 +1072,15 @@ test "a run whose folder is taken away at any moment fails, and touches no other
   inverted = original.filtered([:invert])
   move = each(Move.all)
   (command, target) = each(
-    ("apply current/c.pgm blur:1", inverted.filtered([:blur(1)])),
-    ("undo current/c.pgm", original),
+    ("apply current/canvas blur:1", inverted.filtered([:blur(1)])),
+    ("undo current/canvas", original),
   )
 
-  scenarios.run(main, autostart: false, () => {
+  with_empty_disk(() => {
     var unnoticed = 0
     for operation in 1..1000 {
       set_up_folders(original)
-      records = files_in("art/c.pgm.tilejob")
+      records = files_in("art/canvas.tilejob")
 
       // These stand for another run's work. They're good records, so they give no reason to stop.
       record = records[0].1 else panic("no record")
@@ -1076,18 +1091,18 @@ test "a run whose folder is taken away at any moment fails, and touches no other
         () => run_command(command),
         _ => {
           // Until it has changed something, it might as well have started after the move.
-          if files_in("art/c.pgm.tilejob") == records { return none }
+          if files_in("art/canvas.tilejob") == records { return none }
           move.make()
-          io.make_folders("current/c.pgm.tilejob")
-          for name in work_files { io.save("current/c.pgm.tilejob/{name}", record) }
+          io.make_folders("current/canvas.tilejob")
+          for name in work_files { io.save("current/canvas.tilejob/{name}", record) }
           read_file_bytes(move.canvas)
         },
       )
 
       at_move = paused else return
       canvas = at_move else continue
-      expect files_in("current/c.pgm.tilejob") == others
-      if move is :replace_folder | :relink_folder { expect io.read("current/c.pgm") == canvas }
+      expect files_in("current/canvas.tilejob") == others
+      if move is :replace_folder | :relink_folder { expect io.read("current/canvas") == canvas }
 
       if result.exit_code == 0 {
         if canvas != target.file() { unnoticed += 1 }
@@ -1103,10 +1118,10 @@ test "a run whose folder is taken away at any moment fails, and touches no other
 }
 
 test "a run that's waiting for its turn fails if its folder is taken away" with scenarios {
-  (move, command) = (each(Move.all), each("apply current/c.pgm blur:1", "undo current/c.pgm"))
-  scenarios.run(main, autostart: false, () => {
+  (move, command) = (each(Move.all), each("apply current/canvas blur:1", "undo current/canvas"))
+  with_empty_disk(() => {
     set_up_folders(noise(3, 2, 255))
-    lock = io.lock("art/c.pgm.tilejob/")
+    lock = io.lock("art/canvas.tilejob/")
     process = start_command(command)
     wait(1s)
     move.make()
