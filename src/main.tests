@@ -1,35 +1,41 @@
-// These tests run the real main on a simulated machine.
+// These tests run the real main on a simulated machine. This file has the plainest jobs, and the
+// helpers that it shares with scenes/, which has a file for each other subject.
 import codec
 import file_details
 import sim
 import system
+import unix
 import unix { FileControl }
 import server/scenarios {
-  CommandResult, becomes_true, main_host, check_all_or_nothing, check_concurrent, read_file_bytes,
+  CommandResult, becomes_true, check_all_or_nothing, check_concurrent, main_host, read_file_bytes,
   run_command, set_disk_fault, start_command, wait, write_file,
 }
 import ./filters { Filter }
-import ./geometry { Rect }
-import ./model {
-  AnyFilter, AnyImage, AnyRect, AnySelection, AnyStack, Image, Kind, Side, SmallRadius, noise,
-  strip,
-}
+import ./model { AnyFilter, AnyImage, AnyRect, AnyStack, Image, Kind, Side, noise }
 
-fn with_empty_disk(scene: fn()) { scenarios.run(main, autostart: false, scene) }
+pub fn with_empty_disk(scene: fn()) { scenarios.run(main, autostart: false, scene) }
 
 // The file is called just "canvas", since it may be in any format.
-fn with_canvas(image: Image, scene: fn()) {
+pub fn with_canvas(image: Image, scene: fn()) {
   with_empty_disk(() => {
     write_file("canvas", image.file())
     scene()
   })
 }
 
-fn canvas_is(image: Image) -> Bool { read_file_bytes("canvas") == image.file() }
+// Starts with a canvas that has one change to undo.
+pub fn with_history(scene: fn()) {
+  with_canvas(noise(3, 2, 255), () => {
+    expect run_command("apply canvas invert").exit_code == 0
+    scene()
+  })
+}
+
+pub fn canvas_is(image: Image) -> Bool { read_file_bytes("canvas") == image.file() }
 
 // Returns the name of everything below a folder, with its contents if it's a file. It reads even a
 // file that the program may not.
-fn files_in(folder: Str) -> List<(Text, List<u8>?)> {
+pub fn files_in(folder: Str) -> List<(Text, List<u8>?)> {
   io.walk(system.any_path(folder), _ => true).map(entry => {
     contents = if entry.stat.kind is :file {
       read_file_bytes(io.real_path(entry.path))
@@ -42,26 +48,29 @@ fn files_in(folder: Str) -> List<(Text, List<u8>?)> {
   })
 }
 
-fn refused(message: Str) -> CommandResult {
+pub fn refused(message: Str) -> CommandResult {
   CommandResult { exit_code: 1, stderr: "tilejob: {message}\n" }
 }
 
 // The preview of a tile that ends as this image, and has its top left corner at x, y.
-fn preview_line(tile: Image, x: Int = 0, y: Int = 0) -> Text {
+pub fn preview_line(tile: Image, x: Int = 0, y: Int = 0) -> Text {
   "preview {x},{y},{tile.width()},{tile.rows.size} {codec.base64(tile.file())}"
 }
 
 // What a job prints if that's its only tile.
-fn previewed(tile: Image, x: Int = 0, y: Int = 0) -> CommandResult {
+pub fn previewed(tile: Image, x: Int = 0, y: Int = 0) -> CommandResult {
   CommandResult { stdout: "{preview_line(tile, x, y)}\nprogress 100%\napplied\n" }
 }
 
-test "a preview has a tile's place, and its pixels as a file in base64" with scenarios {
-  with_canvas(Image { rows: [[10, 60, 50]], white: 100 }, () => {
-    expect run_command("apply canvas invert --select 1,0,2,1 --view 0,0,3,1").stdout
-      == "preview 1,0,2,1 UDUKMiAxCjEwMAooMg==\nprogress 100%\napplied\n"
-  })
+// Changes to try after `with_history`.
+pub table Change | command: Str {
+  blur           | "apply canvas blur:1 --tile 2"
+  threshold      | "apply canvas threshold:128"
+  undo           | "undo canvas"
 }
+
+// What a change after `with_history` may leave in the work folder, if it crashes.
+pub const work_files: List<Text> = ["draft", "unfinished-undo", "undo-1", "undo-2"]
 
 test "filters run in order, and only the selection changes" with scenarios {
   with_canvas(Image { rows: [[0, 0, 90, 0, 0]], white: 100 }, () => {
@@ -81,60 +90,6 @@ test "the canvas matches the whole image filtered in one pass" (
     words = stack.map(filter => filter.text()).join(" ")
     expect run_command("apply canvas {words} --tile {tile_size}").exit_code == 0
     expect canvas_is(sample.image().filtered(stack))
-  })
-}
-
-test "a mask selects the pixels that aren't black, along with any rectangles" with scenarios {
-  with_canvas(Image { rows: [[1, 2, 3], [4, 5, 6]], white: 9 }, () => {
-    write_file("mask.pgm", Image { rows: [[0, 1, 0], [300, 0, 0]], white: 300 }.file())
-    expect run_command("apply canvas invert --mask mask.pgm --tile 2").exit_code == 0
-    expect canvas_is(Image { rows: [[1, 7, 3], [5, 5, 6]], white: 9 })
-    expect run_command("apply canvas threshold:1 --mask mask.pgm --select 2,1,1,1").exit_code == 0
-    expect canvas_is(Image { rows: [[1, 9, 3], [9, 5, 9]], white: 9 })
-    expect run_command("undo canvas").exit_code == 0
-    expect canvas_is(Image { rows: [[1, 7, 3], [5, 5, 6]], white: 9 })
-  })
-}
-
-test "only the last --mask counts" with scenarios {
-  with_canvas(Image { rows: [[10, 30]], white: 100 }, () => {
-    write_file("left.pgm", Image { rows: [[100, 0]], white: 100 }.file())
-    write_file("right.pgm", Image { rows: [[0, 100]], white: 100 }.file())
-    expect run_command("apply canvas invert --mask left.pgm --mask right.pgm --view 0,0,2,1")
-      == previewed(Image { rows: [[70]], white: 100 }, x: 1)
-  })
-}
-
-test "a mask that's empty, the wrong size or over the memory limit is refused" with scenarios {
-  image = noise(2, 1, 255)
-  with_canvas(image, () => {
-    write_file("black.pgm", Image { rows: [[0, 0]], white: 1 }.file())
-    write_file("tall.pgm", Image { rows: [[1], [1]], white: 1 }.file())
-    expect run_command("apply canvas invert --mask black.pgm")
-      == refused("no pixel of the canvas is selected")
-    expect run_command("apply canvas invert --mask tall.pgm")
-      == refused("the mask has to be the same size as the canvas")
-    expect run_command("apply canvas invert --mask black.pgm --memory 10")
-      == refused("this job needs at least --memory 4098K")
-    expect canvas_is(image)
-  })
-}
-
-// Returns the area and the file of a line that's a preview.
-fn preview_in(line: Str) -> (Rect, List<u8>)? {
-  ["preview", area, encoded] = line.split(' ').list() else return none
-  (try Rect.read(area), try codec.from_base64(encoded))
-}
-
-test "visible tiles are finished and previewed before the others" with scenarios {
-  with_canvas(Image { rows: [[0, 0, 90, 0, 0, 0, 0, 9]], white: 100 }, () => {
-    expect run_command("apply canvas blur:1 --tile 2 --view 3,0,1,1").stdout.lines() == [
-      preview_line(Image { rows: [[30, 30]], white: 100 }, x: 2),
-      "progress 25%",
-      "progress 50%",
-      "progress 100%",
-      "applied",
-    ]
   })
 }
 
@@ -165,56 +120,6 @@ test "a wide job chooses larger tiles, which plan shows, and gets the same pixel
   })
 }
 
-test "a preview that's printed in pieces is still one line and one file" with scenarios {
-  image = noise(each(199, 200, 201), 170, 65535, kind: each(Kind.pgm, Kind.ppm))
-  with_canvas(image, () => {
-    expect run_command("apply canvas invert --view 0,0,1,1").stdout.lines()
-      == [preview_line(image.filtered([:invert])), "progress 100%", "applied"]
-  })
-}
-
-test "previews show the final pixels of all that's selected and in view" (
-  sample: AnyImage,
-  filter: AnyFilter,
-  selected: [AnyRect; 2],
-  radius: SmallRadius,
-  view: AnyRect,
-  tile_size: Side,
-) with scenarios {
-  selection = AnySelection { rectangles: [selected[0], selected[1]], mask_seed: none }
-  chosen = selection.chosen(sample.width, sample.height)
-  feather = each(0, radius + 1)
-  expected = sample.image().filtered_inside([filter.filter()], chosen, feather: feather)
-  with_canvas(sample.image(), () => {
-    options = "--select={selected[0].rect()} --select={selected[1].rect()} --view={view.rect()}"
-    result =
-      run_command("apply canvas {filter.filter()} {options} --tile {tile_size} --feather {feather}")
-    expect canvas_is(expected)
-
-    previews = result.stdout.lines().filter_map(preview_in)
-    for (area, file) in previews { expect file == expected.part(area).file() }
-
-    for y, row in chosen {
-      for x, is_chosen in row {
-        if is_chosen and view.rect().has(x, y) {
-          expect previews.any(((area, _)) => area.has(x, y))
-        }
-      }
-    }
-  })
-}
-
-test "a job whose reader has gone away stops, and changes nothing" with scenarios {
-  image = noise(4, 4, 255)
-  with_canvas(image, () => {
-    set_disk_fault(:slow(1s))
-    process = start_command("apply canvas invert")
-    process.close_output()
-    expect process.wait_for_exit(1m) == 1
-    expect canvas_is(image) and read_file_bytes("canvas.tilejob/draft") is none
-  })
-}
-
 test "a canvas's format is known by its contents, whatever its name" with scenarios {
   (image, name) = (noise(2, 1, 255, kind: each(Kind.all)), each("c.pgm", "c.ppm", "c.pam"))
   with_empty_disk(() => {
@@ -230,241 +135,6 @@ test "the header and anything after the pixels are kept" with scenarios {
     write_file("canvas", "P5 # mine\n2 1 130\nABtail")
     expect run_command("apply canvas invert").exit_code == 0
     expect read_file_bytes("canvas") == "P5 # mine\n2 1 130\nA@tail".bytes
-  })
-}
-
-test "each color of a PPM is filtered, and a threshold goes by their brightness" with scenarios {
-  with_empty_disk(() => {
-    write_file("canvas", "P6\n3 1\n255\nAZxB0!z1d")
-    softened = strip(:ppm, 255, [[189, 186, 178], [171, 193, 171], [161, 206, 188]])
-    expect run_command("apply canvas blur:1 invert --view 0,0,3,1") == previewed(softened)
-
-    pixels: List<u8> = [100, 0, 0, 0, 100, 0, 59, 59, 59, 59, 59, 58, 0, 100, 3]
-    write_file("canvas", concat(["P6\n5 1\n100\n", pixels]))
-    thresholded =
-      strip(:ppm, 100, [[0, 0, 0], [0, 0, 0], [100, 100, 100], [0, 0, 0], [100, 100, 100]])
-    expect run_command("apply canvas threshold:59 --view 0,0,5,1") == previewed(thresholded)
-  })
-}
-
-// Red, half-clear blue, and then three clear pixels that hide green, green and dark gray.
-const layer = strip(:rgb_alpha, 100, [
-  [100, 0, 0, 100],
-  [0, 0, 100, 50],
-  [0, 100, 0, 0],
-  [0, 100, 0, 0],
-  [7, 8, 9, 0],
-])
-
-test "a layer's colors are weighted by alpha, and one undo takes back every channel"
-    with scenarios {
-  with_canvas(layer, () => {
-    blurred =
-      strip(:rgb_alpha, 100, [[67, 0, 33, 50], [0, 0, 100, 17], [0, 100, 0, 0], [7, 8, 9, 0]])
-    expect run_command("apply canvas blur:1 --select 1,0,4,1 --view 1,0,4,1")
-      == previewed(blurred, x: 1)
-
-    expect run_command("undo canvas") == CommandResult { stdout: "undone\n" } and canvas_is(layer)
-  })
-}
-
-test "--lock-alpha softens a shape's colors and keeps its outline" with scenarios {
-  with_canvas(layer, () => {
-    expect run_command("plan canvas blur:1 --lock-alpha") == run_command("plan canvas blur:1")
-    softened = strip(:rgb_alpha, 100, [
-      [67, 0, 33, 100],
-      [67, 0, 33, 50],
-      [67, 0, 33, 0],
-      [0, 100, 0, 0],
-      [7, 8, 9, 0],
-    ])
-    expect run_command("apply canvas blur:1 blur:1 --lock-alpha --view 0,0,5,1")
-      == previewed(softened)
-  })
-}
-
-test "--lock-alpha has no effect without an alpha channel" with scenarios {
-  image = noise(4, 3, 255, kind: each(Kind.pgm, Kind.ppm, Kind.gray, Kind.rgb))
-  with_canvas(image, () => {
-    expect result_of(image, "blur:1 --lock-alpha") == image.filtered([:blur(1)])
-  })
-}
-
-test "a gray layer of 16 bits is sharpened, and its preview has the plain header" with scenarios {
-  header = "P7\n# a layer\nTUPLTYPE GRAYSCALE_ALPHA\nMAXVAL 30000\n\nDEPTH 2\nHEIGHT 1\nWIDTH 3\n"
-  with_empty_disk(() => {
-    write_file("canvas", concat([header, "ENDHDR\nAAu0  '", [16, 112, 0, 0, 0]]))
-    sharpened = strip(:gray_alpha, 30000, [[12235, 30000], [24956, 10000], [0, 0]])
-    expect run_command("apply canvas sharpen:1:50 invert --view 0,0,3,1") == previewed(sharpened)
-  })
-}
-
-// Returns the image with other colors under its clear pixels.
-fn Image.hiding(self, colors: Image) -> Image {
-  var image = copy self
-  for y in 0..@rows.size {
-    for x in 0..@width() {
-      if @alpha(x, y) == 0 { image.set(x, y, colors.pixel(x, y)[..@kind.colors]) }
-    }
-  }
-
-  image
-}
-
-// Returns what a job makes of an 8-bit image.
-fn result_of(image: Image, job: Str) -> Image {
-  write_file("canvas", image.file())
-  expect run_command("apply canvas {job}").exit_code == 0
-  file = read_file_bytes("canvas") else panic("no canvas")
-  rows = file[image.header().size..].chunks(image.rows[0].size)
-  Image { ..image, rows: rows.map(row => row.map(byte => u16(byte))) }
-}
-
-test "color under clear pixels never shows" (
-  size: (Side, Side),
-  seed: u8,
-  any_stack: AnyStack,
-  selected: AnyRect,
-) with scenarios {
-  kind = each(Kind.gray_alpha, Kind.rgb_alpha)
-  (image, other) = (noise(size.0, size.1, 255, seed, kind), noise(12, 12, 255, seed +% 1, kind))
-  words = any_stack.map(filter => filter.filter().text()).join(" ")
-  options = "{each("", "--lock-alpha")} {each("", "--feather 2")}"
-  job = "{words} --select 0,0,1,1 --select={selected.rect()} --tile 5 {options}"
-  with_empty_disk(() => {
-    expect result_of(image, job).hiding(other) == result_of(image.hiding(other), job).hiding(other)
-  })
-}
-
-test "with --lock-alpha, or with no blur, no alpha changes" (seed: u8, any_stack: AnyStack)
-    with scenarios {
-  image = noise(7, 6, 255, seed, each(Kind.gray_alpha, Kind.rgb_alpha))
-  words = any_stack.map(filter => filter.filter().text()).join(" ")
-  job = each("{words} --lock-alpha", words.replace("blur", "sharpen"))
-  with_canvas(image, () => {
-    after = result_of(image, "{job} --tile 5 {each("", "--select 1,1,9,9 --feather 2")}")
-    for y in 0..6 {
-      for x in 0..7 { expect after.alpha(x, y) == image.alpha(x, y) }
-    }
-  })
-}
-
-test "a feathered edge takes 1/5, then 3/5, then all of the effect" with scenarios {
-  image = Image { rows: [List.filled(12, 0)], white: 100 }
-  with_canvas(image, () => {
-    edge = Image { rows: [[20, 60, 100, 100, 60, 20]], white: 100 }
-    expect run_command("apply canvas invert --select 3,0,6,1 --feather 2 --view 3,0,6,1")
-      == previewed(edge, x: 3)
-    expect canvas_is(Image { rows: [[0, 0, 0, 20, 60, 100, 100, 60, 20, 0, 0, 0]], white: 100 })
-    expect run_command("undo canvas") == CommandResult { stdout: "undone\n" } and canvas_is(image)
-  })
-}
-
-test "feathered corners come out rounded" with scenarios {
-  with_canvas(Image { rows: List.filled(9, List.filled(9, 100)), white: 100 }, () => {
-    rounded = Image {
-      rows: [
-        [100, 67, 67, 67, 100],
-        [67, 0, 0, 0, 67],
-        [67, 0, 0, 0, 67],
-        [67, 0, 0, 0, 67],
-        [100, 67, 67, 67, 100],
-      ],
-      white: 100,
-    }
-
-    expect run_command("apply canvas invert --select 2,2,5,5 --feather 1 --view 2,2,5,5")
-      == previewed(rounded, x: 2, y: 2)
-  })
-}
-
-test "nothing fades at the canvas's edge, or where rectangles touch or overlap" with scenarios {
-  with_canvas(Image { rows: [List.filled(12, 0)], white: 100 }, () => {
-    job = "canvas invert --select -3,0,7,1 --select 4,0,3,1 --select 5,0,4,1 --feather 2"
-    expect run_command("apply {job} --tile 4 --workers 1 --view 0,0,12,1").stdout.lines() == [
-      preview_line(Image { rows: [[100, 100, 100, 100]], white: 100 }),
-      preview_line(Image { rows: [[100, 100, 100, 60]], white: 100 }, x: 4),
-      preview_line(Image { rows: [[20]], white: 100 }, x: 8),
-      "progress 100%",
-      "applied",
-    ]
-  })
-}
-
-test "a mask is feathered, however bright its pixels are" with scenarios {
-  with_canvas(Image { rows: [[41, 41, 51, 41, 41, 41]], white: 100 }, () => {
-    write_file("mask.pgm", Image { rows: [[1, 100, 7, 0, 0, 0]], white: 100 }.file())
-    faded = Image { rows: [[0, 21, 61]], white: 100 }
-    expect run_command("apply canvas threshold:50 --mask mask.pgm --feather 2 --view 0,0,3,1")
-      == previewed(faded)
-  })
-}
-
-test "each color of a PPM is feathered, after the whole stack" with scenarios {
-  (red, green, pink) = ([u8(90), 0, 30], [u8(0), 60, 30], [u8(90), 0, 100])
-  with_empty_disk(() => {
-    write_file("canvas", concat(["P6\n8 1\n100\n", red, red, red, green, pink, green, red, red]))
-    faded = strip(:ppm, 100, [[73, 27, 43], [40, 80, 47], [70, 60, 47], [13, 67, 36]])
-    expect run_command("apply canvas blur:1 invert --select 2,0,4,1 --feather 1 --view 2,0,4,1")
-      == previewed(faded, x: 2)
-  })
-}
-
-test "a selection that's too thin for its feathering is still one step to undo" with scenarios {
-  image = Image { rows: [[10, 20, 30, 40, 50, 60, 70, 80]], white: 100 }
-  with_canvas(image, () => {
-    kept = Image { rows: [[40, 50]], white: 100 }
-    expect run_command("apply canvas invert --select 3,0,2,1 --feather 1000 --view 3,0,2,1")
-      == previewed(kept, x: 3)
-    expect canvas_is(image) and run_command("undo canvas") == CommandResult { stdout: "undone\n" }
-    expect run_command("undo canvas") == refused("there's nothing to undo")
-  })
-}
-
-test "feathering leaves a hole in the selection alone, however small" with scenarios {
-  with_canvas(Image { rows: [List.filled(7, 0)], white: 100 }, () => {
-    expect run_command(
-      "apply canvas invert --select 0,0,3,1 --select 4,0,3,1 --feather 2"
-    ).exit_code == 0
-    expect canvas_is(Image { rows: [[100, 50, 60, 0, 60, 50, 100]], white: 100 })
-  })
-}
-
-test "--feather takes only a whole number from 0 to 1000" with scenarios {
-  image = Image { rows: [[65, 66]], white: 100 }
-  with_canvas(image, () => {
-    value = each("1001", "-1", "1.5", "soft", "")
-    result = run_command("{each("apply", "plan")} canvas invert --feather {value}")
-    expect result.exit_code == 2 and result.stdout == "" and result.stderr.contains("feather")
-    expect canvas_is(image)
-  })
-}
-
-// The limits are such that the wide job is refused, takes small tiles, and takes large ones.
-test "feathering changes no plan, even where the job chooses its tile size" with scenarios {
-  with_canvas(noise(2100, 1, 255), () => {
-    job = "canvas {each("blur:1", "blur:257")} --select 9,0,2080,1 --view 0,0,99,1"
-    command = "plan {job} --memory {each("1K", "4125K", "256M")}"
-    expect run_command("{command} --feather 1000") == run_command(command)
-  })
-}
-
-test "any channel above the maximum fails the job, even under a clear pixel" with scenarios {
-  var image = layer
-  image.rows[0][each(16..20)] = 101
-  with_canvas(image, () => {
-    expect run_command("apply canvas invert")
-      == refused("\"canvas\": a pixel is above the file's maximum value")
-    expect canvas_is(image)
-  })
-}
-
-test "tiles and progress aren't counted once for each channel" with scenarios {
-  with_canvas(noise(8, 1, 255, kind: each(Kind.all)), () => {
-    expect run_command("plan canvas blur:1 --tile 2").stdout.lines()[1..]
-      == ["  blur:1: 4 tiles in 0,0,8,1", "  read: 4 tiles in 0,0,8,1"]
-    expect run_command("apply canvas blur:1 --tile 1 --workers 1").stdout
-      == "progress 50%\nprogress 100%\napplied\n"
   })
 }
 
@@ -487,20 +157,6 @@ test "a color canvas keeps its header and anything after the pixels" with scenar
     write_file("canvas", "{header}ABCtail")
     expect run_command("apply canvas invert").exit_code == 0
     expect read_file_bytes("canvas") == "{header}A@?tail".bytes
-  })
-}
-
-test "a mask has to be a PGM, whatever the canvas is" with scenarios {
-  image = noise(2, 1, 255, kind: :ppm)
-  with_canvas(image, () => {
-    write_file("m.ppm", noise(2, 1, 255, kind: each(Kind.all[1..])).file())
-    expect run_command("apply canvas invert --mask m.ppm")
-      == refused("\"m.ppm\": not a binary PGM file (P5)")
-    expect canvas_is(image)
-
-    write_file("m.ppm", Image { rows: [[0, 1]], white: 1 }.file())
-    expect run_command("apply canvas invert --mask m.ppm").exit_code == 0
-    expect canvas_is(image.filtered_inside([:invert], [[false, true]]))
   })
 }
 
@@ -792,20 +448,6 @@ test "no damage to old records stops a new job or its undo, and undo skips none"
   })
 }
 
-table Change | command: Str {
-  blur       | "apply canvas blur:1 --tile 2"
-  threshold  | "apply canvas threshold:128"
-  undo       | "undo canvas"
-}
-
-// Starts with a canvas that has one change to undo.
-fn with_history(scene: fn()) {
-  with_canvas(noise(3, 2, 255), () => {
-    expect run_command("apply canvas invert").exit_code == 0
-    scene()
-  })
-}
-
 // Putting the earlier file back leaves just what a crash before the rename does.
 test "undo gets past a crash's record that the next job couldn't read" with scenarios {
   original = noise(3, 2, 255)
@@ -833,9 +475,6 @@ test "a draft that another run left is no part of the next job" with scenarios {
     expect run_command("undo art/canvas") == CommandResult { stdout: "undone\n" }
   })
 }
-
-// A crash may leave these, and the next test shows that they do no harm.
-const work_files: List<Text> = ["draft", "unfinished-undo", "undo-1", "undo-2"]
 
 test "a kill, a power cut or a failing disk leaves the old canvas or the new" with scenarios {
   command = each(Change.blur, Change.undo).command
