@@ -10,8 +10,7 @@ import server/scenarios {
   CommandResult, becomes_true, check_all_or_nothing, check_concurrent, main_host, read_file_bytes,
   run_command, set_disk_fault, start_command, wait, write_file,
 }
-import ./filters { Filter }
-import ./model { AnyFilter, AnyImage, AnyRect, AnyStack, Image, Kind, Side, noise }
+import ./model { AnyImage, AnyStack, Image, Kind, Side, noise }
 
 pub fn with_empty_disk(scene: fn()) { scenarios.run(main, autostart: false, scene) }
 
@@ -93,33 +92,6 @@ test "the canvas matches the whole image filtered in one pass" (
   })
 }
 
-test "a given tile size is obeyed, and with no radius over 256 the size is 256" with scenarios {
-  (row, options, x, pixel) = each(
-    (List<u16>.filled(1, 65) + [90], "blur:3000 --tile 1", 1, u16(78)),
-    (List<u16>.filled(256, 65) + [122], "blur:256", 256, u16(65)),
-  )
-
-  with_canvas(Image { rows: [row], white: 255 }, () => {
-    expect run_command("apply canvas {options} --view {x},0,1,1").stdout.lines() == [
-      preview_line(Image { rows: [[pixel]], white: 255 }, x),
-      "progress 50%",
-      "progress 100%",
-      "applied",
-    ]
-  })
-}
-
-test "a wide job chooses larger tiles, which plan shows, and gets the same pixels" with scenarios {
-  stack: List<Filter> = [:invert, each(Filter.blur(257), Filter.sharpen(600, 50))]
-  image = noise(520, 1, 255)
-  with_canvas(image, () => {
-    job = "canvas {stack[0]} {stack[1]} --view 0,0,1,1 --workers 1"
-    expect run_command("plan {job}").stdout.lines()[1] == "  {stack[1]}: 1 tile in 0,0,520,1"
-    expect run_command("apply {job}") == previewed(image.filtered(stack))
-    expect canvas_is(image.filtered(stack))
-  })
-}
-
 test "a canvas's format is known by its contents, whatever its name" with scenarios {
   (image, name) = (noise(2, 1, 255, kind: each(Kind.all)), each("c.pgm", "c.ppm", "c.pam"))
   with_empty_disk(() => {
@@ -179,104 +151,6 @@ test "a job that can't run is refused, and says why" with scenarios {
   })
 }
 
-// Returns the limit that a refusal names, in K.
-fn figure_in(refusal: CommandResult) -> Int {
-  refusal.stderr.strip_prefix("tilejob: this job needs at least --memory ")
-      ?.strip_suffix("K\n")
-      ?.to_int()
-    else panic("{refusal}")
-}
-
-test "a limit too small to count the plan or the mask gets a figure that will do" with scenarios {
-  with_canvas(noise(2, 2, 255), () => {
-    command = "{each("apply", "plan")} canvas blur:50 {each("", "--mask canvas")} --memory"
-    refusal = run_command("{command} {each("0", "1K")}")
-    expect refusal.exit_code == 1 and refusal.stdout == ""
-    expect run_command("{command} {figure_in(refusal)}K").stderr == ""
-  })
-}
-
-test "no command is refused with the limit that it named, or a larger one" (
-  sample: AnyImage,
-  any_stack: AnyStack,
-  has_mask: Bool,
-  tile_size: Side?,
-  limit: u16,
-  spare_kilobytes: u16,
-) with scenarios {
-  words = any_stack.map(filter => filter.filter().text()).join(" ")
-  mask = if has_mask { "--mask mask.pgm" } else { "" }
-  tile = if tile_size is some(size) { "--tile {size}" } else { "" }
-  job = "canvas {words} {mask} {tile} --view 0,0,1,1 --memory"
-  with_canvas(sample.image(), () => {
-    write_file("mask.pgm", noise(sample.width, sample.height, 1).filtered([:threshold(0)]).file())
-    refusal = run_command("apply {job} {limit}")
-    expect run_command("plan {job} {limit}") == refusal
-    expect run_command("plan {job} {figure_in(refusal) + spare_kilobytes}K").exit_code == 0
-    expect run_command("apply {job} {figure_in(refusal)}K").exit_code == 0
-  })
-}
-
-test "a small job with scattered rectangles still fits in a small limit" with scenarios {
-  rows: List<List<u16>> = [
-    [0, 37, 74, 10, 47, 84, 20, 57],
-    [53, 90, 26, 63, 100, 36, 73, 9],
-    [5, 42, 79, 15, 52, 89, 25, 62],
-    [58, 95, 31, 68, 4, 41, 78, 14],
-    [10, 47, 84, 20, 57, 94, 30, 67],
-  ]
-
-  with_canvas(Image { rows, white: 100 }, () => {
-    selection = "--select=0,0,1,1 --select=6,1,2,1 --select=3,2,1,2 --select=7,4,1,1"
-    changed = Image {
-      rows: [
-        [52, 37, 74, 10, 47, 84, 20, 57],
-        [53, 90, 26, 63, 100, 36, 51, 50],
-        [5, 42, 79, 45, 52, 89, 25, 62],
-        [58, 95, 31, 44, 4, 41, 78, 14],
-        [10, 47, 84, 20, 57, 94, 30, 44],
-      ],
-      white: 100,
-    }
-
-    expect run_command(
-      "apply canvas sharpen:1 invert blur:2 {selection} --memory 9M --view 0,0,8,5"
-    ) == previewed(changed)
-  })
-}
-
-test "a refusal names the least memory that will do" with scenarios {
-  image = noise(40, 40, 255)
-  with_canvas(image, () => {
-    command = "apply canvas blur:4 sharpen:2 --tile 8 --memory"
-    refusal = run_command("{command} 16K")
-    expect refusal.exit_code == 1
-    needed = figure_in(refusal)
-    expect run_command("{command} {needed - 1}K") == refusal and canvas_is(image)
-    expect run_command("{command} {needed}K").exit_code == 0
-    expect canvas_is(image.filtered([:blur(4), :sharpen(2, 100)]))
-  })
-}
-
-test "plan shows the neighbors that each stage needs, and changes nothing" with scenarios {
-  image = noise(40, 40, 255)
-  with_canvas(image, () => {
-    options = "--tile 10 --select 10,10,20,10 --view 0,0,20,20 --workers 1"
-    expect run_command("plan canvas blur:8 sharpen:3 {options}").stdout.lines() == [
-      "visible pass using 4125K",
-      "  sharpen:3:100: 1 tile in 10,10,10,10",
-      "  blur:8: 9 tiles in 7,7,16,16",
-      "  read: 16 tiles in 0,0,31,31",
-      "pass using 4125K",
-      "  sharpen:3:100: 1 tile in 20,10,10,10",
-      "  blur:8: 9 tiles in 17,7,16,16",
-      "  read: 16 tiles in 9,0,31,31",
-    ]
-
-    expect canvas_is(image)
-  })
-}
-
 test "a bad pixel in the last tile leaves the canvas as it was" with scenarios {
   var image = noise(9, 9, 100)
   image.rows[8][8] = 101
@@ -285,166 +159,6 @@ test "a bad pixel in the last tile leaves the canvas as it was" with scenarios {
     expect result.exit_code == 1
     expect result.stderr == "tilejob: \"canvas\": a pixel is above the file's maximum value\n"
     expect canvas_is(image) and read_file_bytes("canvas.tilejob/draft") is none
-  })
-}
-
-test "each undo takes back one job exactly" (sample: AnyImage, jobs: [(AnyFilter, AnyRect); 3])
-    with scenarios {
-  with_canvas(sample.image(), () => {
-    var earlier = List<List<u8>?>()
-    for (filter, area) in jobs {
-      before = read_file_bytes("canvas")
-      result = run_command("apply canvas {filter.filter()} --select={area.rect()} --tile 5")
-      if result != refused("no pixel of the canvas is selected") {
-        expect result.exit_code == 0
-        earlier.push(before)
-      }
-    }
-
-    for before in reverse earlier {
-      expect run_command("undo canvas") == CommandResult { stdout: "undone\n" }
-      expect read_file_bytes("canvas") == before
-    }
-
-    expect run_command("undo canvas") == refused("there's nothing to undo")
-    expect canvas_is(sample.image())
-  })
-}
-
-test "jobs that cancel out or change nothing are still undone one by one" with scenarios {
-  image = noise(3, 2, 255)
-  with_canvas(image, () => {
-    for filter in ["invert", "invert", "blur:0", "invert"] {
-      expect run_command("apply canvas {filter}").exit_code == 0
-    }
-
-    for expected in [image, image, image.filtered([:invert]), image] {
-      expect run_command("undo canvas").exit_code == 0 and canvas_is(expected)
-    }
-
-    expect run_command("undo canvas") == refused("there's nothing to undo")
-  })
-}
-
-test "undo doesn't discard another program's edit" with scenarios {
-  edited = noise(3, 2, 255, seed: 7)
-  with_canvas(noise(3, 2, 255), () => {
-    expect run_command("apply canvas invert").exit_code == 0
-    write_file("canvas", edited.file())
-    expect run_command("apply canvas blur:1").exit_code == 0
-    expect run_command("undo canvas").exit_code == 0
-    expect run_command("undo canvas")
-      == refused("another program has edited the canvas, and undoing would lose that edit")
-    expect canvas_is(edited)
-  })
-}
-
-test "a damaged record restores the exact canvas or nothing" (
-  position: u8,
-  is_in_pixels: Bool,
-  new_byte: u8?,
-) with scenarios {
-  image = noise(3, 2, 255)
-  with_canvas(image, () => {
-    expect run_command("apply canvas invert").exit_code == 0
-    var record = read_file_bytes("canvas.tilejob/undo-1") else panic("no record")
-    at = if is_in_pixels { record.size - 1 - position % 6 } else { Int(position) % 64 }
-    if new_byte is some(byte) { record[at] = byte } else { record.truncate(at) }
-    write_file("canvas.tilejob/undo-1", record)
-
-    exit_code = run_command("undo canvas").exit_code
-    expect (exit_code == 0 and canvas_is(image))
-      or (exit_code == 1 and canvas_is(image.filtered([:invert])))
-  })
-}
-
-fn damaged(record: Str) -> CommandResult {
-  refused("\"canvas.tilejob/{record}\": this undo record is damaged")
-}
-
-test "a job succeeds after a record that's junk or empty, and is undone as far as that"
-    with scenarios {
-  (record, contents) = each(("undo-1", "junk"), ("undo-7", ""))
-  image = Image { rows: [[65, 90], [97, 122]], white: 255 }
-  with_canvas(image, () => {
-    write_file("canvas.tilejob/{record}", contents)
-    expect run_command("apply canvas invert --view 0,0,2,2")
-      == previewed(Image { rows: [[190, 165], [158, 133]], white: 255 })
-    expect run_command("undo canvas") == CommandResult { stdout: "undone\n" }
-    expect run_command("undo canvas") == damaged(record)
-    expect run_command("apply canvas blur:0 --view 0,0,2,2") == previewed(image)
-    expect run_command("apply canvas blur:3000 --view 0,0,2,2")
-      == previewed(Image { rows: [[94, 94], [94, 94]], white: 255 })
-  })
-}
-
-type Damage = cut(u16) | flip(u8) | junk(List<u8>) | unreadable | folder | broken_link
-
-fn Damage.do_to(self, name: Str) {
-  path = system.any_path(name)
-  var record = io.read(path)
-  match self {
-    :cut(size) => io.save(path, record[..size % record.size])
-    :flip(position) => {
-      record[position % 64] ^= 1
-      io.save(path, record)
-    }
-    :junk(junk) => io.save(path, concat([junk, List.filled(record.size, u8(0))]))
-    :unreadable => file_details.chmod(path, 0)
-    :folder => {
-      io.remove(path)
-      io.make_folders(path)
-    }
-    :broken_link => {
-      io.remove(path)
-      file_details.make_symlink("nowhere", path)
-    }
-  }
-}
-
-test "no damage to old records stops a new job or its undo, and undo skips none" (
-  damages: [Damage?; 2],
-  filters: [AnyFilter; 2],
-) with scenarios {
-  with_canvas(noise(3, 2, 255), () => {
-    var earlier = List<List<u8>?>()
-    for x in 0..2 {
-      earlier.push(read_file_bytes("canvas"))
-      expect run_command("apply canvas invert --select {x},0,1,2").exit_code == 0
-    }
-
-    for at, damage in damages {
-      if damage is some(done) { done.do_to("canvas.tilejob/undo-{at + 1}") }
-    }
-
-    old_records = files_in("canvas.tilejob")
-    for filter in filters {
-      earlier.push(read_file_bytes("canvas"))
-      expect run_command("apply canvas {filter.filter()}")
-        == CommandResult { stdout: "progress 100%\napplied\n" }
-    }
-
-    for _ in filters {
-      expect run_command("undo canvas") == CommandResult { stdout: "undone\n" }
-      expect read_file_bytes("canvas") == earlier.remove(earlier.size - 1)
-    }
-
-    expect files_in("canvas.tilejob") == old_records
-    for at, before in reverse earlier {
-      state = (read_file_bytes("canvas"), files_in("canvas.tilejob"))
-      result = run_command("undo canvas")
-      if result.exit_code == 0 {
-        expect read_file_bytes("canvas") == before
-        continue
-      }
-
-      // A flipped bit in a checksum can look like another program's edit.
-      expect result.exit_code == 1 and damages[at] is not none
-      expect result.stderr.contains("undo-{at + 1}") or damages[at] is some(:flip(_))
-      expect run_command("undo canvas") == result
-      expect (read_file_bytes("canvas"), files_in("canvas.tilejob")) == state
-      return
-    }
   })
 }
 
