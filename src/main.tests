@@ -73,6 +73,13 @@ test "filters run in order, and only the selection changes" with scenarios {
   })
 }
 
+test "strong sharpening rounds toward zero, and stops at black and white" with scenarios {
+  with_canvas(Image { rows: [[50, 50, 53, 53, 2, 98, 98]], white: 100 }, () => {
+    expect run_command("apply canvas sharpen:1:150 --view 0,0,7,1")
+      == previewed(Image { rows: [[50, 49, 54, 78, 0, 100, 98]], white: 100 })
+  })
+}
+
 test "the canvas matches the whole image filtered in one pass" (
   sample: AnyImage,
   any_stack: AnyStack,
@@ -154,6 +161,15 @@ test "a PAM of another tuple type is refused" with scenarios {
     allowed = "GRAYSCALE, GRAYSCALE_ALPHA, RGB or RGB_ALPHA"
     expect run_command(each("apply canvas invert", "plan canvas invert", "undo canvas"))
       == refused("\"canvas\": TUPLTYPE must be {allowed}, and not CMYK")
+  })
+}
+
+test "rectangles on both sides of the canvas select nothing between them" with scenarios {
+  image = Image { rows: [[50, 49, 54, 78, 0, 100, 98]], white: 100 }
+  with_canvas(image, () => {
+    expect run_command("apply canvas invert --select 7,0,3,3 --select=-4,0,4,1")
+      == refused("no pixel of the canvas is selected")
+    expect canvas_is(image)
   })
 }
 

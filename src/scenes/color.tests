@@ -128,3 +128,13 @@ test "any channel above the maximum fails the job, even under a clear pixel" wit
     expect canvas_is(image)
   })
 }
+
+test "a blur that fails on a hidden color leaves nothing to undo" with scenarios {
+  image = strip(:gray_alpha, 100, [[50, 100], [101, 0]])
+  with_canvas(image, () => {
+    expect run_command("apply canvas blur:1")
+      == refused("\"canvas\": a pixel is above the file's maximum value")
+    expect canvas_is(image)
+    expect run_command("undo canvas") == refused("there's nothing to undo") and canvas_is(image)
+  })
+}

@@ -54,6 +54,16 @@ test "a mask is feathered, however bright its pixels are" with scenarios {
   })
 }
 
+test "a rectangle and a mask are feathered as one selection" with scenarios {
+  with_canvas(Image { rows: List.filled(3, List.filled(5, 10)), white: 100 }, () => {
+    mask = Image { rows: [[0, 0, 1, 1, 1], [0, 0, 0, 1, 1], [0, 0, 1, 1, 1]], white: 1 }
+    write_file("mask.pgm", mask.file())
+    rows: List<List<u16>> = [[90, 63, 63, 63, 90], [90, 72, 10, 72, 90], [90, 63, 63, 63, 90]]
+    options = "--select 0,0,2,3 --mask mask.pgm --feather 1 --view 0,0,5,3"
+    expect run_command("apply canvas invert {options}") == previewed(Image { rows, white: 100 })
+  })
+}
+
 test "each color of a PPM is feathered, after the whole stack" with scenarios {
   (red, green, pink) = ([u8(90), 0, 30], [u8(0), 60, 30], [u8(90), 0, 100])
   with_empty_disk(() => {
@@ -61,6 +71,15 @@ test "each color of a PPM is feathered, after the whole stack" with scenarios {
     faded = strip(:ppm, 100, [[73, 27, 43], [40, 80, 47], [70, 60, 47], [13, 67, 36]])
     expect run_command("apply canvas blur:1 invert --select 2,0,4,1 --feather 1 --view 2,0,4,1")
       == previewed(faded, x: 2)
+  })
+}
+
+test "a feathered blur gives clear pixels alpha, and none of their hidden color" with scenarios {
+  layer =
+    strip(:gray_alpha, 100, [[80, 100], [60, 100], [5, 0], [99, 0], [7, 0], [40, 50], [20, 100]])
+  with_canvas(layer, () => {
+    expect run_command("apply canvas blur:2 --select 2,0,3,1 --feather 1 --view 0,0,7,1")
+      == previewed(strip(:gray_alpha, 100, [[70, 13], [53, 30], [27, 10]]), x: 2)
   })
 }
 

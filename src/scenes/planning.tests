@@ -1,7 +1,7 @@
 // Plans, tile sizes, and refusals for too little memory.
 import server/scenarios { CommandResult, run_command, write_file }
 import ../filters { Filter }
-import ../main { canvas_is, preview_line, previewed, with_canvas }
+import ../main { canvas_is, preview_line, previewed, refused, with_canvas }
 import ../model { AnyImage, AnyStack, Image, Side, noise }
 
 // Returns the limit that a refusal names, in K.
@@ -28,6 +28,28 @@ test "plan shows the neighbors that each stage needs, and changes nothing" with 
     ]
 
     expect canvas_is(image)
+  })
+}
+
+test "plan adds no border for invert, and starts with the visible tile wherever it is"
+    with scenarios {
+  image = Image { rows: List.filled(30, List.filled(40, 65)), white: 100 }
+  with_canvas(image, () => {
+    options = "--tile 10 --select 12,10,18,5 --view 25,12,1,1 --workers 1"
+    result = run_command("plan canvas blur:6 invert sharpen:2:50 {options}")
+    expect result.exit_code == 0 and canvas_is(image)
+    expect result.stdout.lines() == [
+      "visible pass using 4118K",
+      "  sharpen:2:50: 1 tile in 20,10,10,5",
+      "  invert: 6 tiles in 18,8,14,9",
+      "  blur:6: 6 tiles in 18,8,14,9",
+      "  read: 9 tiles in 12,2,26,21",
+      "pass using 4115K",
+      "  sharpen:2:50: 1 tile in 12,10,8,5",
+      "  invert: 4 tiles in 10,8,12,9",
+      "  blur:6: 4 tiles in 10,8,12,9",
+      "  read: 9 tiles in 4,2,24,21",
+    ]
   })
 }
 
@@ -68,6 +90,16 @@ test "a refusal names the least memory that will do" with scenarios {
     expect run_command("{command} {needed - 1}K") == refusal and canvas_is(image)
     expect run_command("{command} {needed}K").exit_code == 0
     expect canvas_is(image.filtered([:blur(4), :sharpen(2, 100)]))
+  })
+}
+
+test "a refusal of several rectangles names what the hardest tile needs" with scenarios {
+  image = Image { rows: List.filled(30, List.filled(40, 65)), white: 100 }
+  with_canvas(image, () => {
+    selection = "--select 20,15,1,1 --select 2,2,2,1 --select 35,25,1,3"
+    expect run_command("apply canvas blur:8 blur:8 --tile 1 {selection} --memory 4M --workers 1")
+      == refused("this job needs at least --memory 6904K")
+    expect canvas_is(image)
   })
 }
 
