@@ -11,6 +11,7 @@ import ./netpbm
 import ./plan
 import ./report
 import ./request { Options }
+import ./survey
 import ./worker
 
 // Filters a PGM, PPM or PAM canvas tile by tile, within a memory limit. The filters are
@@ -112,11 +113,11 @@ fn apply(file: cli.File, take stack: Stack, options: Options) -> u8 {
   claim before io.Folder.rename(_, _, _, _, _) { worker.run returned _ and history.add returned _ }
 
   // No work starts until the whole job has passed its survey.
-  claim before Canvas.new_draft(_) { worker.survey returned _ }
+  claim before Canvas.new_draft(_) { survey.choose returned _ }
 
   opened = canvas.open(file)
   var job = options.job(stack, opened.layout)
-  tiles = worker.survey(edit job)
+  tiles = survey.choose(edit job)
   filter_canvas(opened, job, tiles) catch e {
     discard_work(opened)
     fail e
@@ -179,7 +180,7 @@ fn show_plan(path: Path, take stack: Stack, options: Options) -> u8 {
   claim never uses files except [files.read]
 
   var job = options.job(stack, netpbm.read_layout(io.open(path)))
-  _ = worker.survey(edit job)
+  _ = survey.choose(edit job)
   plan.each_pass(job, pass => report.planned_pass(job, pass))
   0
 }
