@@ -9,8 +9,7 @@ pub type Workers = Int where 1 <= it <= 256
 pub type Feather = Int where 0 <= it <= 1000
 
 // `depth` is how many channels the canvas has, `view` is the part of it that's on screen, and
-// `memory_limit` is in bytes. The survey may give the grid one of `larger_tile_sizes`, which start
-// with the largest.
+// `memory_limit` is in bytes. The survey chooses the grid's tile size and `workers`.
 pub data Job {
   grid: Grid,
   depth: ChannelCount = 1,
@@ -21,7 +20,6 @@ pub data Job {
   view: Rect?,
   memory_limit: Int,
   workers: Workers,
-  larger_tile_sizes: List<Length> = [],
 }
 
 // True of the pixels that the job has to filter.

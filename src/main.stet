@@ -117,7 +117,7 @@ fn apply(file: cli.File, take stack: Stack, options: Options) -> u8 {
 
   opened = canvas.open(file)
   var job = options.job(stack, opened.layout)
-  tiles = survey.choose(edit job)
+  tiles = survey.choose(edit job, options.tile, options.workers)
   filter_canvas(opened, job, tiles) catch e {
     discard_work(opened)
     fail e
@@ -180,7 +180,7 @@ fn show_plan(path: Path, take stack: Stack, options: Options) -> u8 {
   claim never uses files except [files.read]
 
   var job = options.job(stack, netpbm.read_layout(io.open(path)))
-  _ = survey.choose(edit job)
+  _ = survey.choose(edit job, options.tile, options.workers)
   plan.each_pass(job, pass => report.planned_pass(job, pass))
   0
 }

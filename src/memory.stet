@@ -35,14 +35,8 @@ pub fn mask_bytes(grid: Grid) -> Int {
   grid.height * list_bytes(grid.width.ceil_div(64), 8) + 2 * list_bytes(grid.width, 2)
 }
 
-// Returns how many workers the limit has room for. They may take half of what the request leaves,
-// since tiles that are short of memory cost more time than fewer workers do.
-pub fn most_workers(job: Job) -> Int {
-  max((job.memory_limit - request_bytes(job)) / 2 / bytes_per_worker, 1)
-}
-
 // Returns what the job's description takes: its filters, its rectangles and its mask.
-fn request_bytes(job: Job) -> Int {
+pub fn request_bytes(job: Job) -> Int {
   (job.stack.size + job.selection.rectangles.size) * bytes_per_argument
     + if job.selection.mask.is_used() { mask_bytes(job.grid) } else { 0 }
 }

@@ -1,6 +1,5 @@
 // The options that describe a job, and the job that they make for a given canvas.
 import cli
-import cores
 import io
 import settings
 import ./geometry { Grid, Length, Rect, is_in }
@@ -9,11 +8,7 @@ import ./memory
 import ./netpbm { Layout }
 import ./plan { TooLittleMemory }
 import ./selection { Mask, Selection }
-
-const usual_tile_size = 256
-
-// A tile reads the whole of its border, so a wide border is better shared by more pixels.
-const wide_tile_sizes: List<Length> = [2000, 1000, 500]
+import ./survey
 
 pub data ByteCount { bytes: Int }
 
@@ -100,11 +95,12 @@ fn read_mask(path: Path, job: Job) -> Mask {
   mask
 }
 
+// The job's tile size and workers are left for `survey.choose` to settle.
 pub fn Options.job(self, take stack: Stack, layout: Layout) -> Job {
-  grid = Grid { width: layout.width, height: layout.height, tile_size: @tile else usual_tile_size }
+  tile_size = survey.smallest_tile_size(stack, @tile)
+  grid = Grid { width: layout.width, height: layout.height, tile_size }
   selects_all = @select.is_empty() and @mask is none
   selection = Selection(if selects_all { [grid.bounds()] } else { @select })
-  workers = min(@workers else cores.count(), cores.count())
   var job = Job {
     grid,
     depth: layout.depth,
@@ -114,16 +110,10 @@ pub fn Options.job(self, take stack: Stack, layout: Layout) -> Job {
     feather: @feather,
     view: @view,
     memory_limit: @memory.bytes,
-    workers,
+    workers: 1,
   }
 
   if @mask is some(file) { job.selection.mask = read_mask(file.path(), job) }
   if job.selection.bounds_in(grid.bounds()) is none { fail Problem.nothing_selected }
-
-  if @tile is none and job.stack.any(filter => filter.border() > usual_tile_size) {
-    job.larger_tile_sizes = wide_tile_sizes
-  }
-
-  job.workers = min(workers, memory.most_workers(job))
   job
 }

@@ -8,27 +8,33 @@ import ./selection { Selection }
 
 pub type FewWorkers = Int where 1 <= it <= 3
 
+// Like `choose`, but it starts from the workers that the job has, whatever this machine's cores.
+fn survey(edit job: Job, chooses_size: Bool = false) -> Int {
+  given_size: Length? = if chooses_size { none } else { job.grid.tile_size }
+  choose_tile_size(edit job, tile_sizes(job.stack, given_size)).tiles
+}
+
 // Surveys the job, with the limit that it asks for if it's refused.
 pub fn with_enough_memory(take job: Job) -> Job {
-  _ = choose(edit job) catch TooLittleMemory(e) {
+  _ = survey(edit job) catch TooLittleMemory(e) {
     expect e.needed_bytes > job.memory_limit
     job.memory_limit = e.needed_bytes
-    choose(edit job)
+    survey(edit job)
   }
 
   job
 }
 
 // Returns the limit that the job asks for, or none if it's accepted with this one.
-fn figure_for(job: Job, memory_limit: Int) -> Int? {
+fn figure_for(job: Job, memory_limit: Int, chooses_size: Bool = false) -> Int? {
   var tried = Job { ..job, memory_limit }
-  _ = choose(edit tried) catch TooLittleMemory(e) { return e.needed_bytes }
+  _ = survey(edit tried, chooses_size) catch TooLittleMemory(e) { return e.needed_bytes }
   none
 }
 
 // Returns how many pixels the job's filters read, for each of the workers that its survey leaves.
-fn pixels_per_worker(take job: Job) -> Int {
-  _ = choose(edit job)
+fn pixels_per_worker(take job: Job, chooses_size: Bool = false) -> Int {
+  _ = survey(edit job, chooses_size)
   var pixels = 0
   plan.each_pass(job, pass => {
     for step in pass.steps {
@@ -55,7 +61,7 @@ fn limited_to(bytes: Int) -> Options {
 // Returns the job that these options make of an 8-bit canvas, on a machine with four cores.
 fn requested(width: Int, height: Int, stack: List<Filter>, options: Options) -> Job {
   job = options.job(stack, Layout { width, height, white: 255, header_size: 0 })
-  Job { ..job, workers: min(4, memory.most_workers(job)) }
+  Job { ..job, workers: min(4, room_for_workers(job)) }
 }
 
 fn scaled(area: Rect, scale: Int) -> Rect {
@@ -74,9 +80,9 @@ test "a job gives up workers before it's refused" {
   memory_limit = memory.workers_bytes(1) + (room_for - 1) * memory.bytes_per_worker + 100_000
   var job = Job { grid, stack: [:invert], selection, view: none, memory_limit, workers: 3 }
   if room_for == 0 {
-    expect choose(edit job) fails TooLittleMemory { .. }
+    expect survey(edit job) fails TooLittleMemory { .. }
   } else {
-    expect choose(edit job) == 1
+    expect survey(edit job) == 1
   }
 
   expect job.workers == room_for.clamp(1, 3)
@@ -129,8 +135,10 @@ test "a job that chooses its tile size is accepted with its figure, or any large
 ) {
   stack: List<Filter> = [:blur(257 + 500 * radii[0]), :blur(200 * radii[1])]
   job = requested(250 * size.0, 250 * size.1, stack, limited_to(0))
-  figure = figure_for(job, each(Int(limit), memory.workers_bytes(1))) else panic("it can't fit")
-  expect figure_for(job, figure) is none and figure_for(job, figure + spare_bytes) is none
+  figure = figure_for(job, each(Int(limit), memory.workers_bytes(1)), chooses_size: true)
+    else panic("it can't fit")
+  expect figure_for(job, figure, chooses_size: true) is none
+  expect figure_for(job, figure + spare_bytes, chooses_size: true) is none
 }
 
 test "a figure is enough even if a larger batch would fit in less" {
@@ -160,7 +168,7 @@ test "a wide blur with no --tile is at most twice the work of --tile 1000" {
   (radius, count, megabytes) = each((3000, 1, 256), (1500, 3, 256), (2000, 3, 300))
   stack = List<Filter>.filled(count, :blur(radius))
   options = limited_to(megabytes << 20)
-  expect pixels_per_worker(requested(8000, 6000, stack, options))
+  expect pixels_per_worker(requested(8000, 6000, stack, options), chooses_size: true)
     <= 2 * pixels_per_worker(requested(8000, 6000, stack, Options { ..options, tile: 1000 }))
 }
 
@@ -189,8 +197,8 @@ test "a wide job fits wherever a usual tile size does, and isn't much slower" (
 
   var job = requested(width, height, stack, options)
   var given = requested(width, height, stack, Options { ..options, tile })
-  _ = choose(edit job)
-  _ = choose(edit given)
+  _ = survey(edit job, chooses_size: true)
+  _ = survey(edit given)
   expect given.grid.tile_size == tile
 
   // Unlike pixels for each worker, this allows for workers that a few large tiles leave idle.
@@ -228,5 +236,5 @@ test "a job with room to spare keeps all of its workers" (
   selection = Selection { rectangles: [grid.bounds()] }
   stack: List<Filter> = [:blur(200 * radius), :invert]
   var job = Job { grid, stack, selection, view: none, memory_limit: 1 << 30, workers: 2 * workers }
-  expect choose(edit job) == 64 and job.workers == 2 * workers
+  expect survey(edit job) == 64 and job.workers == 2 * workers
 }
