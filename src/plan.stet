@@ -2,6 +2,8 @@
 //
 // A pass finishes the tiles of one region, and frees all that it made. So neighboring passes both
 // work out the border between them: less memory costs more time.
+part limit_search
+
 import ./cancel
 import ./geometry { Cell, Grid, Rect, is_in, is_in_any }
 import ./job { Job }
@@ -10,11 +12,6 @@ import ./schedule { Step, any_makes }
 
 // A batch has a few tiles for each worker, so that few workers are idle as it ends.
 const tiles_per_worker = 4
-
-// A job that won't fit plans this many steps, in a fraction of a second, and then settles for an
-// overestimate. A step takes about as long as a look at this many rectangles.
-const steps_for_exact_figure = 500_000
-const rectangles_per_step = 256
 
 pub data Pass { region: Rect, is_visible: Bool, steps: List<Step>, peak_bytes: Int }
 
@@ -148,7 +145,8 @@ fn pass_for(job: Job, region: Region, batch_size: Size) -> Pass? {
   Pass { region: region.area, is_visible: region.is_visible, steps, peak_bytes }
 }
 
-// A single tile can't be divided, so it gives up workers until it fits or has only one.
+// A single tile can't be divided, so the tiles that it reads are made in smaller and smaller
+// batches, until the pass fits or makes them one at a time.
 fn pass_for_one_tile(job: Job, region: Region) -> Pass {
   claim if succeeds { result.is_for(job, region) }
 
@@ -162,39 +160,6 @@ fn pass_for_one_tile(job: Job, region: Region) -> Pass {
     if pass.peak_bytes <= job.memory_limit or batch_size == 1 { return pass }
     batch_size /= 2
   }
-}
-
-// Tiles near the middle of the canvas have the most of their borders.
-fn distance_from_middle(grid: Grid, area: Rect) -> Int {
-  (area.left + area.right - grid.width).abs() + (area.top + area.bottom - grid.height).abs()
-}
-
-// Returns none if each of the job's tiles fits in its limit, and otherwise a limit that they all
-// fit in. It starts with those that look hardest, and plans none that can't change the answer.
-pub fn larger_limit_for(job: Job) -> Int? {
-  var needed = job.memory_limit, steps_left = steps_for_exact_figure
-  var pending: List<Rect> = [job.grid.bounds()]
-  while pending.pop() is some(next) {
-    cancel.check()
-    steps_left -= 1 + job.selection.rectangles.size / rectangles_per_step
-    area = job.selection.bounds_in(next) else continue
-    enough = memory.enough_for_any_tile(job, job.workers, area)
-    if enough <= needed { continue }
-
-    if needed > job.memory_limit and steps_left <= 0 {
-      needed = enough
-    } else if halves(job.grid, area) is some((first, second)) {
-      pending.append([first, second].sorted_by(half => {
-        (memory.enough_for_any_tile(job, job.workers, half), -distance_from_middle(job.grid, half))
-      }))
-    } else {
-      pass = pass_for_one_tile(job, Region { area, is_visible: false })
-      needed = max(needed, pass.peak_bytes)
-      steps_left -= pass.steps.size
-    }
-  }
-
-  if needed > job.memory_limit { needed } else { none }
 }
 
 // Plans a job's passes one at a time. The last of the pending regions is the next.

@@ -33,7 +33,7 @@ test "the tiles under the view come first" {
   ]
 }
 
-test "less memory takes more passes, and then fewer workers" {
+test "less memory takes more passes, and then smaller batches" {
   (roomy, tight) = (passes_of(large_job(8 << 20)), passes_of(large_job(1_700_000)))
   expect 1 < roomy.size < tight.size and tight.size == 64
   expect roomy.all(pass => pass.peak_bytes <= workers_bytes + (8 << 20))
