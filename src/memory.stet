@@ -1,9 +1,12 @@
-// How much memory a job's parts take. The figures err on the high side, to allow for the allocator.
+// How much memory a planned pass takes. The figures err high, to allow for the allocator.
+part memory_bound
+
 import ./cancel
 import ./filters { Filter }
 import ./geometry { Grid, Rect }
 import ./job { Job, Workers }
 import ./schedule { Step, window_of }
+import ./stranded
 
 // What a tile costs in the schedule's lists, and in the map of live tiles.
 fn scheduled_tile_bytes(job: Job) -> Int { 512 + 96 * (job.depth - 1) }
@@ -104,90 +107,12 @@ fn tile_bytes(job: Job, steps: [Step]) -> Int {
   peak
 }
 
-// What rows of one width have freed is partly kept for others of about that width. So a job whose
-// tiles have many widths strands several times what it ever holds, until the allocator takes that
-// back. These were measured, and test/scattered.sh has the kinds of job that strand the most.
-const stranded_per_byte_held = 5
-const stranded_per_width = 512 * 1024
-
-fn most_stranded(workers: Workers) -> Int { (8 + 2 * workers) * 1024 * 1024 }
-
-// The workers' own memory has room for what's stranded by this many widths, or this many bytes.
-const free_widths = 4
-const free_bytes_held = 256 * 1024
-
-fn stranded_bytes(job: Job, workers: Workers, held: Int) -> Int {
-  // Each rectangle's edges cut tiles, and each border moves them. A mask selects whole tiles.
-  widths =
-    max(job.selection.rectangles.size, 1) * (1 + job.stack.count(filter => filter.border() > 0))
-  by_widths = workers * (widths - free_widths) * stranded_per_width
-  by_size = (held - free_bytes_held) * stranded_per_byte_held
-  min(by_widths, by_size).clamp(0, most_stranded(workers))
-}
-
 // Returns all that a pass takes if its schedule and its tiles hold this much. That grows with
 // `held`, so the largest pass allows for what any other strands.
 fn total_bytes(job: Job, workers: Workers, held: Int) -> Int {
-  request_bytes(job) + workers_bytes(workers) + held + stranded_bytes(job, workers, held)
+  request_bytes(job) + workers_bytes(workers) + held + stranded.allowance(job, workers, held)
 }
 
 pub fn pass_bytes(job: Job, region: Rect, steps: [Step]) -> Int {
   total_bytes(job, job.workers, schedule_bytes(job, region) + tile_bytes(job, steps))
-}
-
-// How far a stage of one tile's plan can stretch along an axis.
-data Span { pixels: Int, cells: Int }
-
-// The stage has `border` pixels on each side of the tile, and lies within from..to.
-fn Span.new(grid: Grid, border: Int, from: Int, to: Int) -> Span {
-  size = grid.tile_size
-  Span {
-    pixels: min(size + 2 * border, to - from),
-    cells: 1 + min(2 * border.ceil_div(size), (to - 1) / size - from / size),
-  }
-}
-
-// A row of pixels has a list in each cell.
-fn Span.row_bytes(self, job: Job) -> Int {
-  job.depth * (list_bytes(@pixels, 2) + (@cells - 1) * list_header_bytes)
-}
-
-// Returns the most of a filter's input that's alive, if its tiles are made one at a time. That's
-// the cells from the first of one window to its last, in reading order.
-fn input_bytes(job: Job, filter: Filter, across: Span, down: Span) -> Int {
-  size = job.grid.tile_size
-  cells = 1 + 2 * filter.border().ceil_div(size)
-  whole_rows = min((cells - 1) * size, down.pixels)
-  rest = Span { pixels: min(cells * size, across.pixels), cells: min(cells, across.cells) }
-  whole_rows * across.row_bytes(job) + min(size, down.pixels - whole_rows) * rest.row_bytes(job)
-}
-
-// Returns the size of a tile with this border, or as much of that as fits in the area.
-fn largest_in(area: Rect, grid: Grid, border: Int) -> Rect {
-  side = grid.tile_size + 2 * border
-  Rect.of_size(min(side, area.width()), min(side, area.height()))
-}
-
-// Returns a limit in which any one tile of an area can be finished, without building a schedule.
-// It takes the largest tile, and has each of the stages before it at its fullest at once.
-pub fn enough_for_any_tile(job: Job, workers: Workers, area: Rect) -> Int {
-  grid = job.grid
-  var needed = area, border = 0, tiles = 1, inputs = List<Int>(), scratch = List<Int>()
-  for filter in reverse job.stack {
-    needed = window_of(grid, filter, needed)
-    border += filter.border()
-    across = Span(grid, border, needed.left, needed.right)
-    down = Span(grid, border, needed.top, needed.bottom)
-    tiles += across.cells * down.cells
-    inputs.push(input_bytes(job, filter, across, down))
-    scratch.push(filtering_bytes(job, largest_in(needed, grid, filter.border())))
-  }
-
-  // By the time that the last filter runs, only its own input is left.
-  tile = largest_in(area, grid, 0)
-  preview = if job.view is none { 0 } else { preview_bytes(job, tile) }
-  last =
-    inputs[0] + picture_bytes(job, tile) + max(scratch[0] + finishing_bytes(job, tile), preview)
-  earlier = inputs.sum() + (scratch[1..].max() else 0)
-  total_bytes(job, workers, tiles * scheduled_tile_bytes(job) + max(earlier, last))
 }
