@@ -9,7 +9,7 @@ import ./schedule { Step, window_of }
 import ./stranded
 
 // What a tile costs in the schedule's lists, and in the map of live tiles.
-fn scheduled_tile_bytes(job: Job) -> Int { 512 + 96 * (job.depth - 1) }
+fn bytes_per_scheduled_tile(job: Job) -> Int { 512 + 96 * (job.depth - 1) }
 
 // What a filter or a rectangle costs, from the command line to the job.
 const bytes_per_argument = 512
@@ -52,11 +52,12 @@ fn schedule_bytes(job: Job, region: Rect) -> Int {
     tiles += job.grid.cells_under(area).size()
   }
 
-  tiles * scheduled_tile_bytes(job)
+  tiles * bytes_per_scheduled_tile(job)
 }
 
-// Returns what the job holds throughout a region.
-pub fn fixed_bytes(job: Job, region: Rect) -> Int {
+// Returns what it takes just to plan a region, which decides whether its schedule is built. It
+// leaves out the workers and the pixels, so only `pass_bytes` says whether the pass fits.
+pub fn planning_bytes(job: Job, region: Rect) -> Int {
   request_bytes(job) + schedule_bytes(job, region)
 }
 
@@ -88,7 +89,7 @@ fn scratch_bytes(job: Job, stage: Size, tile: Rect) -> Int {
 fn preview_bytes(job: Job, tile: Rect) -> Int { 8 * row_bytes(job, tile) }
 
 // Returns the most that the steps' tiles and the workers' scratch space take at once.
-fn tile_bytes(job: Job, steps: [Step]) -> Int {
+fn peak_pixel_bytes(job: Job, steps: [Step]) -> Int {
   var live = 0, peak = 0
   for step in steps {
     cancel.check()
@@ -114,5 +115,5 @@ fn total_bytes(job: Job, workers: Workers, held: Int) -> Int {
 }
 
 pub fn pass_bytes(job: Job, region: Rect, steps: [Step]) -> Int {
-  total_bytes(job, job.workers, schedule_bytes(job, region) + tile_bytes(job, steps))
+  total_bytes(job, job.workers, schedule_bytes(job, region) + peak_pixel_bytes(job, steps))
 }

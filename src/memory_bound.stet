@@ -56,5 +56,5 @@ pub fn enough_for_any_tile(job: Job, workers: Workers, area: Rect) -> Int {
   last =
     inputs[0] + picture_bytes(job, tile) + max(scratch[0] + finishing_bytes(job, tile), preview)
   earlier = inputs.sum() + (scratch[1..].max() else 0)
-  total_bytes(job, workers, tiles * scheduled_tile_bytes(job) + max(earlier, last))
+  total_bytes(job, workers, tiles * bytes_per_scheduled_tile(job) + max(earlier, last))
 }

@@ -133,11 +133,11 @@ spec fn Pass.is_for(self, job: Job, region: Region) -> Bool {
   }
 }
 
-// Returns none if the schedule alone would be over the limit.
+// Returns none if just planning the pass would go over the limit.
 fn pass_for(job: Job, region: Region, batch_size: Size) -> Pass? {
   claim if succeeds and result is some(pass) { pass.is_for(job, region) }
 
-  if memory.fixed_bytes(job, region.area) > job.memory_limit { return none }
+  if memory.planning_bytes(job, region.area) > job.memory_limit { return none }
 
   outputs = selected_tiles(job, region.area)
   steps = schedule.steps_for(job.grid, job.stack, outputs, batch_size)

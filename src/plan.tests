@@ -95,7 +95,7 @@ test "each selected tile is finished once, the visible ones first, within the li
 
   // Start from the least memory that lets every tile's schedule be built.
   grid.each_piece(grid.bounds(), (_, piece) => {
-    job.memory_limit = max(job.memory_limit, memory.fixed_bytes(job, piece) + spare_bytes)
+    job.memory_limit = max(job.memory_limit, memory.planning_bytes(job, piece) + spare_bytes)
   })
 
   job.memory_limit += memory.workers_bytes(job.workers)
