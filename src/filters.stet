@@ -308,43 +308,40 @@ fn Band.slide(edit self, window: Picture, top: Int, bottom: Int) {
 
   while @bottom < bottom {
     cancel.check_at_row(@bottom)  // The first slide can cover the whole window.
-    for channel in 0..@columns.size { add_terms(edit @columns[channel], window, channel, @bottom) }
+    for channel in 0..@columns.size {
+      add_terms(edit @columns[channel], window, channel, @bottom, :plus)
+    }
+
     @bottom += 1
   }
 
   while @top < top {
     for channel in 0..@columns.size {
-      subtract_terms(edit @columns[channel], window, channel, @top)
+      add_terms(edit @columns[channel], window, channel, @top, :minus)
     }
 
     @top += 1
   }
 }
 
-fn add_terms(edit sums: [Int], window: Picture, channel: Size, y: Int) {
-  claim every i in 0..sums.size {
-    sums[i] == (old sums)[i] + term(window, channel, window.area.left + i, y)
-  }
+type Sign = plus | minus
 
-  row = window.channels[channel].row_in(window.area, y)[..sums.size]
-  if window.weight_of(channel) is some(alpha) {
-    weights = window.channels[alpha].row_in(window.area, y)[..sums.size]
-    for i in 0..sums.size { sums[i] += Int(row[i]) * weights[i] }
-  } else {
-    for i in 0..sums.size { sums[i] += row[i] }
-  }
+// Multiplying by -1 would be slower.
+fn Sign.apply(self, value: Int) -> Int {
+  if self is :plus { value } else { -value }
 }
 
-fn subtract_terms(edit sums: [Int], window: Picture, channel: Size, y: Int) {
+// Adds row `y` to the sums, or takes it away. It's inline so that each sign gets its own loops.
+inline fn add_terms(edit sums: [Int], window: Picture, channel: Size, y: Int, sign: Sign) {
   claim every i in 0..sums.size {
-    sums[i] == (old sums)[i] - term(window, channel, window.area.left + i, y)
+    sums[i] == (old sums)[i] + sign.apply(term(window, channel, window.area.left + i, y))
   }
 
   row = window.channels[channel].row_in(window.area, y)[..sums.size]
   if window.weight_of(channel) is some(alpha) {
     weights = window.channels[alpha].row_in(window.area, y)[..sums.size]
-    for i in 0..sums.size { sums[i] -= Int(row[i]) * weights[i] }
+    for i in 0..sums.size { sums[i] += sign.apply(Int(row[i]) * weights[i]) }
   } else {
-    for i in 0..sums.size { sums[i] -= row[i] }
+    for i in 0..sums.size { sums[i] += sign.apply(row[i]) }
   }
 }
