@@ -1,4 +1,4 @@
-// The filters. Each one makes a pixel from its old value and the mean of the square around it.
+// The filters, and the sliding sums that give blur and sharpen the mean of each pixel's square.
 import ./cancel
 import ./geometry { Radius, Rect, is_in, max_length }
 import ./one_pass { area_sum, column_sum, filtered, term }
@@ -50,17 +50,6 @@ pub fn Filter.border(self) -> Radius {
 
 fn Filter.keeps_alpha(self, shading: Shading) -> Bool {
   shading.locks_alpha or self is not :blur(_)
-}
-
-fn Filter.shade(self, pixel: u16, mean: u16, white: u16) -> u16 {
-  value: Int = match self {
-    :blur(_) => mean
-    :sharpen(_, strength) => pixel + (Int(pixel) - mean) * strength / 100
-    :threshold(level) => if pixel >= level { white } else { 0 }
-    :invert => Int(white) - pixel
-  }
-
-  u16(value.clamp(0, white))  // Sharpening overshoots at an edge.
 }
 
 // Filters an area of `window`, as if the window were the whole image. The sums slide down and
@@ -124,26 +113,53 @@ fn Filter.apply_to_row(
   proved require band.is_around(window, area, y, @border()) and channel < window.channels.size
   claim @makes(result, window, shading, channel, area, y)
 
-  if window.alpha() == channel and @keeps_alpha(shading) {
-    return window.channels[channel].row_in(area, y)
-  }
+  (pixels, white) = (window.channels[channel].row_in(area, y), shading.white)
+  if window.alpha() == channel and @keeps_alpha(shading) { return pixels }
 
-  if self is :threshold(level) and window.channels.size >= 3 {
-    return threshold_colors(window, area, y, level, shading.white)
-  }
-
-  match window.weight_of(channel) {
-    some(alpha) => @shade_weighted_row(window, band, channel, alpha, area, y, shading.white)
-    none => @shade_row(window, band, channel, area, y, shading.white)
+  match self {
+    :blur(radius) => blur_row(band.means(window, channel, area, y, radius), white)
+    :sharpen(radius, strength) =>
+      sharpen_row(pixels, band.means(window, channel, area, y, radius), strength, white)
+    :threshold(level) => threshold_row(window, area, y, level, white)
+    :invert => pixels.map(pixel => clamped(Int(white) - pixel, white))
   }
 }
 
-// Returns a row of red, green or blue, which all go by the three's brightness.
-fn threshold_colors(window: Picture, area: Rect, y: Int, level: u16, white: u16) -> List<u16> {
+fn clamped(value: Int, white: u16) -> u16 { u16(value.clamp(0, white)) }
+
+// This and `sharpen_row` work in place, since the memory estimate counts no second row.
+fn blur_row(take means: List<u16>, white: u16) -> List<u16> {
+  claim result.size == old means.size
+  claim every i, value in result { value == min((old means)[i], white) }
+
+  for edit mean in means { mean = min(mean, white) }  // The proof allows any input pixel.
+  means
+}
+
+fn sharpened(pixel: u16, mean: u16, strength: Percent, white: u16) -> u16 {
+  clamped(pixel + (Int(pixel) - mean) * strength / 100, white)
+}
+
+fn sharpen_row(pixels: [u16], take means: List<u16>, strength: Percent, white: u16) -> List<u16> {
+  require pixels.size == means.size
+  claim result.size == pixels.size
+  claim every i, value in result {
+    value == sharpened(pixels[i], (old means)[i], strength, white)
+  }
+
+  for i, pixel in pixels { means[i] = sharpened(pixel, means[i], strength, white) }
+  means
+}
+
+// A pixel's brightness is its gray, or a mix of its red, green and blue, which all come out alike.
+fn threshold_row(window: Picture, area: Rect, y: Int, level: u16, white: u16) -> List<u16> {
   proved require window.area.covers(area) and area.top <= y < area.bottom
-  proved require window.channels.size >= 3
   claim result.size == area.right - area.left and every i in 0..result.size {
     result[i] == if one_pass.reaches(window, level, area.left + i, y) { white } else { 0 }
+  }
+
+  if window.channels.size < 3 {
+    return window.channels[0].row_in(area, y).map(gray => if gray >= level { white } else { 0 })
   }
 
   red = window.channels[0].row_in(area, y)
@@ -153,119 +169,6 @@ fn threshold_colors(window: Picture, area: Rect, y: Int, level: u16, white: u16)
     brightness: Int = 299 * red[i] + 587 * green[i] + 114 * blue[i]
     if brightness >= 1000 * Int(level) { white } else { 0 }
   })
-}
-
-// True if this is what `shade` makes of a pixel and its mean.
-spec fn Filter.gives(
-  self,
-  value: u16,
-  window: Picture,
-  white: u16,
-  channel: Int,
-  x: Int,
-  y: Int,
-) -> Bool {
-  mean = one_pass.mean(window, channel, @border(), x, y)
-  0 <= mean <= 65535 and value == @shade(u16(window.sample(channel, x, y)), u16(mean), white)
-}
-
-// Shades each pixel of a row against its plain mean.
-fn Filter.shade_row(
-  self,
-  window: Picture,
-  band: Band,
-  channel: Size,
-  area: Rect,
-  y: Int,
-  white: u16,
-) -> List<u16> {
-  proved require band.is_around(window, area, y, @border()) and channel < window.channels.size
-  proved require window.weight_of(channel) is none
-  claim result.size == area.right - area.left
-  claim every i, value in result { @gives(value, window, white, channel, area.left + i, y) }
-
-  (radius, bounds) = (@border(), window.area)
-  pixels = window.channels[channel].rows[y - bounds.top]
-  columns = band.columns[channel]
-  var row = List.filled(area.width(), u16(0)), sum = 0, left = bounds.left, right = bounds.left
-  for x in area.left..area.right {
-    invariant bounds.left <= left <= right <= bounds.right
-    invariant left <= max(x - radius, bounds.left) and right <= x + radius
-
-    // The sum covers the square of the pixel before, and the two loops slide it to this one's.
-    invariant sum == area_sum(window, channel, left, right, band.top, band.bottom)
-
-    while right <= x + radius and right < bounds.right {
-      sum += columns[right - bounds.left]
-      right += 1
-    }
-
-    while left < x - radius {
-      invariant sum == area_sum(window, channel, left, right, band.top, band.bottom)
-
-      proof one_pass.without_left(window, channel, left, right, band.top, band.bottom)
-      sum -= columns[left - bounds.left]
-      left += 1
-    }
-
-    count = (right - left) * (band.bottom - band.top)
-    mean = u16((sum + count / 2) / count)
-    row[x - area.left] = @shade(pixels[x - bounds.left], mean, white)
-  }
-
-  row
-}
-
-// The same for a color, whose mean is weighted by the channel `alpha`.
-fn Filter.shade_weighted_row(
-  self,
-  window: Picture,
-  band: Band,
-  channel: Size,
-  alpha: Size,
-  area: Rect,
-  y: Int,
-  white: u16,
-) -> List<u16> {
-  proved require band.is_around(window, area, y, @border()) and channel < window.channels.size
-  proved require window.weight_of(channel) == alpha
-  claim result.size == area.right - area.left
-  claim every i, value in result { @gives(value, window, white, channel, area.left + i, y) }
-
-  (radius, bounds) = (@border(), window.area)
-  pixels = window.channels[channel].rows[y - bounds.top]
-  (columns, weights) = (band.columns[channel][..], band.columns[alpha][..])
-  var row = List.filled(area.width(), u16(0)), left = bounds.left, right = bounds.left
-  var sum: i128 = 0, weight = 0  // At 16 bits, a square of 46,342 pixels a side overflows an Int.
-  for x in area.left..area.right {
-    invariant bounds.left <= left <= right <= bounds.right
-    invariant left <= max(x - radius, bounds.left) and right <= x + radius
-    invariant sum == area_sum(window, channel, left, right, band.top, band.bottom)
-    invariant weight == area_sum(window, alpha, left, right, band.top, band.bottom)
-
-    while right <= x + radius and right < bounds.right {
-      sum += columns[right - bounds.left]
-      weight += weights[right - bounds.left]
-      right += 1
-    }
-
-    while left < x - radius {
-      invariant sum == area_sum(window, channel, left, right, band.top, band.bottom)
-      invariant weight == area_sum(window, alpha, left, right, band.top, band.bottom)
-
-      proof one_pass.without_left(window, channel, left, right, band.top, band.bottom)
-      proof one_pass.without_left(window, alpha, left, right, band.top, band.bottom)
-      sum -= columns[left - bounds.left]
-      weight -= weights[left - bounds.left]
-      left += 1
-    }
-
-    pixel = pixels[x - bounds.left]
-    mean = if weight == 0 { pixel } else { u16((sum + weight / 2) / weight) }
-    row[x - area.left] = @shade(pixel, mean, white)
-  }
-
-  row
 }
 
 // For each channel, the sum of each of a window's columns over the rows in top..bottom. A color is
@@ -344,4 +247,113 @@ inline fn add_terms(edit sums: [Int], window: Picture, channel: Size, y: Int, si
   } else {
     for i in 0..sums.size { sums[i] += sign.apply(row[i]) }
   }
+}
+
+spec fn are_means(
+  means: [u16],
+  window: Picture,
+  channel: Int,
+  area: Rect,
+  y: Int,
+  radius: Int,
+) -> Bool {
+  means.size == area.right - area.left and every i, mean in means {
+    mean == one_pass.mean(window, channel, radius, area.left + i, y)
+  }
+}
+
+// Returns the mean of each pixel's square, for one channel of the area's row `y`.
+fn Band.means(
+  self,
+  window: Picture,
+  channel: Size,
+  area: Rect,
+  y: Int,
+  radius: Radius,
+) -> List<u16> {
+  proved require @is_around(window, area, y, radius) and channel < window.channels.size
+  claim are_means(result, window, channel, area, y, radius)
+
+  if window.weight_of(channel) is some(alpha) {
+    return @weighted_means(window, channel, alpha, area, y, radius)
+  }
+
+  (bounds, columns) = (window.area, @columns[channel][..])
+  var means = List.filled(area.width(), u16(0)), sum = 0, left = bounds.left, right = bounds.left
+  for x in area.left..area.right {
+    invariant bounds.left <= left <= right <= bounds.right
+    invariant left <= max(x - radius, bounds.left) and right <= x + radius
+
+    // The sum covers the square of the pixel before, and the two loops slide it to this one's.
+    invariant sum == area_sum(window, channel, left, right, @top, @bottom)
+
+    while right <= x + radius and right < bounds.right {
+      sum += columns[right - bounds.left]
+      right += 1
+    }
+
+    while left < x - radius {
+      invariant sum == area_sum(window, channel, left, right, @top, @bottom)
+
+      proof one_pass.without_left(window, channel, left, right, @top, @bottom)
+      sum -= columns[left - bounds.left]
+      left += 1
+    }
+
+    count = (right - left) * (@bottom - @top)
+    means[x - area.left] = u16((sum + count / 2) / count)
+  }
+
+  means
+}
+
+// The same for a color, whose mean is weighted by the channel `alpha`. It repeats the sliding loop
+// for speed: one loop for both, with this one's 128-bit sum, makes a gray blur take half as long
+// again.
+fn Band.weighted_means(
+  self,
+  window: Picture,
+  channel: Size,
+  alpha: Size,
+  area: Rect,
+  y: Int,
+  radius: Radius,
+) -> List<u16> {
+  proved require @is_around(window, area, y, radius) and channel < window.channels.size
+  proved require window.weight_of(channel) == alpha
+  claim are_means(result, window, channel, area, y, radius)
+
+  bounds = window.area
+  pixels = window.channels[channel].rows[y - bounds.top]
+  (columns, weights) = (@columns[channel][..], @columns[alpha][..])
+  var means = List.filled(area.width(), u16(0)), left = bounds.left, right = bounds.left
+  var sum: i128 = 0, weight = 0  // At 16 bits, a square of 46,342 pixels a side overflows an Int.
+  for x in area.left..area.right {
+    invariant bounds.left <= left <= right <= bounds.right
+    invariant left <= max(x - radius, bounds.left) and right <= x + radius
+    invariant sum == area_sum(window, channel, left, right, @top, @bottom)
+    invariant weight == area_sum(window, alpha, left, right, @top, @bottom)
+
+    while right <= x + radius and right < bounds.right {
+      sum += columns[right - bounds.left]
+      weight += weights[right - bounds.left]
+      right += 1
+    }
+
+    while left < x - radius {
+      invariant sum == area_sum(window, channel, left, right, @top, @bottom)
+      invariant weight == area_sum(window, alpha, left, right, @top, @bottom)
+
+      proof one_pass.without_left(window, channel, left, right, @top, @bottom)
+      proof one_pass.without_left(window, alpha, left, right, @top, @bottom)
+      sum -= columns[left - bounds.left]
+      weight -= weights[left - bounds.left]
+      left += 1
+    }
+
+    pixel = pixels[x - bounds.left]
+    means[x - area.left] = if weight == 0 { pixel } else { u16((sum + weight / 2) / weight) }
+  }
+
+  means
 }
