@@ -16,7 +16,7 @@ const bytes_per_argument = 512
 
 // The allocator keeps a block for each thread and each size that it has used, even once all that
 // was in it is freed. The first thread also plans, copies files and prints. Both were measured, and
-// test/memory.sh has the jobs that came closest.
+// test/memory.py has the jobs that came closest.
 pub const bytes_per_worker = 2560 * 1024
 const first_thread_bytes = 1536 * 1024
 

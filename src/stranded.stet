@@ -2,7 +2,7 @@
 //
 // What rows of one width have freed is partly kept for others of about that width. So a job whose
 // tiles have many widths strands several times what it ever holds, until the allocator takes that
-// back. The figures were measured, and test/scattered.sh has the kinds of job that strand the most.
+// back. The figures were measured, and test/scattered.py has the kinds of job that strand the most.
 import ./job { Job, Workers }
 
 const stranded_per_byte_held = 5
