@@ -1,22 +1,13 @@
-#!/bin/sh
-# Times how long the built program, $PROGRAM, takes to end after a signal.
-set -eu
-
-python3 - "$PROGRAM" <<'END'
-import os, random, signal, subprocess, sys, time
-
-def new_canvas(name, width, height):
-    with open(name, "wb") as canvas:
-        canvas.write(f"P5 {width} {height} 255\n".encode() + os.urandom(width * height))
+#!/usr/bin/env python3
+# Times how long the built program takes to end after a signal.
+import random, signal, subprocess, sys, time
+from helpers import new_canvas, select, start
 
 slow = []
 
 # The job has to be one that's still running after `delay` seconds.
 def cancel(job, rectangles, delay):
-    selection = [f"--select={x},{y},{width},{height}" for x, y, width, height in rectangles]
-    process = subprocess.Popen(
-        [sys.argv[1], "apply", *job.split(), *selection],
-        stdout=subprocess.DEVNULL, stderr=subprocess.DEVNULL)
+    process = start(f"apply {job} {select(rectangles)}")
     time.sleep(delay)
     process.terminate()
     try:
@@ -48,4 +39,3 @@ for job, rectangles in [
 
 if slow:
     sys.exit("these took over a second to cancel:\n" + "\n".join(slow))
-END

@@ -1,24 +1,19 @@
-#!/bin/sh
-# Times how long the built program, $PROGRAM, takes to refuse a job that's short of memory.
-set -eu
+#!/usr/bin/env python3
+# Times how long the built program takes to refuse a job that's short of memory.
+import random, subprocess, sys
+from helpers import expect_success, figure_in, flat, new_canvas, run
 
-python3 - "$PROGRAM" <<'END'
-import random, re, subprocess, sys
-
-with open("c.pgm", "wb") as canvas:
-    canvas.write(b"P5 8000 6000 255\n" + b"A" * 48_000_000)
+new_canvas("c.pgm", 8000, 6000, fill=flat(65))
 
 # Returns the limit that the job asks for. Both are in K.
 def figure_for(command, job, limit):
     try:
-        result = subprocess.run(
-            [sys.argv[1], command, "c.pgm", *job.split(), f"--memory={limit}K"],
-            capture_output=True, text=True, timeout=5)
+        result = run(f"{command} c.pgm {job} --memory={limit}K", stdout=subprocess.PIPE, timeout=5)
     except subprocess.TimeoutExpired:
         sys.exit(f"{command} {job[:100]} wasn't refused {limit}K within five seconds")
 
-    assert result.returncode == 1 and result.stdout == "", job[:100]
-    return int(re.search(r"needs at least --memory (\d+)K", result.stderr)[1])
+    assert result.returncode == 1 and result.stdout == "" and figure_in(result), job[:100]
+    return figure_in(result)
 
 # `least` is what the hardest tile needs.
 for job, limit, least in [
@@ -31,9 +26,7 @@ for job, limit, least in [
 # This has too many tiles to plan them all, and its figure still has to be enough.
 job = "blur:9 invert blur:5 --tile 8 --select 0,0,1200,1200"
 enough = figure_for("apply", job, 4096)
-subprocess.run(
-    [sys.argv[1], "apply", "c.pgm", *job.split(), f"--memory={enough}K"],
-    stdout=subprocess.DEVNULL, check=True)
+expect_success(run(f"apply c.pgm {job} --memory={enough}K"))
 
 # The second limit is nearly enough, so that the tiles along the edges fit.
 random.seed(1)
@@ -48,9 +41,6 @@ for tile in [1, 2, 4, 8, 16, 32, 64, 128]:
         enough = figure_for("plan", job, 4096)
         figure_for("plan", job, 4096 + (enough - 4096) * 9 // 10)
 
-with open("c.pgm", "wb") as canvas:
-    canvas.write(b"P5 56 48 255\n" + b"A" * (56 * 48))
-
+new_canvas("c.pgm", 56, 48, fill=flat(65))
 job = "blur:7 blur:7 blur:7 --tile 1"
 assert figure_for("apply", job, 4096) == figure_for("plan", job, 4096)
-END
