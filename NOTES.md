@@ -25,14 +25,22 @@ None.
 
 - At the canvas's edge, a filter sees only the pixels that exist, so a blur there averages a smaller square.
 - Every filter of the stack runs as if there were no selection, and the selection then chooses which results are kept. So unselected pixels bleed in.
-- Sharpening rounds its adjustment toward zero, and stops at black and white.
+- A mean rounds a half up. Sharpening rounds its adjustment toward zero, and stops at black and white.
+- Alpha is the last channel, 0 is clear, and colors aren't premultiplied. Without alpha, `--lock-alpha` has no effect.
 - Clear pixels are filtered like any others, so a job can change their hidden colors.
 - Each filter sees the whole-number pixels that the one before made. So a pixel whose alpha a blur rounds to 0 is clear for the next filter.
-- If a feathered pixel is clear both before and after the stack, its hidden color is the plain mean of the two, with the same counts.
+
+### Feathering
+
+- `--feather N` acts after the whole stack. Say that S of the canvas's pixels at most N away from a selected pixel on both axes are selected, and U aren't. If S is at most U, the pixel keeps its old value. Otherwise it becomes the mean of the filtered pixel, counted S - U times, and the old one, counted 2U times. So with `--feather 2` a straight edge takes 1/5, then 3/5, then all of the effect, corners come out rounded, and nothing fades at the canvas's own edge.
+- That mean weights colors by alpha. If a pixel is clear both before and after the stack, its hidden color is the plain mean of the two, with the same counts.
+- The rectangles and the mask make one selection, with no seam between them.
+- Feathering fits in the memory that the job already has, so it has no effect on the tiles, the previews' rectangles, the limit that's needed or what `plan` prints.
 
 ### Input
 
 - A canvas's format is known by its contents, and not by its name. A gray PAM is refused as a mask.
+- A PAM's TUPLTYPE is GRAYSCALE, GRAYSCALE_ALPHA, RGB or RGB_ALPHA, with DEPTH 1, 2, 3 or 4 to match. Its header has the lines WIDTH, HEIGHT, DEPTH, MAXVAL and TUPLTYPE, once each in any order, and then ENDHDR, with any blank lines and `#` comment lines between. Any other PAM is refused.
 - A line of a PAM header ends at LF, and may have spaces, tabs or a CR around its words, or before a comment's `#`. A comment after a value on the same line is refused.
 - Any channel above the file's maximum value fails the job that reads it, even under a clear pixel.
 - A rectangle may reach outside the canvas. A job with no selected pixel on the canvas is refused.
@@ -40,15 +48,24 @@ None.
 
 ### Memory, tiles and workers
 
-- The memory limit covers the job's tiles, scratch space, plan, mask and workers. So no job fits in 4M, and a limit under about 20M runs fewer than four workers.
-- Workers get at most half of the memory that the filters and the selection leave, and fewer run if a tile needs the room.
-- On 8000x6000, a refusal for memory comes within about five seconds.
+- The memory limit covers the job's tiles, scratch space, plan, mask and workers. The first worker takes 4M and each other 2.5M, so no job fits in 4M, and a limit under about 20M runs fewer than four workers.
+- Workers get at most half of the memory that the filters and the selection leave. Fewer run if a tile needs the room, or if the passes that the room saves should make the job quicker.
+- Several rectangles, or more than three filters with borders, make tiles of many widths, which can't all reuse each other's memory. Such a job sets aside part of its limit for that: nothing if it's small, and at most 8M plus 2M for each worker. A mask doesn't have this cost.
+- With no `--tile` and some radius over 256, a job plans itself with tiles of 2000, 1000, 500 and 256 in turn, and estimates each plan's time from the pixels that it reads. It passes over a size that doesn't fit, stops at the first that would be slower than the one before, and uses the quickest so far. `plan` makes the same choice.
+- A refusal says `this job needs at least --memory SIZE`. That's what one worker needs for the hardest tile, making one tile at a time, with whichever of the job's tile sizes needs least. For one filter it's usually the least that will do, and a stack can now and then fit in a little less.
+- That figure is made from sizes alone, and errs high, if there are too many tiles to plan quickly, or the limit can't even hold the mask or one tile's plan.
+
+### Speed on 8000x6000
+
+- With four times the memory, an RGB_ALPHA job takes at most about six times as long as the same gray job.
+- `--feather 100` costs no more than about two more blurs would.
+- A refusal for memory comes within about five seconds, but for the case that README.md names.
 
 ### Output
 
 - Selections, tiles, progress and `plan` go by whole pixels, and don't count once for each channel.
 - A preview covers a tile's selected part, so a visible tile with nothing selected has none.
-- A job waits for a slow reader of its output.
+- A job waits for a slow reader of its output, and fails if the reader goes away. But one that leaves after `progress 100%` may not stop the change, and the exit is then 3.
 - A job that's canceled or fails partway through a preview may leave that line unfinished, with no line break.
 
 ### Files
