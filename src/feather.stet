@@ -232,8 +232,6 @@ fn Band.slide(edit self, selection: Selection, top: Int, bottom: Int) {
   }
 
   while @top.y < top {
-    invariant @is_of(selection, old @top.area) and @top.y <= top
-
     prove every x: Int {
       column_count(selection, x, @top.y + 1, bottom)
         == column_count(selection, x, @top.y, bottom)

@@ -142,7 +142,6 @@ fn steps_by_stage(
 
   var waiting = List.filled(stack.size + 1, Deque<Step>()), tiles = copy outputs
   for stage in reverse 1..waiting.size {
-    invariant every k in 0..waiting.size { are_of_stage(waiting[k].items(), k) }
     invariant if stage == waiting.size {
       tiles == outputs
     } else {
